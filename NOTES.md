@@ -1,0 +1,14 @@
+# Notes
+
+## Open questions
+- **One clue or several?** SPEC.md says both "everyone holds one clue" and "private clue cards". Here everyone starts a day with one card, and gets a second halfway through.
+- **What is paying to hold a place?** Here it's the price of staying: on your turn in a line, you pay or give the place up. It doesn't reserve a place in one line while you stand in another.
+- **How should the town read the player, who can do anything?** Here it supposes that you play for the best average winnings, with a little patience. So a bluff works. A move that fits no cards you could still hold is put down to whim, and tells it nothing.
+
+## Rules that must always hold
+1. **The deal is honest.** Every clue comes from the mix that I'm shown, for the doors as they really are.
+2. **Nobody peeks.** Townspeople go by their own cards and the public moves. I see neither their cards nor the doors until the doors open.
+3. **A move that any clue would have led to is no evidence.** It changes nobody's odds, however long the line gets. Other moves count for exactly what they give away.
+4. **Nobody jumps the queue.** A newcomer goes to the back, and a place that I pay to hold never gets worse.
+5. **The money is right.** I pay only for joining and holding, an earlier place never pays less than a later one, and I never run out of coins.
+6. **The replay is fair.** It says that someone knew only if they held a true clue, and followed only if other people's moves pointed that way.
