@@ -1,0 +1,64 @@
+// The clue cards, and the mix that they're dealt from.
+import random { Rng }
+import ./doors { Door, Layout, Prize }
+
+// A sign says that a prize is behind a door, and may be wrong. Gossip says nothing.
+pub type Card = sign(Prize, Door) | gossip
+
+// How many copies of a card the mix has. The rules screen states these numbers.
+pub const true_copies = 3
+pub const false_copies = 1
+pub const gossip_copies = 5
+pub const mix_size = 20
+
+pub const all_cards: [Card; 10] = [
+  :sign(:cake, :a),
+  :sign(:cake, :b),
+  :sign(:cake, :c),
+  :sign(:tax, :a),
+  :sign(:tax, :b),
+  :sign(:tax, :c),
+  :sign(:nothing, :a),
+  :sign(:nothing, :b),
+  :sign(:nothing, :c),
+  :gossip,
+]
+
+pub fn Card.is_true(self, layout: Layout) -> Bool {
+  self is :sign(prize, door) and layout.behind(door) == prize
+}
+
+// The dealer and the townspeople's reasoning both use this, so they can't disagree about the mix.
+pub fn Card.copies(self, layout: Layout) -> Int {
+  if self is :gossip {
+    gossip_copies
+  } else if @is_true(layout) {
+    true_copies
+  } else {
+    false_copies
+  }
+}
+
+// The card at this position in the mix, with the copies of each card side by side.
+fn card_at(layout: Layout, position: Int) -> Card {
+  var end = 0
+  for card in all_cards {
+    end += card.copies(layout)
+    if position < end { return card }
+  }
+
+  panic("the position is past the end of the mix")
+}
+
+// One person's cards for a day. They don't see the second until halfway through it.
+pub data Hand { first: Card, second: Card }
+
+pub const all_hands: List<Hand> =
+  all_cards.flat_map(first => all_cards.map(second => Hand { first, second }))
+
+// Each card is drawn from a full mix, so given the doors, one card says nothing about another.
+pub fn deal(layout: Layout, edit rng: Rng) -> Hand {
+  first = card_at(layout, rng.below(mix_size))
+  second = card_at(layout, rng.below(mix_size))
+  Hand { first, second }
+}
