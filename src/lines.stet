@@ -1,0 +1,133 @@
+// Who stands where, whose turn it is and what each has paid. All of this is public.
+import ./doors { Door, Layout, Place, payout, tax_bill }
+import ./people { Person, head_count }
+
+pub const round_count = 4
+pub const turn_count = round_count * head_count
+
+// Joining a line gives up any place in another.
+pub type Move = join(Door) | hold | leave | wait
+
+pub fn Move.fee(self) -> Int {
+  if self is :join(_) | :hold { 1 } else { 0 }
+}
+
+// A place in a line, which was taken on turn `since`.
+pub data Spot { door: Door, since: Int }
+
+pub type Lines {
+  pub readonly opener: Person,
+  pub readonly turn: Size = 0,
+  spots: [Spot?; head_count] = [none; head_count],
+  fees: [Int; head_count] = [0; head_count],
+}
+  claim @turn <= turn_count
+  claim every spot in @spots {
+    if spot is some(taken) { taken.since < @turn }
+  }
+  claim every i in 0..head_count {
+    every j in 0..head_count {
+      if i != j and @spots[i] is some(one) and @spots[j] is some(other) { one.since != other.since }
+    }
+  }
+  // Nobody has paid more than a coin for each turn that they've had.
+  claim every i in 0..head_count {
+    0 <= @fees[i]
+      and @fees[i] * head_count + (i - Int(@opener)).floor_mod(head_count) < @turn + head_count
+  }
+
+pub fn Lines.new(opener: Person) -> Lines { Lines { opener } }
+
+pub fn Lines.is_over(self) -> Bool { @turn == turn_count }
+
+// Rounds count from 0.
+pub fn Lines.round(self) -> Int { @turn / head_count }
+
+pub fn Lines.mover_on(self, turn: Size) -> Person { Person.all[(Int(@opener) + turn) % head_count] }
+
+pub fn Lines.mover(self) -> Person { @mover_on(@turn) }
+
+pub fn Lines.door_of(self, person: Person) -> Door? { @spots[Int(person)]?.door }
+
+pub fn Lines.fees_of(self, person: Person) -> Int { @fees[Int(person)] }
+
+pub fn Lines.length(self, door: Door) -> Int { @joined_before(door, @turn) }
+
+fn Lines.joined_before(self, door: Door, turn: Int) -> Int {
+  @spots.count(spot => spot is some(taken) and taken.door == door and taken.since < turn)
+}
+
+pub fn Lines.place_of(self, person: Person) -> Place? {
+  spot = try @spots[Int(person)]
+  @joined_before(spot.door, spot.since)
+}
+
+// Whether the person whose turn it is may make this move.
+pub fn Lines.allows(self, move: Move) -> Bool {
+  current = @door_of(@mover())
+  not @is_over() and match move {
+    :join(door) => current != some(door)
+    :hold | :leave => current is not none
+    :wait => current is none
+  }
+}
+
+pub fn Lines.play(edit self, move: Move) {
+  require @allows(move)
+
+  claim @turn == old @turn + 1 and @opener == old @opener
+
+  // Only the mover pays or moves, and they pay one coin if they end the turn in a line.
+  claim every person: Person {
+    if person == (old self).mover() {
+      @fees_of(person) == (old self).fees_of(person) + if @door_of(person) is none { 0 } else { 1 }
+    } else {
+      @fees_of(person) == (old self).fees_of(person)
+        and @door_of(person) == (old self).door_of(person)
+    }
+  }
+
+  // A newcomer goes to the back.
+  claim if move is :join(door) {
+    @door_of((old self).mover()) == some(door)
+      and @place_of((old self).mover()) is some(place)
+      and place == Person.all.count(person => (old self).door_of(person) == some(door))
+  }
+
+  // Nobody who stays in a line is pushed back.
+  claim every person: Person {
+    if (person != (old self).mover() or move is :hold)
+        and (old self).place_of(person) is some(before) {
+      @door_of(person) == (old self).door_of(person)
+        and @place_of(person) is some(after)
+        and after <= before
+    }
+  }
+
+  seat = Int(@mover())
+  match move {
+    :join(door) => @spots[seat] = Spot { door, since: @turn }
+    :leave => @spots[seat] = none
+    :hold | :wait => {}
+  }
+
+  @fees[seat] += move.fee()
+  @turn += 1
+}
+
+pub proof fn no_place_is_shared(lines: Lines, one: Person, other: Person) {
+  require one != other and lines.door_of(one) is not none
+  require lines.door_of(one) == lines.door_of(other)
+
+  claim lines.place_of(one) != lines.place_of(other)
+}
+
+pub const worst_loss = round_count + tax_bill
+
+// What this person gains on the day, after their fees, if the doors open now.
+pub fn Lines.winnings(self, person: Person, layout: Layout) -> Int {
+  claim result >= -worst_loss
+
+  spot = @spots[Int(person)] else return -@fees_of(person)
+  payout(layout.behind(spot.door), @joined_before(spot.door, spot.since)) - @fees_of(person)
+}
