@@ -1,0 +1,61 @@
+// How a townsperson chooses a move. It's given no doors and nobody else's cards, so it can't peek.
+import ./clues { Hand }
+import ./doors { Door, Place, Prize, payout }
+import ./lines { Lines, Move, round_count }
+import ./odds { Odds }
+import ./people { Person }
+
+// The second card arrives at the start of this round, counting from 0.
+pub const second_card_round = 2
+
+// The hand as its holder knows it in this round. A card that hasn't come says as little as gossip.
+pub fn known_in(hand: Hand, round: Int) -> Hand {
+  if round < second_card_round { Hand { first: hand.first, second: :gossip } } else { hand }
+}
+
+// What it's worth to keep a place until the doors open, in tenths of a coin times `belief.total()`.
+fn worth_of_place(person: Person, belief: Odds, door: Door, place: Place, fees: Int) -> Int {
+  Prize.all.sum(prize => {
+    dread = if prize is :tax { person.dread } else { 0 }
+    belief.weight(prize, door) * (10 * (payout(prize, place) - fees) - dread)
+  })
+}
+
+// What a move is worth to the mover, in the same units.
+fn worth(move: Move, lines: Lines, belief: Odds) -> Int {
+  person = lines.mover()
+  rounds_left = round_count - lines.round()
+  match move {
+    :join(door) => worth_of_place(person, belief, door, lines.length(door), rounds_left)
+    :hold => {
+      door = lines.door_of(person) else panic("only someone in a line can hold")
+      place = lines.place_of(person) else panic("everyone in a line has a place")
+      worth_of_place(person, belief, door, place, rounds_left) + person.loyalty * belief.total()
+    }
+    :leave | :wait => person.patience * (rounds_left - 1) * belief.total()
+  }
+}
+
+// The mover's best move with this hand, where `crowd` is what the other people's moves suggest.
+pub fn choose(lines: Lines, crowd: Odds, hand: Hand) -> Move {
+  require not lines.is_over()
+
+  claim lines.allows(result)
+
+  belief = crowd.times(Odds.from_hands([known_in(hand, lines.round())]))
+
+  // The earlier option wins a tie.
+  var options: List<Move> = [:hold, :wait, :leave]
+  for step in 0..3 {
+    options.push(:join(Door.all[(Int(lines.mover().lucky) + step) % 3]))
+  }
+
+  options.filter(move => lines.allows(move)).min_by(move => -worth(move, lines, belief))
+    else panic("anyone can wait or leave")
+}
+
+pub proof fn second_card_is_unseen_at_first(lines: Lines, crowd: Odds, one: Hand, other: Hand) {
+  require lines.turn < 12 and one.first == other.first
+
+  claim choose(lines, crowd, one) == choose(lines, crowd, other)
+}

@@ -1,0 +1,49 @@
+// How likely each layout is. The weights are whole numbers, so ties and "no change" are exact.
+import ./clues { Hand }
+import ./doors { Door, Layout, Prize }
+
+// There's a weight for each layout, and only their ratios matter. One person's evidence weighs at
+// most 20 * 20, so the product for all six is under 2^52.
+pub data Odds { weights: [Int; 6] }
+
+pub const even = Odds { weights: [1; 6] }
+
+// The odds given only that someone was dealt one of these hands.
+pub fn Odds.from_hands(hands: [Hand]) -> Odds {
+  var weights = [0; 6]
+  for at, layout in Layout.all {
+    weights[at] = hands.sum(hand => hand.first.copies(layout) * hand.second.copies(layout))
+  }
+
+  Odds { weights }
+}
+
+// Combines evidence about different people's hands, which are dealt independently.
+pub fn Odds.times(self, other: Odds) -> Odds {
+  var weights = @weights
+  for at in 0..weights.size { weights[at] *= other.weights[at] }
+  Odds { weights }
+}
+
+pub fn Odds.total(self) -> Int { @weights.sum() }
+
+// The part of `total` in which this prize is behind this door.
+pub fn Odds.weight(self, prize: Prize, door: Door) -> Int {
+  Layout.all.sum(layout => if layout.behind(door) == prize { @weights[Int(layout)] } else { 0 })
+}
+
+// This is rounded, so it's for showing and not for deciding.
+pub fn Odds.percent(self, prize: Prize, door: Door) -> Int {
+  (200 * @weight(prize, door) + @total()) / (2 * @total())
+}
+
+test "one sign is right three times in five, and gossip says nothing" {
+  sign = Odds.from_hands([Hand { first: :sign(:cake, :a), second: :gossip }])
+  expect Door.all.map(door => sign.percent(:cake, door)) == [60, 20, 20]
+  expect Door.all.map(door => sign.percent(:tax, door)) == [20, 40, 40]
+  expect sign.times(sign).percent(:cake, :a) == 82
+}
+
+test "it says nothing that someone holds some hand or other" {
+  expect Odds.from_hands(clues.all_hands) == Odds { weights: [400; 6] }
+}
