@@ -34,7 +34,7 @@ pub proof fn each_prize_has_one_door(layout: Layout, prize: Prize) {
 pub type Place = Int where 0 <= it <= 5
 
 pub const tax_bill = 6
-const cake_by_place = [16, 12, 10, 8, 7, 6]
+const cake_by_place = [16, 12, 9, 6, 4, 2]
 
 // The coins that someone in this place gains when the door opens.
 pub fn payout(prize: Prize, place: Place) -> Int {
