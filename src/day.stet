@@ -1,0 +1,98 @@
+// One day's play. The doors and the hands are private to this module until the last move is made.
+import arrays
+import random { Rng }
+import ./clues { Card, Hand }
+import ./doors { Layout }
+import ./lines { Lines, Move }
+import ./mind
+import ./odds { Odds }
+import ./people { Person, head_count }
+import ./street { Fit, Street }
+
+pub data Secrets { layout: Layout, hands: [Hand; head_count] }
+
+pub fn Secrets.deal(edit rng: Rng) -> Secrets {
+  layout = Layout.all[rng.below(Layout.all.size)]
+  Secrets { layout, hands: arrays.map(Person.all, _ => clues.deal(layout, edit rng)) }
+}
+
+// The public record of a move. `crowd` is what the others' moves had suggested to the mover.
+pub data Turn {
+  move: Move,
+  fit: Fit,
+  crowd: Odds,
+  lines_before: Lines,
+  lines_after: Lines,
+  odds_before: Odds,
+  odds_after: Odds,
+}
+
+pub fn Turn.mover(self) -> Person { @lines_before.mover() }
+
+pub type Day { secrets: Secrets, pub readonly street: Street, pub readonly turns: List<Turn> = [] }
+  claim @turns.size == @street.lines.turn
+
+pub fn Day.new(secrets: Secrets, opener: Person) -> Day {
+  Day { secrets, street: Street.new(opener) }
+}
+
+pub fn Day.is_over(self) -> Bool { @street.lines.is_over() }
+
+pub fn Day.is_your_turn(self) -> Bool { not @is_over() and @street.lines.mover() is :you }
+
+pub fn Day.is_towns_turn(self) -> Bool { not @is_over() and not @is_your_turn() }
+
+pub fn Day.your_cards(self) -> List<Card> {
+  cards_in(@secrets.hands[Int(Person.you)], @street.lines.round())
+}
+
+// The cards of this hand that have been dealt by this round.
+pub fn cards_in(hand: Hand, round: Int) -> List<Card> {
+  if round < mind.second_card_round { [hand.first] } else { [hand.first, hand.second] }
+}
+
+pub fn Day.revealed(self) -> Secrets? {
+  claim result == if @turns.size == 24 { some(@secrets) } else { none }
+
+  if @is_over() { @secrets } else { none }
+}
+
+pub fn Day.play_yours(edit self, move: Move) {
+  require @is_your_turn() and @street.lines.allows(move)
+
+  @play(move)
+}
+
+pub fn Day.play_townsperson(edit self) {
+  require @is_towns_turn()
+
+  @play(@towns_move())
+}
+
+fn Day.towns_move(self) -> Move { @street.choice(@secrets.hands[Int(@street.lines.mover())]) }
+
+pub proof fn nobody_peeks(one: Day, other: Day) {
+  require one.is_towns_turn() and identical(one.street, other.street)
+  require one.secrets.hands[Int(one.street.lines.mover())]
+    == other.secrets.hands[Int(one.street.lines.mover())]
+
+  claim if one.towns_move() returns move {
+    if other.towns_move() returns other_move { move == other_move }
+  }
+}
+
+fn Day.play(edit self, move: Move) {
+  lines_before = @street.lines
+  odds_before = @street.odds()
+  crowd = @street.crowd_for(lines_before.mover())
+  fit = @street.play(move)
+  @turns.push(Turn {
+    move,
+    fit,
+    crowd,
+    lines_before,
+    lines_after: @street.lines,
+    odds_before,
+    odds_after: @street.odds(),
+  })
+}
