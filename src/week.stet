@@ -1,0 +1,57 @@
+// A whole game: six days, so that everyone moves first once, and a purse for each person.
+import random
+import ./day { Day, Secrets }
+import ./lines { worst_loss }
+import ./people { Person, head_count }
+
+pub const day_names: List<Text> = [
+  "Monday", "Tuesday", "Wednesday", "Thursday", "Friday", "Saturday",
+]
+
+pub const day_count = 6
+pub const starting_purse = 60
+
+// `purses` leaves out today's fees and winnings until `settle` adds them.
+pub type Week {
+  pub readonly seed: Int,
+  pub today: Day,
+  pub readonly days_settled: Size = 0,
+  pub readonly purses: [Int; head_count] = [starting_purse; head_count],
+}
+  claim @days_settled <= day_count
+  // Everyone can afford the worst that the days to come could do to them.
+  claim every purse in @purses { purse >= worst_loss * (day_count - @days_settled) }
+
+// Each day has its own random stream, so how one is played can't change the next one's deal. The
+// player moves last on Monday, and sees how it's done.
+fn deal_day(seed: Int, number: Size) -> Day {
+  var rng = random.stream(seed, number)
+  Day.new(Secrets.deal(edit rng), Person.all[(number + 1) % head_count])
+}
+
+pub fn Week.new(seed: Int) -> Week { Week { seed, today: deal_day(seed, 0) } }
+
+pub fn Week.is_over(self) -> Bool { @days_settled == day_count }
+
+// Pays everyone for today, and starts the next day if there is one.
+pub fn Week.settle(edit self) {
+  require @today.is_over() and not @is_over()
+
+  claim @days_settled == old @days_settled + 1 and (@is_over() or @today.turns.is_empty())
+  claim (old @today).revealed() is some(secrets) and every seat in 0..head_count {
+    @purses[seat]
+      == (old @purses)[seat] + (old @today).street.lines.winnings(Person.all[seat], secrets.layout)
+  }
+
+  layout = @today.revealed()?.layout else panic("a finished day has no secrets")
+  var purses = @purses
+  for seat, person in Person.all { purses[seat] += @today.street.lines.winnings(person, layout) }
+  @purses = purses
+  @days_settled += 1
+  if @days_settled < day_count { @today = deal_day(@seed, @days_settled) }
+}
+
+// 1 is the richest, and equal purses share a rank.
+pub fn Week.rank(self, person: Person) -> Int {
+  1 + @purses.count(purse => purse > @purses[Int(person)])
+}
