@@ -2,7 +2,7 @@
 import arrays
 import random { Rng }
 import ./clues { Card, Hand }
-import ./doors { Layout }
+import ./doors { Door, Layout }
 import ./lines { Lines, Move }
 import ./mind
 import ./odds { Odds }
@@ -28,6 +28,11 @@ pub data Turn {
 }
 
 pub fn Turn.mover(self) -> Person { @lines_before.mover() }
+
+// The line that the mover joined, held or left.
+pub fn Turn.door(self) -> Door? {
+  @lines_after.door_of(@mover()) else @lines_before.door_of(@mover())
+}
 
 pub type Day { secrets: Secrets, pub readonly street: Street, pub readonly turns: List<Turn> = [] }
   claim @turns.size == @street.lines.turn

@@ -1,0 +1,111 @@
+// Hindsight: with the cards face up, who knew something and who followed?
+//
+// A move is judged by what the mover had to go on at the time, and not by their temperament, so the
+// player is judged in the same way as everyone else.
+import ./clues { Hand }
+import ./day { Secrets, Turn }
+import ./doors { Door, Layout }
+import ./lines { Lines }
+import ./mind
+import ./odds { Odds }
+import ./people { Person }
+
+pub type Verdict =
+  | knew      // Their own cards pointed that way, rightly.
+  | fluke     // Their cards were false, and pointed the right way by chance.
+  | misled    // Their own cards pointed that way, wrongly.
+  | hunch     // Their cards narrowed it down, but not to one door.
+  | followed  // Their cards didn't point that way, and other people's moves did.
+  | guessed   // Nothing pointed to the line that they chose.
+  | gave_up   // Nothing pointed against the line that they left.
+  | waited
+
+fn is_likelier(one: Odds, other: Odds, door: Door) -> Bool {
+  one.weight(:cake, door) * other.total() > other.weight(:cake, door) * one.total()
+}
+
+fn judge_cards(is_right: Bool, hand: Hand, layout: Layout) -> Verdict {
+  if not is_right { return :misled }
+  if hand.first.is_true(layout) or hand.second.is_true(layout) { :knew } else { :fluke }
+}
+
+fn judge_queuing(door: Door, hand: Hand, crowd: Odds, layout: Layout) -> Verdict {
+  claim if result is :knew {
+    layout.behind(door) is :cake and (hand.first.is_true(layout) or hand.second.is_true(layout))
+  }
+
+  claim if result is :followed { 3 * crowd.weight(:cake, door) > crowd.total() }
+
+  own = Odds.from_hands([hand])
+  if Door.all.all(other => other == door or own.weight(:cake, door) > own.weight(:cake, other)) {
+    return judge_cards(layout.behind(door) is :cake, hand, layout)
+  }
+
+  if is_likelier(crowd, odds.even, door) and is_likelier(crowd, own, door) { return :followed }
+  if is_likelier(own, odds.even, door) { :hunch } else { :guessed }
+}
+
+fn judge_leaving(door: Door, hand: Hand, crowd: Odds, layout: Layout) -> Verdict {
+  claim if result is :knew {
+    layout.behind(door) is not :cake and (hand.first.is_true(layout) or hand.second.is_true(layout))
+  }
+
+  claim if result is :followed { 3 * crowd.weight(:cake, door) < crowd.total() }
+
+  if is_likelier(odds.even, Odds.from_hands([hand]), door) {
+    return judge_cards(layout.behind(door) is not :cake, hand, layout)
+  }
+
+  if is_likelier(odds.even, crowd, door) { :followed } else { :gave_up }
+}
+
+// A finished day, with its secrets.
+pub data Replay { turns: List<Turn>, ending: Lines, secrets: Secrets }
+
+pub fn Replay.of(today: day.Day) -> Replay? {
+  secrets = try today.revealed()
+  Replay { turns: today.turns, ending: today.street.lines, secrets }
+}
+
+fn Replay.hand_on(self, turn: Turn) -> Hand {
+  mind.known_in(@secrets.hands[Int(turn.mover())], turn.lines_before.round())
+}
+
+// What the mover's own cards suggested.
+pub fn Replay.own_odds(self, turn: Turn) -> Odds { Odds.from_hands([@hand_on(turn)]) }
+
+pub fn Replay.verdict(self, turn: Turn) -> Verdict {
+  door = turn.door() else return :waited
+  if turn.move is :leave {
+    judge_leaving(door, @hand_on(turn), turn.crowd, @secrets.layout)
+  } else {
+    judge_queuing(door, @hand_on(turn), turn.crowd, @secrets.layout)
+  }
+}
+
+// The move that put this person where they ended up, or none if they only waited.
+pub fn Replay.deciding_turn(self, person: Person) -> Turn? {
+  @turns.last_where(turn => turn.mover() == person and turn.move is :join(_) | :leave)
+}
+
+pub fn Replay.verdict_on(self, person: Person) -> Verdict {
+  if @deciding_turn(person) is some(turn) { @verdict(turn) } else { :waited }
+}
+
+// Who began a line and why, and how many others ended the day in it as followers.
+pub data Origin { founder: Person, verdict: Verdict, followers: Int }
+
+// The founder may have moved on since. It's none if the line ended the day empty.
+pub fn Replay.origin(self, door: Door) -> Origin? {
+  if @ending.length(door) == 0 { return none }
+  start = @turns.last_where(
+    turn => turn.move == :join(door) and turn.lines_before.length(door) == 0
+  ) else panic("someone was first into every line")
+  followers = Person.all.count(person => {
+    person != start.mover()
+      and @ending.door_of(person) == some(door)
+      and @verdict_on(person) is :followed
+  })
+
+  Origin { founder: start.mover(), verdict: @verdict(start), followers }
+}
