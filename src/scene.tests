@@ -1,0 +1,24 @@
+fn picture(opened: [Prize]) -> List<Text> {
+  var queues = Lines.new(:dot), frame = Frame.new((80, 24))
+  for move in [lines.Move.join(:b), :wait, :join(:b)] { queues.play(move) }
+  draw(edit frame, queues, odds.even, opened)
+  draw_roster(edit frame, queues, [60; 6], :gus)
+  frame.text().lines().map(line => "{line}")
+}
+
+test "people stand at their door in order, above what their places pay" {
+  rows = picture([])
+  expect rows[6].contains("33%  Dot  Flo") and rows[9].contains("+16──+12──+9")
+  expect rows[9].contains(" B ") and rows[10].contains("You   Ezra  Gus")
+}
+
+test "the roster marks the mover, and has fees taken off" {
+  rows = picture([])
+  expect rows[2].contains("Dot  hasty    59") and rows[5].contains("> Gus  stubborn 60")
+}
+
+test "only the doors that are open show their prizes" {
+  rows = picture([:nothing, :tax])
+  expect rows[2].contains("NOTHING") and rows[6].contains("TAX") and rows[9].contains("-6───-6")
+  expect rows[11].contains("?") and not rows.any(row => row.contains("CAKE"))
+}
