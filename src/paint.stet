@@ -32,6 +32,8 @@ pub fn name(edit frame: Frame, column: Int, row: Int, person: Person) {
   frame.put(column, row, person.title, Style { ..person_style(person), reverse: person is :you })
 }
 
+pub const ordinals: List<Text> = ["1st", "2nd", "3rd", "4th", "5th", "6th"]
+
 pub fn signed(coins: Int) -> Text {
   if coins > 0 { "+{coins}" } else { "{coins}" }
 }

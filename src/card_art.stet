@@ -1,0 +1,52 @@
+// How clue cards look.
+import extra/tui { Frame, Style }
+import ./clues { Card }
+import ./paint { dim, plain }
+
+table flavor(card: Card) -> [Str; 2] {
+  :sign(:cake, :a)    => ["A warm smell", "of baking."]
+  :sign(:cake, :b)    => ["Icing on the", "door handle."]
+  :sign(:cake, :c)    => ["A trail of", "happy ants."]
+  :sign(:tax, :a)     => ["The thud of a", "rubber stamp."]
+  :sign(:tax, :b)     => ["Form 27b, left", "on the step."]
+  :sign(:tax, :c)     => ["Quiet sobbing,", "in triplicate."]
+  :sign(:nothing, :a) => ["Your knock is", "still echoing."]
+  :sign(:nothing, :b) => ["Cobwebs over", "the keyhole."]
+  :sign(:nothing, :c) => ["Last year's", "mail, unread."]
+  :gossip             => ["Nice weather", "for a queue."]
+}
+
+pub fn label(card: Card) -> Text {
+  match card {
+    :sign(prize, door) => "{prize.name} at {door.letter}"
+    :gossip => "gossip"
+  }
+}
+
+pub fn style(card: Card) -> Style {
+  if card is :sign(prize, _) { Style { color: paint.prize_color(prize) } } else { plain }
+}
+
+// Draws a hand below the street, with a space for a card that hasn't come yet.
+pub fn draw_hand(edit frame: Frame, heading: Str, cards: [Card]) {
+  frame.put(1, 15, heading, dim)
+  for slot in 0..2 {
+    left = 1 + 18 * slot
+    if cards.get(slot) is some(card) {
+      draw_border(edit frame, left, style(card))
+      frame.put(left + 2, 17, label(card).upper_ascii(), Style { ..style(card), bold: true })
+      for row, text in flavor(card) { frame.put(left + 2, 19 + row, text, Style { italic: true }) }
+    } else {
+      draw_border(edit frame, left, dim)
+      for row, text in ["One more comes", "in round 3."] {
+        frame.put(left + 2, 18 + row, text, dim)
+      }
+    }
+  }
+}
+
+fn draw_border(edit frame: Frame, left: Int, border: Style) {
+  frame.put(left, 16, "╭────────────────╮", border)
+  for row in 17..21 { frame.put(left, row, "│                │", border) }
+  frame.put(left, 21, "╰────────────────╯", border)
+}

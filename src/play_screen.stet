@@ -1,0 +1,125 @@
+// The street while the lines form, and as the doors open.
+import extra/tui { Frame }
+import ./card_art
+import ./day { Turn }
+import ./doors { Door, Prize, payout }
+import ./lines { Lines, round_count }
+import ./mind
+import ./paint { dim, plain }
+import ./scene
+import ./week { Week }
+
+pub fn draw_queuing(edit frame: Frame, game: Week, notice: Str) {
+  queues = game.today.street.lines
+  draw_day(edit frame, game, "Round {queues.round() + 1} of {round_count}", [])
+  if game.today.is_towns_turn() {
+    paint.status(edit frame, "{queues.mover().title} is thinking…")
+    return paint.keys(edit frame, [("Space", "hurry up")])
+  }
+
+  paint.status(edit frame, if notice.is_empty() { prompt(queues) } else { "{notice}" })
+  if queues.door_of(:you) is some(current) {
+    others = Door.all.filter(door => door != current).map(door => door.name).join(" ")
+    paint.keys(edit frame, [("h", "hold (1 coin)"), (others, "switch (1 coin)"), ("l", "leave")])
+  } else {
+    paint.keys(edit frame, [("a b c", "join a line (1 coin)"), ("w", "wait and watch")])
+  }
+}
+
+fn prompt(queues: Lines) -> Text {
+  opening = if queues.round() == round_count - 1 {
+    "Your last turn before the doors open!"
+  } else if queues.round() == mind.second_card_round {
+    "Your turn, and everyone has a new card."
+  } else {
+    "Your turn."
+  }
+
+  if queues.door_of(:you) is some(door) and queues.place_of(:you) is some(place) {
+    "{opening} You're {paint.ordinals[place]} in line {door.letter}."
+  } else {
+    "{opening} Which line is for cake?"
+  }
+}
+
+pub fn draw_opening(edit frame: Frame, game: Week, open_count: Size) {
+  layout = game.today.revealed()?.layout else panic("doors open only after the last move")
+  draw_day(
+    edit frame,
+    game,
+    "The doors open",
+    Door.all[..open_count].map(door => layout.behind(door)),
+  )
+  if Door.all.get(open_count) is some(next) {
+    paint.status(edit frame, "A key turns in door {next.letter}…")
+    return paint.keys(edit frame, [("Space", "hurry up")])
+  }
+
+  paint.status(edit frame, outcome(game.today.street.lines, layout))
+  paint.keys(edit frame, [("Enter", "go on")])
+}
+
+fn outcome(queues: Lines, layout: doors.Layout) -> Text {
+  total = "With {queues.fees_of(:you)} in fees, that's {paint.signed(queues.winnings(:you, layout))} today."
+  (some(door), some(place)) = (queues.door_of(:you), queues.place_of(:you))
+    else return "You watched from across the street. {total}"
+
+  coins = payout(layout.behind(door), place)
+  match layout.behind(door) {
+    :cake => "Free cake! Your slice is worth {coins}. {total}"
+    :tax => "You queued for the tax office, and owe {-coins}. {total}"
+    :nothing => "You queued for nothing at all. {total}"
+  }
+}
+
+fn draw_day(edit frame: Frame, game: Week, stage: Str, opened: [Prize]) {
+  today = game.today
+  queues = today.street.lines
+  paint.title_bar(edit frame, day_title(game), stage)
+  scene.draw(edit frame, queues, today.street.odds(), opened)
+  scene.draw_roster(
+    edit frame,
+    queues,
+    game.purses,
+    if today.is_over() { none } else { queues.mover() },
+  )
+  card_art.draw_hand(edit frame, "Your cards", today.your_cards())
+
+  frame.put(38, 15, "Latest moves    What they told the street", dim)
+  for at, turn in today.turns.last_items(6) {
+    paint.name(edit frame, 38, 16 + at, turn.mover())
+    frame.put(43, 16 + at, deed(turn), plain)
+    frame.put(54, 16 + at, lesson(turn), if turn.fit is :some_hands { plain } else { dim })
+  }
+}
+
+pub fn day_title(game: Week) -> Text {
+  "{week.day_names[game.days_settled]}, day {game.days_settled + 1} of {week.day_count}"
+}
+
+pub fn deed(turn: Turn) -> Text {
+  door = turn.door() else return "waited"
+  if turn.move is :hold { return "held at {door.letter}" }
+  if turn.move is :leave { return "left {door.letter}" }
+  if turn.lines_before.door_of(turn.mover()) is none {
+    "joined {door.letter}"
+  } else {
+    "moved to {door.letter}"
+  }
+}
+
+// What the street learned from a move. For a wait, it names the door whose odds moved most.
+pub fn lesson(turn: Turn) -> Text {
+  if turn.fit is :every_hand { return "nothing: any clue would" }
+  if turn.fit is :no_hand { return "nothing: just a whim" }
+
+  door = turn.door()
+    else Door.all.max_by(each_door => shift(turn, each_door).abs())
+    else panic("no doors")
+  if shift(turn, door) == 0 { return "very little" }
+  "cake at {door.letter} {turn.odds_before.percent(:cake, door)}% → {turn.odds_after.percent(:cake, door)}%"
+}
+
+fn shift(turn: Turn, door: Door) -> Int {
+  turn.odds_after.percent(:cake, door) - turn.odds_before.percent(:cake, door)
+}
