@@ -1,11 +1,13 @@
 // Where the player is in the game, and what each key does there.
 import extra/tui { Key }
-import ./lines { Move }
+import ./lines { Move, turn_count }
 import ./week { Week }
 
 pub type Phase =
   | queuing
   | opening(Size)  // This many doors are open.
+  | replay(Size)   // This move is showing.
+  | verdicts
   | standings
 
 pub data App {
@@ -46,8 +48,24 @@ pub fn App.press(edit self, key: Key) {
 
   match @phase {
     :queuing => if move_for(key) is some(move) { @try_move(move) }
-    :opening(_) => if key is :enter { @end_day() }
+    :opening(_) => if key is :enter { @phase = :replay(0) }
+    :replay(step) => @phase = replay_after(key, step)
+    :verdicts => match key {
+      :enter => @end_day()
+      :char('r') => @phase = :replay(0)
+      :left => @phase = :replay(turn_count - 1)
+      else => {}
+    }
     :standings => if key is :char('n') { self = App.new(@week.seed +% 1) }
+  }
+}
+
+fn replay_after(key: Key, step: Size) -> Phase {
+  match key {
+    :right | :char(' ') if step + 1 < turn_count => :replay(step + 1)
+    :right | :char(' ') | :enter => :verdicts
+    :left if step > 0 => :replay(step - 1)
+    else => :replay(step)
   }
 }
 

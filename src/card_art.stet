@@ -1,6 +1,7 @@
 // How clue cards look.
 import extra/tui { Frame, Style }
 import ./clues { Card }
+import ./doors { Layout }
 import ./paint { dim, plain }
 
 table flavor(card: Card) -> [Str; 2] {
@@ -16,11 +17,16 @@ table flavor(card: Card) -> [Str; 2] {
   :gossip             => ["Nice weather", "for a queue."]
 }
 
-pub fn label(card: Card) -> Text {
+fn label(card: Card) -> Text {
   match card {
     :sign(prize, door) => "{prize.name} at {door.letter}"
     :gossip => "gossip"
   }
+}
+
+pub fn marked_label(card: Card, layout: Layout) -> Text {
+  if card is :gossip { return label(card) }
+  "{if card.is_true(layout) { "✓" } else { "✗" }} {label(card)}"
 }
 
 pub fn style(card: Card) -> Style {
@@ -42,6 +48,19 @@ pub fn draw_hand(edit frame: Frame, heading: Str, cards: [Card]) {
         frame.put(left + 2, 18 + row, text, dim)
       }
     }
+  }
+}
+
+// Marks each sign in a hand that's been drawn as true or false.
+pub fn stamp_hand(edit frame: Frame, cards: [Card], layout: Layout) {
+  for slot, card in cards {
+    if card is :gossip { continue }
+    frame.put(
+      3 + 18 * slot,
+      18,
+      if card.is_true(layout) { "✓ true" } else { "✗ false" },
+      paint.bold,
+    )
   }
 }
 

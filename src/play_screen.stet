@@ -56,7 +56,7 @@ pub fn draw_opening(edit frame: Frame, game: Week, open_count: Size) {
   }
 
   paint.status(edit frame, outcome(game.today.street.lines, layout))
-  paint.keys(edit frame, [("Enter", "go on")])
+  paint.keys(edit frame, [("Enter", "replay, with the cards face up")])
 }
 
 fn outcome(queues: Lines, layout: doors.Layout) -> Text {

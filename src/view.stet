@@ -4,6 +4,7 @@ import extra/tui { Frame }
 import ./app { App }
 import ./paint { stage_columns, stage_rows }
 import ./play_screen
+import ./replay_screen
 import ./standings_screen
 
 // How long a townsperson takes over a move, and a door takes to open.
@@ -36,6 +37,8 @@ fn stage(state: App) -> Frame {
   match state.phase {
     :queuing => play_screen.draw_queuing(edit frame, state.week, state.notice)
     :opening(count) => play_screen.draw_opening(edit frame, state.week, count)
+    :replay(step) => replay_screen.draw_move(edit frame, state.week, step)
+    :verdicts => replay_screen.draw_verdicts(edit frame, state.week)
     :standings => standings_screen.draw(edit frame, state.week)
   }
 

@@ -72,9 +72,43 @@ test "a week ends in the standings, and another can begin" {
   var sitting = Sitting.new(1)
   for name in week.day_names {
     expect sitting.play_day("wwww").contains(name)
+    expect sitting.type_in("\r\r").contains("Who knew?")
     _ = sitting.type_in("\r")
   }
 
   expect sitting.type_in("").contains("You   60 coins")
   expect sitting.type_in("n").contains("Monday") and sitting.state.week.seed == 2
+}
+
+test "the replay shows whose false card started a crowd, and who followed it" {
+  var hands = [clues.Hand { first: :gossip, second: :gossip }; 6], sitting = Sitting.new(1)
+  hands[2].first = :sign(:cake, :c)
+  sitting.state.week.today = day.Day.new(day.Secrets { layout: :cake_nothing_tax, hands }, :ezra)
+  expect sitting.play_day("chhh").contains("and owe 6. With 4 in fees, that's -10 today.")
+
+  first = sitting.type_in("\r")
+  expect ["Ezra joined C", "MISLED", "CAKE AT C", "✗ false", "33% → 60%"].all(
+    text => first.contains(text)
+  )
+
+  verdicts = sitting.type_in("\r")
+  expect verdicts.contains("The line began with Ezra's false clue, and")
+  expect verdicts.contains("MISLED     Ezra")
+    and verdicts.contains("FOLLOWED   You  joined C, round 1")
+}
+
+test "any day's replay can be stepped through, forward and back" (seed: u8, keys: [u8; 4]) {
+  var sitting = Sitting.new(Int(seed))
+  for key in keys {
+    while sitting.state.is_running() { _ = sitting.type_in(" ") }
+
+    // If the first key is refused, one of the others is taken. The rest come out of turn.
+    _ = sitting.type_in("{Char("abclw"[key % 5])}hw")
+  }
+
+  expect sitting.type_in("   \r\x1b[D").contains("move 1 of 24")
+  for move in 2..=24 { expect sitting.type_in(" ").contains("move {move} of 24") }
+  expect sitting.type_in("\x1b[C ").contains("Who knew?")
+  expect sitting.type_in("\x1b[D\x1b[D").contains("move 23 of 24")
+  expect sitting.type_in("\rr").contains("move 1 of 24")
 }

@@ -1,0 +1,173 @@
+// The replay, a move at a time with the cards face up, and the verdicts that end it.
+import extra/tui { Color, Frame, Style }
+import ./card_art
+import ./day { Turn }
+import ./doors { Door }
+import ./paint { bold, dim, plain }
+import ./people { Person }
+import ./play_screen { day_title, deed, lesson }
+import ./replay { Replay, Verdict }
+import ./scene
+import ./week { Week }
+
+table Group | heading: Str {
+  cards     | "Went by their own cards"
+  crowd     | "Followed other people"
+  neither   | "Neither"
+}
+
+data Wording { group: Group, badge: Text, color: Color, meaning: Text }
+
+fn Wording.new(group: Group, badge: Str, color: Color, meaning: Str) -> Wording {
+  Wording { group, badge, color, meaning }
+}
+
+fn wording(verdict: Verdict) -> Wording {
+  match verdict {
+    :knew => Wording(:cards, "KNEW", :green, "A true clue pointed that way.")
+    :fluke => Wording(:cards, "FLUKE", :cyan, "False clues pointed the right way.")
+    :misled => Wording(:cards, "MISLED", :red, "A false clue pointed the wrong way.")
+    :hunch => Wording(:cards, "HUNCH", :cyan, "The cards only narrowed it to two doors.")
+    :followed => Wording(:crowd, "FOLLOWED", :yellow, "Other people's moves pointed that way.")
+    :guessed => Wording(:neither, "GUESSED", :magenta, "Neither cards nor crowd pointed there.")
+    :gave_up => Wording(:neither, "GAVE UP", :usual, "Neither cards nor crowd were against it.")
+    :waited => Wording(:neither, "WAITED", :usual, "Watching is free.")
+  }
+}
+
+fn draw_badge(edit frame: Frame, column: Int, row: Int, verdict: Verdict) {
+  words = wording(verdict)
+  frame.put(column, row, " {words.badge} ".pad_end(10), Style {
+    color: words.color,
+    reverse: true,
+    bold: true,
+  })
+}
+
+fn replay_of(game: Week) -> Replay {
+  Replay.of(game.today) else panic("only a finished day is replayed")
+}
+
+pub fn draw_move(edit frame: Frame, game: Week, step: Size) {
+  story = replay_of(game)
+  turn = story.turns[step]
+  mover = turn.mover()
+  round = turn.lines_before.round()
+  layout = story.secrets.layout
+  paint.title_bar(edit frame, day_title(game), "Replay, move {step + 1} of {story.turns.size}")
+  scene.draw(
+    edit frame,
+    turn.lines_after,
+    turn.odds_after,
+    Door.all.map(door => layout.behind(door)),
+  )
+  scene.draw_roster(edit frame, turn.lines_after, game.purses, mover)
+
+  cards = day.cards_in(story.secrets.hands[Int(mover)], round)
+  card_art.draw_hand(edit frame, "{possessive(mover)} cards in round {round + 1}", cards)
+  card_art.stamp_hand(edit frame, cards, layout)
+  draw_reasons(edit frame, story, turn)
+  paint.keys(edit frame, [("Space →", "next move"), ("←", "back"), ("Enter", "skip to who knew")])
+}
+
+fn possessive(person: Person) -> Text {
+  if person is :you { "Your" } else { "{person.title}'s" }
+}
+
+fn draw_reasons(edit frame: Frame, story: Replay, turn: Turn) {
+  verdict = story.verdict(turn)
+  paint.name(edit frame, 38, 16, turn.mover())
+  frame.put(39 + turn.mover().title.size, 16, deed(turn), bold)
+  draw_badge(edit frame, 55, 16, verdict)
+  frame.put(38, 17, wording(verdict).meaning, plain)
+  if turn.door() is some(door) {
+    frame.put(38, 19, "Own cards said", dim)
+    frame.put(55, 19, "cake at {door.letter} {story.own_odds(turn).percent(:cake, door)}%", plain)
+    frame.put(38, 20, "Others' moves", dim)
+    frame.put(55, 20, "cake at {door.letter} {turn.crowd.percent(:cake, door)}%", plain)
+  }
+
+  frame.put(38, 21, "Street learned", dim)
+  frame.put(55, 21, lesson(turn), plain)
+}
+
+pub fn draw_verdicts(edit frame: Frame, game: Week) {
+  story = replay_of(game)
+  paint.title_bar(edit frame, day_title(game), "Who knew?")
+  for at, door in Door.all {
+    prize = story.secrets.layout.behind(door)
+    frame.put(2, 2 + at, "{door.letter}: {prize.name}".upper_ascii(), Style {
+      color: paint.prize_color(prize),
+      bold: true,
+    })
+
+    frame.put(14, 2 + at, origin_story(story, door), plain)
+  }
+
+  frame.put(40, 6, "First card      Second card      Coins", dim)
+  var row = 6
+  for group in Group.all {
+    members = Person.all.filter(person => wording(story.verdict_on(person)).group == group)
+    if members.is_empty() { continue }
+    frame.put(2, row, group.heading, bold)
+    for person in members.sorted_by(member => Int(story.verdict_on(member))) {
+      row += 1
+      draw_person(edit frame, row, story, person)
+    }
+
+    row += 2
+  }
+
+  frame.put(2, 20, "Each person is judged by the move that put them where they ended up.", dim)
+  frame.put(2, 21, "✓ true card   ✗ false card   (in brackets) came after that move", dim)
+  is_last_day = game.days_settled + 1 == week.day_count
+  paint.keys(edit frame, [
+    ("Enter", if is_last_day { "final standings" } else { "next day" }),
+    ("r", "replay again"),
+  ])
+}
+
+fn draw_person(edit frame: Frame, row: Int, story: Replay, person: Person) {
+  hand = story.secrets.hands[Int(person)]
+  layout = story.secrets.layout
+  draw_badge(edit frame, 2, row, story.verdict_on(person))
+  paint.name(edit frame, 14, row, person)
+
+  var cards_seen = 2
+  if story.deciding_turn(person) is some(turn) {
+    round = turn.lines_before.round()
+    cards_seen = day.cards_in(hand, round).size
+    frame.put(19, row, "{deed(turn)}, round {round + 1}", plain)
+  } else {
+    frame.put(19, row, "never joined", plain)
+  }
+
+  for slot, card in [hand.first, hand.second] {
+    text = card_art.marked_label(card, layout)
+    if slot < cards_seen {
+      frame.put(40 + 16 * slot, row, text, card_art.style(card))
+    } else {
+      frame.put(39 + 16 * slot, row, "({text})", dim)
+    }
+  }
+
+  coins = story.ending.winnings(person, layout)
+  frame.put(74, row, paint.signed(coins).pad_start(4), paint.gain_style(coins))
+}
+
+fn origin_story(story: Replay, door: Door) -> Text {
+  origin = story.origin(door) else return "Nobody was there when it opened."
+  cause = match origin.verdict {
+    :knew => "good clue"
+    :fluke => "fluke"
+    :misled => "false clue"
+    :hunch => "hunch"
+    :followed => "read of the street"
+    :guessed => "wild guess"
+    :gave_up | :waited => panic("a line begins with a join")
+  }
+
+  whose = if origin.founder is :you { "your" } else { possessive(origin.founder) }
+  ending = if origin.followers == 0 { "" } else { ", and {origin.followers} followed" }
+  "The line began with {whose} {cause}{ending}."
+}
