@@ -1,6 +1,7 @@
 // Where the player is in the game, and what each key does there.
 import extra/tui { Key }
 import ./lines { Move, turn_count }
+import ./rules_screen { Page }
 import ./week { Week }
 
 pub type Phase =
@@ -14,12 +15,16 @@ pub data App {
   week: Week,
   phase: Phase = :queuing,
   notice: Text = "",  // Why the last key was refused.
+  help: Page? = :rules,
+  is_asking_to_quit: Bool = false,
+  has_quit: Bool = false,
 }
 
 pub fn App.new(seed: Int) -> App { App { week: Week.new(seed) } }
 
 // Whether the game is moving along by itself, and not waiting for the player.
 pub fn App.is_running(self) -> Bool {
+  if @help is not none or @is_asking_to_quit { return false }
   @phase is :opening(0..=2) or (@phase is :queuing and @week.today.is_towns_turn())
 }
 
@@ -41,11 +46,31 @@ fn App.after_move(edit self) {
 
 pub fn App.press(edit self, key: Key) {
   @notice.clear()
-  if @is_running() {
+  if @is_asking_to_quit {
+    @has_quit = key is :char('y')
+    @is_asking_to_quit = false
+  } else if key is :char('q') {
+    @is_asking_to_quit = true  // It asks, since q is right beside a and w.
+  } else if @help is some(page) {
+    @help = help_after(key, page)
+  } else if key is :char('?') {
+    @help = :rules
+  } else if @is_running() {
     if key is :char(' ') { @tick() }
-    return
+  } else {
+    @press_in_phase(key)
   }
+}
 
+fn help_after(key: Key, page: Page) -> Page? {
+  match key {
+    :enter | :escape | :char('?') => none
+    :char(' ') | :left | :right => if page is :rules { Page.town } else { Page.rules }
+    else => page
+  }
+}
+
+fn App.press_in_phase(edit self, key: Key) {
   match @phase {
     :queuing => if move_for(key) is some(move) { @try_move(move) }
     :opening(_) => if key is :enter { @phase = :replay(0) }
@@ -56,7 +81,7 @@ pub fn App.press(edit self, key: Key) {
       :left => @phase = :replay(turn_count - 1)
       else => {}
     }
-    :standings => if key is :char('n') { self = App.new(@week.seed +% 1) }
+    :standings => if key is :char('n') { (@week, @phase) = (Week.new(@week.seed +% 1), :queuing) }
   }
 }
 

@@ -5,16 +5,30 @@ import ./app { App }
 import ./paint { stage_columns, stage_rows }
 import ./play_screen
 import ./replay_screen
+import ./rules_screen
 import ./standings_screen
 
 // How long a townsperson takes over a move, and a door takes to open.
 const beat = 1200ms
 
 pub fn show(edit state: App) {
+  ui.with_size((columns, rows) => {
+    if columns >= stage_columns and rows >= stage_rows {
+      show_game(edit state, (columns - stage_columns) / 2, (rows - stage_rows) / 2)
+    } else {
+      ui.text(
+        "The street needs a window of {stage_columns} by {stage_rows}. Enlarge it, or press q to quit."
+      )
+      if ui.is_pressed(:char('q')) { ui.quit() }
+    }
+  })
+}
+
+fn show_game(edit state: App, left: Size, top: Size) {
   ui.intercept_keys(event => {
     :key(key, :plain) = event else return false
-    if key is :char('q') { ui.quit() }
     state.press(if key is :char(char) { :char(char.lower_ascii()) } else { key })
+    if state.has_quit { ui.quit() }
     true
   })
 
@@ -23,17 +37,27 @@ pub fn show(edit state: App) {
     state.tick()
   }
 
-  ui.canvas((edit frame) => {
-    frame.put_frame(
-      max(frame.columns - stage_columns, 0) / 2,
-      max(frame.rows - stage_rows, 0) / 2,
-      stage(state),
-    )
-  })
+  ui.canvas((edit frame) => frame.put_frame(left, top, stage(state)))
 }
 
 fn stage(state: App) -> Frame {
   var frame = Frame.new((stage_columns, stage_rows))
+  if state.help is some(page) {
+    rules_screen.draw(edit frame, page)
+  } else {
+    draw_phase(edit frame, state)
+  }
+
+  frame.put(63, stage_rows - 1, "? rules   q quit", paint.dim)
+  if state.is_asking_to_quit {
+    question = " Go home? The game isn't saved. Press y to quit, or any other key to stay."
+    frame.put(0, stage_rows - 1, question.pad_end(stage_columns), tui.Style { reverse: true })
+  }
+
+  frame
+}
+
+fn draw_phase(edit frame: Frame, state: App) {
   match state.phase {
     :queuing => play_screen.draw_queuing(edit frame, state.week, state.notice)
     :opening(count) => play_screen.draw_opening(edit frame, state.week, count)
@@ -41,6 +65,4 @@ fn stage(state: App) -> Frame {
     :verdicts => replay_screen.draw_verdicts(edit frame, state.week)
     :standings => standings_screen.draw(edit frame, state.week)
   }
-
-  frame
 }

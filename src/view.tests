@@ -1,4 +1,5 @@
 // A Session runs the view with no terminal.
+import random
 import ./clues
 import ./day
 import ./doors
@@ -7,7 +8,7 @@ import ./week
 type Sitting { state: App, session: ui.Session }
 
 fn Sitting.new(seed: Int) -> Sitting {
-  Sitting { state: App.new(seed), session: ui.Session.new((80, 24)) }
+  Sitting { state: App { ..App.new(seed), help: none }, session: ui.Session.new((80, 24)) }
 }
 
 // Returns the text on the screen after these keys are typed.
@@ -111,4 +112,40 @@ test "any day's replay can be stepped through, forward and back" (seed: u8, keys
   expect sitting.type_in("\x1b[C ").contains("Who knew?")
   expect sitting.type_in("\x1b[D\x1b[D").contains("move 23 of 24")
   expect sitting.type_in("\rr").contains("move 1 of 24")
+}
+
+test "the rules state the mix, and the town waits while they're read" {
+  var sitting = Sitting.new(1)
+  rules = sitting.type_in("?")
+  expect ["mix of 20", "9 true", "6 false", "5 gossip"].all(text => rules.contains(text))
+
+  sitting.session.advance(1m)
+  expect sitting.type_in(" ").contains("is stubborn")
+  expect sitting.type_in("\r").contains("Dot is thinking")
+}
+
+test "a stray q doesn't end the game, and its answer isn't a move" {
+  var sitting = Sitting.new(1)
+  expect sitting.type_in("     q").contains("Go home?")
+  expect sitting.type_in("a").contains("Your turn.") and not sitting.session.has_quit()
+  _ = sitting.type_in("qy")
+  expect sitting.session.has_quit()
+}
+
+test "the game is paused in a window that's too small" (columns: u8, rows: u8) {
+  var sitting = Sitting.new(1)
+  sitting.session.resize((Int(columns), Int(rows)))
+  _ = sitting.type_in("")
+  _ = sitting.type_in(" ")
+  expect sitting.state.week.today.turns.is_empty() == (columns < 80 or rows < 24)
+}
+
+test "mashing keys gets through a whole week" (seed: Int) {
+  var state = App.new(seed), rng = random.new(seed)
+  keys: List<tui.Key> =
+    "abchlwrnq?      ".char_list().map(char => tui.Key.char(char)) + [:enter, :left, :right]
+  while state.week.seed == seed {
+    state.press(keys[rng.below(keys.size)])
+    if rng.below(10) == 0 { _ = stage(state) }
+  }
 }

@@ -1,6 +1,6 @@
 // Types into the built program, PROGRAM, on a terminal of its own, and checks what it draws.
 //
-// Keep this to starting, a key or two and quitting. Test whole screens with a ui.Session.
+// It plays a whole week and quits. Whole screens are tested in src/view.tests.
 import exec
 import net
 import settings
@@ -29,10 +29,19 @@ fn main() {
   :started(child) = exec.start(program, options) else panic("it didn't start")
   terminal = Exec.stream(child, :input) else panic("it has no terminal")
   var screen = tui.Pane.new(80, 24, 0)
-  wait_for(terminal, edit screen, "Monday")
-  terminal.add("     ".bytes)
-  wait_for(terminal, edit screen, "Your turn")
-  terminal.add("q".bytes)
+  wait_for(terminal, edit screen, "How to play")
+  terminal.add("\r".bytes)
+  wait_for(terminal, edit screen, "Ezra is thinking")  // Dot has moved by the real clock.
+
+  // Five spaces are always enough to reach the player's turn, where more do nothing.
+  for _ in 0..6 {
+    terminal.add("     a     h     h     h        \r\r".bytes)
+    wait_for(terminal, edit screen, "Who knew?")
+    terminal.add("\r".bytes)
+  }
+
+  wait_for(terminal, edit screen, "Everything is closed")
+  terminal.add("qy".bytes)
 
   // Read to the end, since it can't end while the terminal's buffer is full.
   while tasks.limit_waits(10s, () => terminal.next()) is not none {}

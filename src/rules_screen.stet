@@ -1,0 +1,106 @@
+// How to play. The numbers come from the code that deals and pays, so they can't drift from it.
+import extra/tui { Frame, Run, Style }
+import ./clues { false_copies, gossip_copies, mix_size, true_copies }
+import ./doors { payout, tax_bill }
+import ./lines { round_count }
+import ./mind { second_card_round }
+import ./paint
+import ./people { Person, head_count }
+import ./week { day_count }
+
+pub type Page = rules | town
+
+data Section { heading: Text, text: Text }
+
+fn rules() -> List<Section> {
+  slices = List.filled_by(head_count, place => "{payout(:cake, place)}").join(", ")
+  [
+    Section {
+      heading: "The doors",
+      text: """
+        Three unmarked doors hide one of each of these, shuffled daily:
+          FREE CAKE    pays {slices} coins, by place in line
+          TAX OFFICE   costs everyone in its line {tax_bill} coins
+          NOTHING      is nothing at all
+        """,
+    },
+    Section {
+      heading: "The clues",
+      text: """
+        Everyone gets a secret card, such as "cake at B" or "tax at A",
+        and another in round {second_card_round + 1}. Each is drawn from a fresh mix of {mix_size}:
+          {3 * true_copies} true       {true_copies} of each of the 3 true signs
+          {6 * false_copies} false      {false_copies} of each of the 6 false signs
+          {gossip_copies} gossip     which says nothing
+        """,
+    },
+    Section {
+      heading: "Your turn",
+      text: """
+        Pay 1 coin to join the back of a line, or wait for free. Once in,
+        pay 1 each turn to hold your place, or else switch or leave.
+        Everyone sees you do it, and wonders what you know.
+        """,
+    },
+    Section {
+      heading: "To win",
+      text: "The doors open after {round_count} rounds. Have the most coins after {day_count} days.",
+    },
+  ]
+}
+
+fn town() -> List<Section> {
+  lucky_doors = Person.all[1..].map(person => "{person.title} {person.lucky.letter}").join(", ")
+  [
+    Section {
+      heading: "The town",
+      text: """
+        They see only their own cards and everyone's moves. None bluffs.
+          Dot    is hasty, and will join a line with no clue at all
+          Ezra   is patient, so when he joins early he has a reason
+          Flo    is fickle, and gives up a place lightly
+          Gus    is stubborn, and holds on when he shouldn't
+          Ivy    is tax-shy, and keeps clear of any risk of it
+        In a tie they pick a lucky door: {lucky_doors}.
+        """,
+    },
+    Section {
+      heading: "The odds",
+      text: """
+        Street odds are what someone with no cards could work out from
+        the moves, yours included. The street takes you to be sensible,
+        so you can fool it. Your edge is what your cards add to it.
+        """,
+    },
+    Section {
+      heading: "The catch",
+      text: """
+        A move that would have been made with any clue is no evidence.
+        A long line may be five good clues, or one bad guess and four
+        people who thought that somebody must know something.
+        """,
+    },
+  ]
+}
+
+pub fn draw(edit frame: Frame, page: Page) {
+  (title, sections, other) = match page {
+    :rules => ("How to play", rules(), "how to read the town")
+    :town => ("How to read the town", town(), "how to play")
+  }
+
+  paint.title_bar(edit frame, "", title)
+
+  var row = 3
+  for section in sections {
+    frame.put(2, row, section.heading, Style { color: :yellow, bold: true })
+    for line in section.text.lines() {
+      frame.put(13, row, line, paint.plain)
+      row += 1
+    }
+
+    row += 1
+  }
+
+  paint.keys(edit frame, [("Enter", "play"), ("Space", other)])
+}
