@@ -2,7 +2,7 @@
 //
 // A move is judged by what the mover had to go on at the time, and not by their temperament, so the
 // player is judged in the same way as everyone else.
-import ./clues { Hand }
+import ./clues { Card, Hand }
 import ./day { Secrets, Turn }
 import ./doors { Door, Layout }
 import ./lines { Lines }
@@ -12,10 +12,10 @@ import ./people { Person }
 
 pub type Verdict =
   | knew      // Their own cards pointed that way, rightly.
-  | fluke     // Their cards were false, and pointed the right way by chance.
+  | fluke     // False cards pointed the right way by chance.
   | misled    // Their own cards pointed that way, wrongly.
   | hunch     // Their cards narrowed it down, but not to one door.
-  | followed  // Their cards didn't point that way, and other people's moves did.
+  | followed  // Other people's moves pointed that way, more than their own cards did.
   | guessed   // Nothing pointed to the line that they chose.
   | gave_up   // Nothing pointed against the line that they left.
   | waited
@@ -24,9 +24,9 @@ fn is_likelier(one: Odds, other: Odds, door: Door) -> Bool {
   one.weight(:cake, door) * other.total() > other.weight(:cake, door) * one.total()
 }
 
-fn judge_cards(is_right: Bool, hand: Hand, layout: Layout) -> Verdict {
-  if not is_right { return :misled }
-  if hand.first.is_true(layout) or hand.second.is_true(layout) { :knew } else { :fluke }
+// Whether this card is true, and by itself says that there's no cake behind this door.
+fn truly_warns(card: Card, door: Door, layout: Layout) -> Bool {
+  card.is_true(layout) and card is :sign(prize, named) and (prize == :cake) != (named == door)
 }
 
 fn judge_queuing(door: Door, hand: Hand, crowd: Odds, layout: Layout) -> Verdict {
@@ -38,7 +38,8 @@ fn judge_queuing(door: Door, hand: Hand, crowd: Odds, layout: Layout) -> Verdict
 
   own = Odds.from_hands([hand])
   if Door.all.all(other => other == door or own.weight(:cake, door) > own.weight(:cake, other)) {
-    return judge_cards(layout.behind(door) is :cake, hand, layout)
+    if layout.behind(door) is not :cake { return :misled }
+    return if hand.first.is_true(layout) or hand.second.is_true(layout) { :knew } else { :fluke }
   }
 
   if is_likelier(crowd, odds.even, door) and is_likelier(crowd, own, door) { return :followed }
@@ -53,7 +54,9 @@ fn judge_leaving(door: Door, hand: Hand, crowd: Odds, layout: Layout) -> Verdict
   claim if result is :followed { 3 * crowd.weight(:cake, door) < crowd.total() }
 
   if is_likelier(odds.even, Odds.from_hands([hand]), door) {
-    return judge_cards(layout.behind(door) is not :cake, hand, layout)
+    if layout.behind(door) is :cake { return :misled }
+    was_warned = truly_warns(hand.first, door, layout) or truly_warns(hand.second, door, layout)
+    return if was_warned { :knew } else { :fluke }
   }
 
   if is_likelier(odds.even, crowd, door) { :followed } else { :gave_up }

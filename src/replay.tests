@@ -1,4 +1,3 @@
-import ./clues { Card }
 import ./lines { Move }
 import ./playing
 
@@ -26,6 +25,11 @@ test "leaving a line is judged too" {
   expect judge_leaving(:a, holding(:sign(:tax, :a)), odds.even, layout) == :misled
   expect judge_leaving(:b, holding(:gossip), toward_a, layout) == :followed
   expect judge_leaving(:a, holding(:gossip), toward_a, layout) == :gave_up
+}
+
+test "a true card about another door doesn't make a lucky exit knowledge" {
+  hand = holding(:sign(:tax, :b), :sign(:tax, :c))
+  expect judge_leaving(:c, hand, odds.even, :cake_tax_nothing) == :fluke
 }
 
 test "nobody is called misled unless they held a false card" {
