@@ -110,8 +110,8 @@ pub fn deed(turn: Turn) -> Text {
 
 // What the street learned from a move. For a wait, it names the door whose odds moved most.
 pub fn lesson(turn: Turn) -> Text {
-  if turn.fit is :every_hand { return "nothing: any clue would" }
-  if turn.fit is :no_hand { return "nothing: just a whim" }
+  if turn.fit is :every_hand { return "no evidence: any clue fits" }
+  if turn.fit is :no_hand { return "no evidence: just a whim" }
 
   door = turn.door()
     else Door.all.max_by(each_door => shift(turn, each_door).abs())

@@ -78,17 +78,17 @@ fn draw_reasons(edit frame: Frame, story: Replay, turn: Turn) {
   verdict = story.verdict(turn)
   paint.name(edit frame, 38, 16, turn.mover())
   frame.put(39 + turn.mover().title.size, 16, deed(turn), bold)
-  draw_badge(edit frame, 55, 16, verdict)
+  draw_badge(edit frame, 68, 16, verdict)
   frame.put(38, 17, wording(verdict).meaning, plain)
   if turn.door() is some(door) {
     frame.put(38, 19, "Own cards said", dim)
-    frame.put(55, 19, "cake at {door.letter} {story.own_odds(turn).percent(:cake, door)}%", plain)
+    frame.put(54, 19, "cake at {door.letter} {story.own_odds(turn).percent(:cake, door)}%", plain)
     frame.put(38, 20, "Others' moves", dim)
-    frame.put(55, 20, "cake at {door.letter} {turn.crowd.percent(:cake, door)}%", plain)
+    frame.put(54, 20, "cake at {door.letter} {turn.crowd.percent(:cake, door)}%", plain)
   }
 
   frame.put(38, 21, "Street learned", dim)
-  frame.put(55, 21, lesson(turn), plain)
+  frame.put(54, 21, lesson(turn), plain)
 }
 
 pub fn draw_verdicts(edit frame: Frame, game: Week) {

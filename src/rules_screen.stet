@@ -60,8 +60,8 @@ fn town() -> List<Section> {
           Ezra   is patient, so when he joins early he has a reason
           Flo    is fickle, and gives up a place lightly
           Gus    is stubborn, and holds on when he shouldn't
-          Ivy    is tax-shy, and keeps clear of any risk of it
-        In a tie they pick a lucky door: {lucky_doors}.
+          Ivy    is tax-shy, and hates even a small risk of it
+        Ties go to a lucky door: {lucky_doors}.
         """,
     },
     Section {

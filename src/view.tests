@@ -57,13 +57,19 @@ test "each key makes its move, and the log says so" {
   expect sitting.type_in("   ").contains("With 3 in fees, that's -3 today.")
 }
 
+test "the log says when a move is no evidence" {
+  var sitting = Sitting.new(5)
+  expect sitting.play_day("wbhh").contains("Ivy  held at B  no evidence: any clue fits")
+  expect sitting.type_in("\r\r\x1b[D").contains("Street learned  no evidence: any clue fits")
+}
+
 test "the screen shows nothing of the doors, or of a card that hasn't come" (
   secrets: day.Secrets,
   layout: doors.Layout,
   second: clues.Card,
 ) {
   var changed = day.Secrets { ..secrets, layout }, one = Sitting.new(1), other = Sitting.new(1)
-  changed.hands[0].second = second
+  for edit hand in changed.hands { hand.second = second }
   one.state.week.today = day.Day.new(secrets, :dot)
   other.state.week.today = day.Day.new(changed, :dot)
   for key in "     a     ".chars { expect one.type_in("{key}") == other.type_in("{key}") }
