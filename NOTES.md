@@ -12,3 +12,13 @@
 4. **Nobody jumps the queue.** A newcomer goes to the back, and a place that I pay to hold never gets worse.
 5. **The money is right.** I pay only for joining and holding, an earlier place never pays less than a later one, and I never run out of coins.
 6. **The replay is fair.** It says that someone knew only if they held a true clue, and followed only if other people's moves pointed that way.
+
+## Other rules that a player would notice
+- Everyone starts with 60 coins, which covers the worst possible week. Equal purses share a rank, and can share the win.
+- The order of turns is fixed within a day and shifts by one each day. The player is last on Monday and first on Saturday.
+- A townsperson takes the move with the best average result if they then stayed put, adjusted by their public temperament. They never bluff or roll dice.
+- Waiting and holding are read as evidence, like any other move. "Any clue" means any hand that the mover's earlier moves still leave possible.
+- The replay credits a join or a hold to the mover's cards if they favor that door over both others, even if the crowd agreed. Otherwise it's "followed" if the others' moves made cake there likelier than both chance and the cards did.
+- A person's verdict for the day is that of their last join or leave, by the cards that they had then.
+- The game pauses while the rules or the question about quitting are up, or the window is under 80 by 24.
+- Nothing is saved. A new week, by n at the standings, uses the next seed.
