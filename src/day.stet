@@ -1,5 +1,4 @@
 // One day's play. The doors and the hands are private to this module until the last move is made.
-import arrays
 import random { Rng }
 import ./clues { Card, Hand }
 import ./doors { Door, Layout }
@@ -13,7 +12,9 @@ pub data Secrets { layout: Layout, hands: [Hand; head_count] }
 
 pub fn Secrets.deal(edit rng: Rng) -> Secrets {
   layout = Layout.all[rng.below(Layout.all.size)]
-  Secrets { layout, hands: arrays.map(Person.all, _ => clues.deal(layout, edit rng)) }
+  var hands = [Hand { first: :gossip, second: :gossip }; head_count]
+  for edit hand in hands { hand = clues.deal(layout, edit rng) }
+  Secrets { layout, hands }
 }
 
 // The public record of a move. `crowd` is what the others' moves had suggested to the mover.

@@ -2,14 +2,14 @@
 //
 // A townsperson's move follows from their hand and what's public. So to read a move, try it against
 // each hand that they could hold, and keep the hands that would have made it.
-import arrays
 import ./clues { Hand }
 import ./lines { Lines, Move }
 import ./mind
 import ./odds { Odds }
 import ./people { Person, head_count }
 
-pub type Street { pub readonly lines: Lines, possible: [List<Hand>; head_count] }
+pub type Street { pub readonly lines: Lines, possible: List<List<Hand>> }
+  claim @possible.size == head_count
   // No run of moves, however odd, leaves the town without an explanation.
   claim every hands in @possible { hands.size > 0 }
 
@@ -17,7 +17,7 @@ pub type Street { pub readonly lines: Lines, possible: [List<Hand>; head_count] 
 pub type Fit = every_hand | some_hands | no_hand
 
 pub fn Street.new(opener: Person) -> Street {
-  Street { lines: Lines.new(opener), possible: arrays.map(Person.all, _ => clues.all_hands) }
+  Street { lines: Lines.new(opener), possible: List.filled_by(head_count, _ => clues.all_hands) }
 }
 
 fn Street.evidence_from(self, person: Person) -> Odds { Odds.from_hands(@possible[Int(person)]) }
