@@ -43,7 +43,7 @@ The *street odds* beside each door are what someone with no cards could work out
 - A townsperson's move depends only on their own hand and what's public, and not on a second card before it's dealt. A day's `revealed` gives out the doors and hands only after the last move.
 - A move that the mover would have made with any hand that they could still hold changes nobody's odds. A hand that would have made the move is never ruled out.
 - A newcomer goes to the back, nobody who stays in a line is pushed back, and no place is shared.
-- A move costs its mover one coin if it leaves them in a line, and costs nobody else anything. An earlier place never pays less. Each purse changes by just that day's winnings, and can never fall below zero.
+- A move costs its mover one coin if they end it in a line, and is otherwise free. It costs nobody else anything. An earlier place never pays less. Each purse changes by just that day's winnings, and can never fall below zero.
 - The rule that judges a move says "knew" only for a hand with a true card and a move that was right, and "followed" only if the crowd's odds pointed that way. Giving it the right hand and odds is only tested.
 
 These cover calls that return. That a move is legal, and that the odds' arithmetic doesn't overflow, are checked at run time.
