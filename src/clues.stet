@@ -58,6 +58,12 @@ pub const all_hands: List<Hand> =
 
 // Each card is drawn from a full mix, so given the doors, one card says nothing about another.
 pub fn deal(layout: Layout, edit rng: Rng) -> Hand {
+  // Each card is picked by a roll over the whole mix for these doors.
+  claim Rng.below.calls.size == 2
+  claim before Rng.below(_, sides) { sides == 20 }
+  claim any Rng.below(_, _) returned roll { result.first == card_at(layout, roll) }
+  claim last Rng.below(_, _) returned roll and result.second == card_at(layout, roll)
+
   first = card_at(layout, rng.below(mix_size))
   second = card_at(layout, rng.below(mix_size))
   Hand { first, second }

@@ -1,10 +1,4 @@
-// The mix as README.md states it.
-fn stated_copies(card: Card, layout: Layout) -> Int {
-  match card {
-    :gossip => 5
-    :sign(prize, door) => if layout.behind(door) == prize { 3 } else { 1 }
-  }
-}
+import ./model { stated_copies }
 
 test "the mix for each layout is exactly the stated one" {
   layout = each(Layout.all)

@@ -11,6 +11,16 @@ import ./street { Fit, Street }
 pub data Secrets { layout: Layout, hands: [Hand; head_count] }
 
 pub fn Secrets.deal(edit rng: Rng) -> Secrets {
+  // The doors are picked by a roll over all six layouts.
+  claim any Rng.below(_, sides) returned roll { sides == 6 and roll == Int(result.layout) }
+
+  // Every hand is dealt from the mix for those doors.
+  claim clues.deal.calls.size == 6
+  claim every clues.deal(mix_for, _) returned _ { mix_for == result.layout }
+  claim every seat in 0..6 {
+    any clues.deal(_, _) returned hand { hand == result.hands[seat] }
+  }
+
   layout = Layout.all[rng.below(Layout.all.size)]
   var hands = [Hand { first: :gossip, second: :gossip }; head_count]
   for edit hand in hands { hand = clues.deal(layout, edit rng) }

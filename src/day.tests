@@ -1,5 +1,50 @@
 import ./doors { Door }
+import ./model { stated_copies }
 import ./playing
+
+fn many_deals(count: Size) -> List<Secrets> {
+  var rng = random.new(1), deals = List<Secrets>()
+  for _ in 0..count { deals.push(Secrets.deal(edit rng)) }
+  deals
+}
+
+// The table's twelve cards, counting each person's first and then their second.
+fn Secrets.card(self, slot: Int) -> Card {
+  if slot % 2 == 0 { @hands[slot / 2].first } else { @hands[slot / 2].second }
+}
+
+// Whether a count is within about four standard deviations of what's expected.
+fn is_near(count: Int, expected: Int) -> Bool { (count - expected).abs() <= 4 * expected.isqrt() }
+
+test "all six layouts are dealt equally often" {
+  deals = many_deals(24_000)
+  for layout in Layout.all {
+    expect is_near(deals.count(deal => deal.layout == layout), 4000)
+  }
+}
+
+test "every seat's cards come from the mix for the true doors" {
+  deals = many_deals(24_000)
+  for layout in Layout.all {
+    matching = deals.filter(deal => deal.layout == layout)
+    for slot in 0..12 {
+      for card in clues.all_cards {
+        expected = matching.size * stated_copies(card, layout) / 20
+        expect is_near(matching.count(deal => deal.card(slot) == card), expected)
+      }
+    }
+  }
+}
+
+test "two cards on the table match no more or less often than chance has it" {
+  deals = many_deals(24_000)
+  expected = deals.size * (3 * 3 * 3 + 6 * 1 * 1 + 5 * 5) / (20 * 20)
+  for one in 0..12 {
+    for other in 0..one {
+      expect is_near(deals.count(deal => deal.card(one) == deal.card(other)), expected)
+    }
+  }
+}
 
 test "whatever the player does, no townsperson's move is taken for a whim" (
   secrets: Secrets,
