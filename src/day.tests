@@ -1,5 +1,5 @@
 import ./doors { Door }
-import ./model { stated_copies }
+import ./model { Town, reduced, stated_copies }
 import ./playing
 
 fn many_deals(count: Size) -> List<Secrets> {
@@ -87,4 +87,66 @@ test "the street is right as often as it thinks, and some crowds are still wrong
 
   expect (right - expected_percent / 100).abs() <= 33  // Three standard deviations.
   expect 60 <= wrong_crowds <= 200
+}
+
+// The player may act on their cards, act as if they held others, or pick any legal move.
+type Ploy = honest | bluff(Hand) | whim(u8)
+
+// Plays a day in both the game and the model, and compares them after every move.
+fn play_beside_model(secrets: Secrets, opener: Person, ploys: [Ploy]) -> List<Turn> {
+  var today = Day.new(secrets, opener), town = Town.new(opener)
+  for _ in 0..24 {
+    mover = town.mover()
+    move = match if mover is :you { ploys[town.round() - 1] } else { Ploy.honest } {
+      :honest => town.choice(secrets.hands[Int(mover)])
+      :bluff(hand) => town.choice(hand)
+      :whim(pick) => town.options()[Int(pick) % town.options().size]
+    }
+
+    if mover is :you { today.play_yours(move) } else { today.play_townsperson() }
+
+    turn = today.turns.last() else panic("the move wasn't recorded")
+    expect turn.mover() == mover and turn.move == move
+    expect reduced(turn.crowd.weights) == town.weights(ignored: mover)
+    expect reduced(turn.odds_before.weights) == town.weights()
+    expect turn.fit == town.play(move)
+    expect reduced(turn.odds_after.weights) == town.weights()
+    expect reduced(today.street.odds().weights) == town.weights()
+    expect Person.all.all(person => turn.lines_after.door_of(person) == town.door_of(person))
+  }
+
+  expect today.is_over()
+  for person in Person.all {
+    expect today.street.lines.winnings(person, secrets.layout)
+      == town.winnings(person, secrets.layout)
+  }
+
+  today.turns
+}
+
+test "a day's moves, odds and winnings are the model's" (
+  secrets: Secrets,
+  opener: Person,
+  ploys: [Ploy; 4],
+) {
+  _ = play_beside_model(secrets, opener, ploys)
+}
+
+test "the model agrees on dealt days too, which have plenty of bluffs and whims" {
+  set_time_limit(120s)
+  var rng = random.new(2), fits = List<Fit>()
+  for number in 0..120 {
+    secrets = Secrets.deal(edit rng)
+    var ploys = List<Ploy>()
+    for _ in 0..4 {
+      pretended = clues.all_hands[rng.below(100)]
+      choices: List<Ploy> = [:honest, :bluff(pretended), :whim(u8(rng.below(4)))]
+      ploys.push(choices[rng.below(3)])
+    }
+
+    turns = play_beside_model(secrets, Person.all[number % 6], ploys)
+    fits.append(turns.filter(turn => turn.mover() is :you).map(turn => turn.fit))
+  }
+
+  for fit in Fit.all { expect fits.count(other => other == fit) >= 50 }
 }

@@ -1,13 +1,156 @@
 // The rules as README.md and NOTES.md state them, for tests to compare the game with.
 //
-// It takes only types from the game. If it called the game's functions or read its numbers, a slip
-// there would be here too.
-import ./clues { Card }
-import ./doors { Layout }
+// It takes only types and the table of layouts from the game. If it called the game's reasoning or
+// read its numbers, a slip there would be here too.
+import ./clues { Card, Hand }
+import ./doors { Door, Layout, Prize }
+import ./lines { Move }
+import ./people { Person }
+import ./street { Fit }
 
 pub fn stated_copies(card: Card, layout: Layout) -> Int {
   match card {
     :gossip => 5
     :sign(prize, door) => if layout.behind(door) == prize { 3 } else { 1 }
   }
+}
+
+fn every_hand() -> List<Hand> {
+  signs = Prize.all.flat_map(prize => Door.all.map(door => Card.sign(prize, door)))
+  cards = signs + [Card.gossip]
+  cards.flat_map(first => cards.map(second => Hand { first, second }))
+}
+
+// Rounds count from 1 here, as they do on the screen.
+pub fn cards_by(round: Int, hand: Hand) -> List<Card> {
+  if round < 3 { [hand.first] } else { [hand.first, hand.second] }
+}
+
+// In how many ways these cards can be drawn from this layout's mix.
+pub fn ways_to_draw(cards: [Card], layout: Layout) -> Int {
+  var ways = 1
+  for card in cards { ways *= stated_copies(card, layout) }
+  ways
+}
+
+// Odds in their lowest terms, since only their ratios matter.
+pub fn reduced(weights: [Int]) -> List<Int> {
+  var divisor = 0
+  for weight in weights { divisor = divisor.gcd(weight) }
+  weights.map(weight => weight / divisor)
+}
+
+fn coins(prize: Prize, place: Int) -> Int {
+  match prize {
+    :cake => [16, 12, 9, 6, 4, 2][place]
+    :tax => -6
+    :nothing => 0
+  }
+}
+
+// A person's patience, loyalty and dread, and the doors in the order that they break ties.
+table tastes(person: Person) -> (Int, Int, Int, [Door; 3]) {
+  :you  => (2, 0, 0, [:a, :b, :c])
+  :dot  => (-4, 0, 0, [:b, :c, :a])
+  :ezra => (7, 0, 0, [:c, :a, :b])
+  :flo  => (0, -10, 0, [:a, :b, :c])
+  :gus  => (2, 25, 0, [:b, :c, :a])
+  :ivy  => (2, 0, 50, [:c, :a, :b])
+}
+
+// A day as an onlooker sees it. `suspects` has the hands that explain each person's moves so far.
+pub type Town {
+  opener: Person,
+  turn: Int = 0,
+  queues: List<List<Person>> = [[], [], []],
+  paid: [Int; 6] = [0; 6],
+  suspects: List<List<Hand>>,
+}
+
+pub fn Town.new(opener: Person) -> Town { Town { opener, suspects: List.filled(6, every_hand()) } }
+
+pub fn Town.mover(self) -> Person { Person.all[(Int(@opener) + @turn) % 6] }
+
+pub fn Town.round(self) -> Int { 1 + @turn / 6 }
+
+pub fn Town.door_of(self, person: Person) -> Door? {
+  Door.all.first_where(door => @queues[Int(door)].has(person))
+}
+
+// Bayes' rule, for the moves of everyone but `ignored`.
+pub fn Town.weights(self, ignored: Person? = none) -> List<Int> {
+  reduced(Layout.all.map(layout => {
+    var weight = 1
+    for person in Person.all {
+      if some(person) == ignored { continue }
+      weight *= @suspects[Int(person)].sum(hand => ways_to_draw([hand.first, hand.second], layout))
+    }
+
+    weight
+  }))
+}
+
+// The mover's legal moves, in the order that they break ties.
+pub fn Town.options(self) -> List<Move> {
+  current = @door_of(@mover())
+  stays: List<Move> = if current is none { [:wait] } else { [:hold, :leave] }
+  stays + tastes(@mover()).3.filter(door => some(door) != current).map(door => Move.join(door))
+}
+
+// How the mover would feel, in tenths of a coin, if they then stayed put and this were the layout.
+fn Town.feeling(self, move: Move, layout: Layout) -> Int {
+  (patience, loyalty, dread, _) = tastes(@mover())
+  rounds_to_come = 4 - @round()
+  door = match move {
+    :join(joined) => joined
+    :hold => @door_of(@mover()) else panic("only someone in a line can hold")
+    :leave | :wait => return patience * rounds_to_come
+  }
+
+  queue = @queues[Int(door)]
+  prize = layout.behind(door)
+  var feeling = 10 * (coins(prize, queue.find(@mover()) else queue.size) - 1 - rounds_to_come)
+  if prize is :tax { feeling -= dread }
+  if move is :hold { feeling += loyalty }
+  feeling
+}
+
+fn Town.best_move(self, hand: Hand, crowd: [Int]) -> Move {
+  cards = cards_by(@round(), hand)
+  belief = Layout.all.map(layout => crowd[Int(layout)] * ways_to_draw(cards, layout))
+  @options().min_by(move => -Layout.all.sum(layout => belief[Int(layout)] * @feeling(move, layout)))
+    else panic("there's always a move")
+}
+
+pub fn Town.choice(self, hand: Hand) -> Move { @best_move(hand, @weights(ignored: @mover())) }
+
+pub fn Town.play(edit self, move: Move) -> Fit {
+  mover = @mover()
+  crowd = @weights(ignored: mover)
+  fits = @suspects[Int(mover)].map(hand => @best_move(hand, crowd) == move)
+  if fits.has(true) {
+    @suspects[Int(mover)] = @suspects[Int(mover)].filter(hand => @best_move(hand, crowd) == move)
+  }
+
+  if move is not :hold {
+    for edit queue in @queues { queue.retain(person => person != mover) }
+  }
+
+  if move is :join(door) { @queues[Int(door)].push(mover) }
+  if move is :join(_) | :hold { @paid[Int(mover)] += 1 }
+  @turn += 1
+
+  if not fits.has(false) { :every_hand } else if fits.has(true) { :some_hands } else { :no_hand }
+}
+
+pub fn Town.winnings(self, person: Person, layout: Layout) -> Int {
+  prizes = Door.all.sum(door => {
+    if @queues[Int(door)].find(person) is some(place) {
+      coins(layout.behind(door), place)
+    } else {
+      0
+    }
+  })
+
+  prizes - @paid[Int(person)]
 }
