@@ -30,6 +30,11 @@ pub fn Card.is_true(self, layout: Layout) -> Bool {
 
 // The dealer and the townspeople's reasoning both use this, so they can't disagree about the mix.
 pub fn Card.copies(self, layout: Layout) -> Int {
+  claim result == match self {
+    :sign(prize, door) => if layout.behind(door) == prize { 3 } else { 1 }
+    :gossip => 5
+  }
+
   if self is :gossip {
     gossip_copies
   } else if @is_true(layout) {

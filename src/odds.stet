@@ -8,8 +8,15 @@ pub data Odds { weights: [Int; 6] }
 
 pub const even = Odds { weights: [1; 6] }
 
+// How many of the 400 ways to draw two cards from this layout's mix give one of these hands.
+pub spec fn ways_to_deal(hands: [Hand], layout: Layout) -> Int {
+  hands.sum(hand => hand.first.copies(layout) * hand.second.copies(layout))
+}
+
 // The odds given only that someone was dealt one of these hands.
 pub fn Odds.from_hands(hands: [Hand]) -> Odds {
+  claim every layout: Layout { result.weights[Int(layout)] == ways_to_deal(hands, layout) }
+
   var weights = [0; 6]
   for at, layout in Layout.all {
     weights[at] = hands.sum(hand => hand.first.copies(layout) * hand.second.copies(layout))
@@ -20,6 +27,8 @@ pub fn Odds.from_hands(hands: [Hand]) -> Odds {
 
 // Combines evidence about different people's hands, which are dealt independently.
 pub fn Odds.times(self, other: Odds) -> Odds {
+  claim every at in 0..6 { result.weights[at] == @weights[at] * other.weights[at] }
+
   var weights = @weights
   for at in 0..weights.size { weights[at] *= other.weights[at] }
   Odds { weights }

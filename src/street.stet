@@ -3,6 +3,7 @@
 // A townsperson's move follows from their hand and what's public. So to read a move, try it against
 // each hand that they could hold, and keep the hands that would have made it.
 import ./clues { Hand }
+import ./doors { Layout }
 import ./lines { Lines, Move }
 import ./mind
 import ./odds { Odds }
@@ -17,16 +18,36 @@ pub type Street { pub readonly lines: Lines, possible: List<List<Hand>> }
 pub type Fit = every_hand | some_hands | no_hand
 
 pub fn Street.new(opener: Person) -> Street {
+  claim every hands in result.possible { hands == clues.all_hands }
+
   Street { lines: Lines.new(opener), possible: List.filled_by(head_count, _ => clues.all_hands) }
 }
 
 fn Street.evidence_from(self, person: Person) -> Odds { Odds.from_hands(@possible[Int(person)]) }
 
+// The hands that the mover could still be holding.
+spec fn Street.suspects(self) -> [Hand] { @possible[Int(@lines.mover())] }
+
+// Bayes' rule: the ways to deal the first `seats` people, but for `ignored`, a hand that they could
+// still be holding.
+spec fn Street.ways(self, layout: Layout, ignored: Person?, seats: Int) -> Int {
+  if seats <= 0 or seats > head_count { return 1 }
+  earlier = @ways(layout, ignored, seats - 1)
+  if some(Person.all[seats - 1]) == ignored { return earlier }
+  earlier * odds.ways_to_deal(@possible[seats - 1], layout)
+}
+
 // What everyone else's moves suggest. A person's own moves are left out, or they'd count their own
 // cards twice.
 pub fn Street.crowd_for(self, person: Person) -> Odds {
+  claim every layout: Layout {
+    result.weights[Int(layout)] == @ways(layout, person, head_count)
+  }
+
   var crowd = odds.even
-  for other in Person.all {
+  for seat, other in Person.all {
+    invariant every layout: Layout { crowd.weights[Int(layout)] == @ways(layout, person, seat) }
+
     if other != person { crowd = crowd.times(@evidence_from(other)) }
   }
 
@@ -34,7 +55,13 @@ pub fn Street.crowd_for(self, person: Person) -> Odds {
 }
 
 // What all the moves suggest to someone with no cards.
-pub fn Street.odds(self) -> Odds { @crowd_for(:you).times(@evidence_from(:you)) }
+pub fn Street.odds(self) -> Odds {
+  claim every layout: Layout {
+    result.weights[Int(layout)] == @ways(layout, none, head_count)
+  }
+
+  @crowd_for(:you).times(@evidence_from(:you))
+}
 
 // The move that a townsperson would make now with this hand.
 pub fn Street.choice(self, hand: Hand) -> Move {
@@ -50,22 +77,33 @@ pub fn Street.play(edit self, move: Move) -> Fit {
 
   claim @lines.turn == old @lines.turn + 1
 
-  // A move that would have been made with any hand is no evidence.
-  claim if every hand in (old @possible)[Int((old @lines).mover())] {
-    (old self).choice(hand) == move
-  } {
-    result is :every_hand
-  }
-
+  // A move that would have been made with any hand is no evidence, and nor is a whim.
+  claim (result is :every_hand)
+    == every hand in (old self).suspects() { (old self).choice(hand) == move }
+  claim (result is :no_hand)
+    == every hand in (old self).suspects() { (old self).choice(hand) != move }
   claim if result is not :some_hands {
     @odds() == (old self).odds()
       and every person: Person { @crowd_for(person) == (old self).crowd_for(person) }
   }
 
   // A hand that would have made the move is never ruled out.
-  claim every hand in (old @possible)[Int((old @lines).mover())] {
+  claim every hand in (old self).suspects() {
     if (old self).choice(hand) == move { @possible[Int((old @lines).mover())].has(hand) }
   }
+
+  // Any other move rules out just the hands that wouldn't have made it, and none of anyone else's.
+  claim every person: Person {
+    if person == (old @lines).mover() and result is :some_hands {
+      @possible[Int(person)]
+        == (old self).suspects().filter(hand => (old self).choice(hand) == move)
+    } else {
+      @possible[Int(person)] == (old @possible)[Int(person)]
+    }
+  }
+
+  // Nobody can follow themselves.
+  claim @crowd_for((old @lines).mover()) == (old self).crowd_for((old @lines).mover())
 
   mover = @lines.mover()
   crowd = @crowd_for(mover)
