@@ -73,14 +73,33 @@ pub fn Day.revealed(self) -> Secrets? {
   if @is_over() { @secrets } else { none }
 }
 
+// Whether this is the `earlier` day with one more move, truly recorded.
+spec fn Day.records(self, earlier: Day, move: Move) -> Bool {
+  @secrets == earlier.secrets
+    and @turns.size == earlier.turns.size + 1
+    and identical(@turns[..earlier.turns.size], earlier.turns[..])
+    and @turns.last() is some(turn)
+    and turn.move == move
+    and identical(turn.lines_before, earlier.street.lines)
+    and identical(turn.lines_after, @street.lines)
+    and earlier.street.is_crowd_for(turn.crowd, earlier.street.lines.mover())
+}
+
 pub fn Day.play_yours(edit self, move: Move) {
   require @is_your_turn() and @street.lines.allows(move)
+
+  claim @records(old self, move)
 
   @play(move)
 }
 
 pub fn Day.play_townsperson(edit self) {
   require @is_towns_turn()
+
+  claim @records(
+    old self,
+    (old @street).choice((old @secrets).hands[Int((old @street).lines.mover())]),
+  )
 
   @play(@towns_move())
 }
@@ -98,6 +117,8 @@ pub proof fn nobody_peeks(one: Day, other: Day) {
 }
 
 fn Day.play(edit self, move: Move) {
+  claim @records(old self, move)
+
   lines_before = @street.lines
   odds_before = @street.odds()
   crowd = @street.crowd_for(lines_before.mover())

@@ -66,6 +66,11 @@ fn judge_leaving(door: Door, hand: Hand, crowd: Odds, layout: Layout) -> Verdict
 pub data Replay { turns: List<Turn>, ending: Lines, secrets: Secrets }
 
 pub fn Replay.of(today: day.Day) -> Replay? {
+  claim result?.secrets == today.revealed()
+  claim if result is some(story) {
+    identical(story.turns, today.turns) and identical(story.ending, today.street.lines)
+  }
+
   secrets = try today.revealed()
   Replay { turns: today.turns, ending: today.street.lines, secrets }
 }
@@ -77,7 +82,35 @@ fn Replay.hand_on(self, turn: Turn) -> Hand {
 // What the mover's own cards suggested.
 pub fn Replay.own_odds(self, turn: Turn) -> Odds { Odds.from_hands([@hand_on(turn)]) }
 
+// Whether the mover had a true card by then. The second comes after 12 moves.
+spec fn Replay.held_true_card(self, turn: Turn) -> Bool {
+  hand = @secrets.hands[Int(turn.mover())]
+  hand.first.is_true(@secrets.layout)
+    or (turn.lines_before.turn >= 12 and hand.second.is_true(@secrets.layout))
+}
+
+// Whether the move was toward the cake, or out of a line that had none.
+spec fn Replay.was_right(self, turn: Turn) -> Bool {
+  turn.door() is some(door) and (@secrets.layout.behind(door) is :cake) != (turn.move is :leave)
+}
+
+// Whether the others' moves had put cake there above one in three, or for a leaver, below it.
+spec fn went_with_crowd(turn: Turn) -> Bool {
+  door = turn.door() else return false
+  cake = Layout.all.sum(layout => if layout.behind(door) is :cake {
+    turn.crowd.weights[Int(layout)]
+  } else {
+    0
+  })
+
+  total = turn.crowd.weights.sum()
+  if turn.move is :leave { 3 * cake < total } else { 3 * cake > total }
+}
+
 pub fn Replay.verdict(self, turn: Turn) -> Verdict {
+  claim if result is :knew { @held_true_card(turn) and @was_right(turn) }
+  claim if result is :followed { went_with_crowd(turn) }
+
   door = turn.door() else return :waited
   if turn.move is :leave {
     judge_leaving(door, @hand_on(turn), turn.crowd, @secrets.layout)
@@ -92,6 +125,16 @@ pub fn Replay.deciding_turn(self, person: Person) -> Turn? {
 }
 
 pub fn Replay.verdict_on(self, person: Person) -> Verdict {
+  claim if result is :knew {
+    any turn in @turns {
+      turn.mover() == person and @held_true_card(turn) and @was_right(turn)
+    }
+  }
+
+  claim if result is :followed {
+    any turn in @turns { turn.mover() == person and went_with_crowd(turn) }
+  }
+
   if @deciding_turn(person) is some(turn) { @verdict(turn) } else { :waited }
 }
 

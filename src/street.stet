@@ -37,12 +37,17 @@ spec fn Street.ways(self, layout: Layout, ignored: Person?, seats: Int) -> Int {
   earlier * odds.ways_to_deal(@possible[seats - 1], layout)
 }
 
+// Whether these odds count everyone's moves but this person's.
+pub spec fn Street.is_crowd_for(self, crowd: Odds, person: Person) -> Bool {
+  every layout: Layout {
+    crowd.weights[Int(layout)] == @ways(layout, person, head_count)
+  }
+}
+
 // What everyone else's moves suggest. A person's own moves are left out, or they'd count their own
 // cards twice.
 pub fn Street.crowd_for(self, person: Person) -> Odds {
-  claim every layout: Layout {
-    result.weights[Int(layout)] == @ways(layout, person, head_count)
-  }
+  claim @is_crowd_for(result, person)
 
   var crowd = odds.even
   for seat, other in Person.all {
