@@ -1,4 +1,6 @@
+import random
 import ./lines { Move }
+import ./model { Town }
 import ./playing
 
 fn holding(first: Card, second: Card = :gossip) -> Hand { Hand { first, second } }
@@ -63,4 +65,99 @@ test "a card that came later gets no credit for an earlier move" {
   playing.play_out(edit today, [Move.join(:a); 4])
   replay = Replay.of(today) else panic("the day is over")
   expect replay.verdict_on(:you) == :guessed and replay.verdict(replay.turns[12]) == :knew
+}
+
+// The chance of cake behind a door, as a fraction.
+fn chance(weights: [Int], door: Door) -> (Int, Int) {
+  cakes = Layout.all.filter(layout => layout.behind(door) is :cake)
+  (cakes.sum(layout => weights[Int(layout)]), weights.sum())
+}
+
+fn chance_by_cards(cards: [Card], door: Door) -> (Int, Int) {
+  chance(Layout.all.map(layout => model.ways_to_draw(cards, layout)), door)
+}
+
+fn is_above(one: (Int, Int), other: (Int, Int)) -> Bool { one.0 * other.1 > other.0 * one.1 }
+
+// The verdict by NOTES.md, on a move that's about to be made in the model.
+fn stated_verdict(town: Town, move: Move, secrets: Secrets) -> Verdict {
+  door = match move {
+    :join(joined) => joined
+    :hold | :leave => town.door_of(town.mover()) else panic("they're in a line")
+    :wait => return :waited
+  }
+
+  cards = model.cards_by(town.round(), secrets.hands[Int(town.mover())])
+  true_cards = cards.filter(card => model.stated_copies(card, secrets.layout) == 3)
+  own = chance_by_cards(cards, door)
+  crowd = chance(town.weights(ignored: town.mover()), door)
+  is_cake = secrets.layout.behind(door) is :cake
+  if move is :leave {
+    if not is_above((1, 3), own) {
+      return if is_above((1, 3), crowd) { :followed } else { :gave_up }
+    }
+
+    if is_cake { return :misled }
+    was_warned = true_cards.any(card => is_above((1, 3), chance_by_cards([card], door)))
+    return if was_warned { :knew } else { :fluke }
+  }
+
+  if Door.all.count(other => is_above(own, chance_by_cards(cards, other))) == 2 {
+    return if not is_cake { :misled } else if true_cards.is_empty() { :fluke } else { :knew }
+  }
+
+  if is_above(crowd, (1, 3)) and is_above(crowd, own) { return :followed }
+  if is_above(own, (1, 3)) { :hunch } else { :guessed }
+}
+
+// Plays a day, compares all that its replay says with the model, and returns each move's verdict.
+fn judge_beside_model(secrets: Secrets, opener: Person, wanted: [Move; 4]) -> List<Verdict> {
+  var today = day.Day.new(secrets, opener)
+  playing.play_out(edit today, wanted)
+  replay = Replay.of(today) else panic("the day is over")
+
+  var town = Town.new(opener), verdicts = List<Verdict>(), last_word = [Verdict.waited; 6]
+  var founders = Map<Door, (Person, Verdict)>()
+  for turn in replay.turns {
+    mover = town.mover()
+    verdict = stated_verdict(town, turn.move, secrets)
+    expect replay.verdict(turn) == verdict
+    verdicts.push(verdict)
+    if turn.move is :join(_) | :leave { last_word[Int(mover)] = verdict }
+    if turn.move is :join(door) and not Person.all.any(person => town.door_of(person) == door) {
+      founders[door] = (mover, verdict)
+    }
+
+    _ = town.play(turn.move)
+  }
+
+  for person in Person.all { expect replay.verdict_on(person) == last_word[Int(person)] }
+  for door in Door.all {
+    members = Person.all.filter(person => town.door_of(person) == door)
+    if not members.is_empty() and founders.get(door) is some((founder, verdict)) {
+      followers = members.count(person => person != founder and last_word[Int(person)] is :followed)
+      expect replay.origin(door) == Origin { founder, verdict, followers }
+    } else {
+      expect replay.origin(door) is none
+    }
+  }
+
+  verdicts
+}
+
+test "a day's verdicts are the model's" (secrets: Secrets, opener: Person, wanted: [Move; 4]) {
+  _ = judge_beside_model(secrets, opener, wanted)
+}
+
+test "the model agrees on dealt days too, which have every verdict" {
+  set_time_limit(120s)
+  moves: List<Move> = [:join(:a), :join(:b), :join(:c), :hold, :leave, :wait]
+  var rng = random.new(3), verdicts = List<Verdict>()
+  for number in 0..200 {
+    var wanted = [Move.wait; 4]
+    for edit move in wanted { move = moves[rng.below(moves.size)] }
+    verdicts.append(judge_beside_model(Secrets.deal(edit rng), Person.all[number % 6], wanted))
+  }
+
+  for verdict in Verdict.all { expect verdicts.has(verdict) }
 }
