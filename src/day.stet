@@ -59,6 +59,9 @@ pub fn Day.is_your_turn(self) -> Bool { not @is_over() and @street.lines.mover()
 pub fn Day.is_towns_turn(self) -> Bool { not @is_over() and not @is_your_turn() }
 
 pub fn Day.your_cards(self) -> List<Card> {
+  spec yours = @secrets.hands[Int(Person.you)]
+  claim result == if @turns.size < 12 { [yours.first] } else { [yours.first, yours.second] }
+
   cards_in(@secrets.hands[Int(Person.you)], @street.lines.round())
 }
 
@@ -101,19 +104,30 @@ pub fn Day.play_townsperson(edit self) {
     (old @street).choice((old @secrets).hands[Int((old @street).lines.mover())]),
   )
 
-  @play(@towns_move())
+  @play(@street.choice(@secrets.hands[Int(@street.lines.mover())]))
 }
 
-fn Day.towns_move(self) -> Move { @street.choice(@secrets.hands[Int(@street.lines.mover())]) }
+// Whether this person can't tell the two days apart, by the public moves and the cards that have
+// come to them. The doors and everyone else's cards may differ.
+pub spec fn Day.looks_like(self, other: Day, person: Person) -> Bool {
+  (mine, theirs) = (@secrets.hands[Int(person)], other.secrets.hands[Int(person)])
+  identical(@street, other.street)
+    and identical(@turns, other.turns)
+    and mine.first == theirs.first
+    and (@turns.size < 12 or mine.second == theirs.second)
+}
 
-pub proof fn nobody_peeks(one: Day, other: Day) {
-  require one.is_towns_turn() and identical(one.street, other.street)
-  require one.secrets.hands[Int(one.street.lines.mover())]
-    == other.secrets.hands[Int(one.street.lines.mover())]
+// If two days look alike to the townsperson who's moving, all that's public is the same afterward.
+// Nothing calls this: it's here to be proved.
+pub fn nobody_peeks(edit one: Day, edit other: Day) -> ProofOnly<Bool> {
+  require one.is_towns_turn()
+  proved require one.looks_like(other, one.street.lines.mover())
 
-  claim if one.towns_move() returns move {
-    if other.towns_move() returns other_move { move == other_move }
-  }
+  claim result
+
+  one.play_townsperson()
+  other.play_townsperson()
+  proof_only(identical(one.street, other.street) and identical(one.turns, other.turns))
 }
 
 fn Day.play(edit self, move: Move) {
