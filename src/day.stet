@@ -117,6 +117,15 @@ pub spec fn Day.looks_like(self, other: Day, person: Person) -> Bool {
     and (@turns.size < 12 or mine.second == theirs.second)
 }
 
+// Whether the first `count` doors hide the same prizes on both days.
+pub spec fn Day.opens_like(self, other: Day, count: Int) -> Bool {
+  every door: Door {
+    if Int(door) < count {
+      @secrets.layout.behind(door) == other.secrets.layout.behind(door)
+    }
+  }
+}
+
 // If two days look alike to the townsperson who's moving, all that's public is the same afterward.
 // Nothing calls this: it's here to be proved.
 pub fn nobody_peeks(edit one: Day, edit other: Day) -> ProofOnly<Bool> {

@@ -64,7 +64,7 @@ pub type Town {
   turn: Int = 0,
   queues: List<List<Person>> = [[], [], []],
   paid: [Int; 6] = [0; 6],
-  suspects: List<List<Hand>>,
+  pub readonly suspects: List<List<Hand>>,
 }
 
 pub fn Town.new(opener: Person) -> Town { Town { opener, suspects: List.filled(6, every_hand()) } }

@@ -84,9 +84,12 @@ fn draw_day(edit frame: Frame, game: Week, stage: Str, opened: [Prize]) {
     if today.is_over() { none } else { queues.mover() },
   )
   card_art.draw_hand(edit frame, "Your cards", today.your_cards())
+  draw_log(edit frame, today.turns)
+}
 
+fn draw_log(edit frame: Frame, turns: [Turn]) {
   frame.put(38, 15, "Latest moves    What they told the street", dim)
-  for at, turn in today.turns.last_items(6) {
+  for at, turn in turns.last_items(6) {
     paint.name(edit frame, 38, 16 + at, turn.mover())
     frame.put(43, 16 + at, deed(turn), plain)
     frame.put(54, 16 + at, lesson(turn), if turn.fit is :some_hands { plain } else { dim })
@@ -122,4 +125,34 @@ pub fn lesson(turn: Turn) -> Text {
 
 fn shift(turn: Turn, door: Door) -> Int {
   turn.odds_after.percent(:cake, door) - turn.odds_before.percent(:cake, door)
+}
+
+// While the lines form, the screen is the same whatever the doors, the townspeople's cards and a
+// card that hasn't come may be. Nothing calls this or the next: they're here to be proved.
+pub fn queuing_keeps_secrets(blank: Frame, one: Week, other: Week, notice: Str) -> ProofOnly<Bool> {
+  proved require one.looks_like(other)
+
+  claim result
+
+  var first = copy blank, second = copy blank
+  draw_queuing(edit first, one, notice)
+  draw_queuing(edit second, other, notice)
+  proof_only(identical(first, second))
+}
+
+// As the doors open, it adds only what's behind those that are open.
+pub fn opening_keeps_secrets(
+  blank: Frame,
+  one: Week,
+  other: Week,
+  open_count: Size,
+) -> ProofOnly<Bool> {
+  proved require one.looks_like(other) and one.today.opens_like(other.today, open_count)
+
+  claim result
+
+  var first = copy blank, second = copy blank
+  draw_opening(edit first, one, open_count)
+  draw_opening(edit second, other, open_count)
+  proof_only(identical(first, second))
 }

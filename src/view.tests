@@ -3,6 +3,9 @@ import random
 import ./clues
 import ./day
 import ./doors
+import ./lines { Move }
+import ./model { Town }
+import ./people { Person }
 import ./week
 
 type Sitting { state: App, session: ui.Session }
@@ -11,11 +14,15 @@ fn Sitting.new(seed: Int) -> Sitting {
   Sitting { state: App { ..App.new(seed), help: none }, session: ui.Session.new((80, 24)) }
 }
 
+fn Sitting.screen(edit self) -> Frame {
+  edit state = @state
+  @session.render((edit provider) => with ui.View = edit provider { show(edit state) })
+}
+
 // Returns the text on the screen after these keys are typed.
 fn Sitting.type_in(edit self, keys: Str) -> Text {
   @session.send_keys(keys, uses_alt: false)
-  edit state = @state
-  @session.render((edit provider) => with ui.View = edit provider { show(edit state) }).text()
+  @screen().text()
 }
 
 // Hurries everything along, with one key for each of the player's turns, until the doors are open.
@@ -73,6 +80,85 @@ test "the screen shows nothing of the doors, or of a card that hasn't come" (
   one.state.week.today = day.Day.new(secrets, :dot)
   other.state.week.today = day.Day.new(changed, :dot)
   for key in "     a     ".chars { expect one.type_in("{key}") == other.type_in("{key}") }
+}
+
+table key_for(move: Move) -> Char {
+  :join(:a) => 'a'
+  :join(:b) => 'b'
+  :join(:c) => 'c'
+  :hold     => 'h'
+  :leave    => 'l'
+  :wait     => 'w'
+}
+
+// A game whose first day has these secrets, after these keys.
+fn sitting_after(seed: Int, secrets: day.Secrets, opener: Person, keys: Str) -> Sitting {
+  var sitting = Sitting.new(seed)
+  sitting.state.week.today = day.Day.new(secrets, opener)
+  for key in keys.chars { sitting.state.press(:char(key)) }
+  sitting
+}
+
+// Other doors, and other cards that would have led the town to the same moves.
+fn twin_of(secrets: day.Secrets, town: Town, edit rng: random.Rng) -> day.Secrets {
+  var twin = day.Secrets.deal(edit rng)
+  twin.hands[0].first = secrets.hands[0].first
+  if town.round() >= 3 { twin.hands[0].second = secrets.hands[0].second }
+  for seat in 1..6 {
+    twin.hands[seat] = rng.choice(town.suspects[seat]) else panic("some hand fits")
+  }
+
+  twin
+}
+
+test "no character or color on the screen depends on a secret, until a door opens" {
+  number = each(0..18)
+  opener = Person.all[number % 6]
+  var rng = random.new(number), town = Town.new(opener), keys = ""
+  secrets = day.Secrets.deal(edit rng)
+  for moves_made in 0..=24 {
+    var one = sitting_after(1, secrets, opener, keys)
+    var other = sitting_after(2, twin_of(secrets, town, edit rng), opener, keys)
+    expect one.state.week.today.turns.size == moves_made
+    expect one.screen().runs() == other.screen().runs()
+    if moves_made == 24 { break }
+
+    move = if town.mover() is :you {
+      rng.choice(town.options()) else panic("there's always a move")
+    } else {
+      town.choice(secrets.hands[Int(town.mover())])
+    }
+
+    keys.push_char(if town.mover() is :you { key_for(move) } else { ' ' })
+    _ = town.play(move)
+  }
+}
+
+table door_top(prize: doors.Prize) -> Str {
+  :cake    => "CAKE!"
+  :tax     => "─ TAX ─"
+  :nothing => "NOTHING ╮"
+}
+
+test "the doors open one at a time, a beat apart, and the result comes last" {
+  layout = each(doors.Layout.all)
+  secrets = day.Secrets { layout, hands: [clues.Hand { first: :gossip, second: :gossip }; 6] }
+  var sitting = sitting_after(1, secrets, :dot, "     a     h     h     h")
+  for open_count in 0..=3 {
+    // Enter can't skip to the replay while a door is shut.
+    screen = sitting.type_in(if open_count < 3 { "\r" } else { "" })
+    rows = screen.lines()
+    for at, door in doors.Door.all {
+      expect rows[2 + 4 * at].contains(door_top(layout.behind(door))) == (at < open_count)
+      expect rows[3 + 4 * at].contains("▒ ? ▒") == (at >= open_count)
+      if at >= open_count {
+        expect rows[5 + 4 * at].contains("+16──+12──+9───+6───+4───+2")
+      }
+    }
+
+    expect screen.contains("in fees") == (open_count == 3)
+    sitting.session.advance(beat)
+  }
 }
 
 test "a week ends in the standings, and another can begin" {

@@ -33,6 +33,13 @@ pub fn Week.new(seed: Int) -> Week { Week { seed, today: deal_day(seed, 0) } }
 
 pub fn Week.is_over(self) -> Bool { @days_settled == day_count }
 
+// Whether the player can't tell the two games apart. Their seeds may differ.
+pub spec fn Week.looks_like(self, other: Week) -> Bool {
+  @days_settled == other.days_settled
+    and @purses == other.purses
+    and @today.looks_like(other.today, :you)
+}
+
 // Pays everyone for today, and starts the next day if there is one.
 pub fn Week.settle(edit self) {
   require @today.is_over() and not @is_over()
