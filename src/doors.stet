@@ -39,6 +39,8 @@ const cake_by_place = [16, 12, 9, 6, 4, 2]
 // The coins that someone in this place gains when the door opens.
 pub fn payout(prize: Prize, place: Place) -> Int {
   claim result >= -tax_bill
+  claim if prize is :cake { result == [16, 12, 9, 6, 4, 2][place] }
+  claim if prize is :tax { result == -6 }
   claim (result > 0) == (prize == :cake) and (result < 0) == (prize == :tax)
 
   match prize {

@@ -36,7 +36,14 @@ pub type Lines {
       and @fees[i] * head_count + (i - Int(@opener)).floor_mod(head_count) < @turn + head_count
   }
 
-pub fn Lines.new(opener: Person) -> Lines { Lines { opener } }
+pub fn Lines.new(opener: Person) -> Lines {
+  claim result.turn == 0 and result.mover() == opener
+  claim every person: Person {
+    result.door_of(person) is none and result.fees_of(person) == 0
+  }
+
+  Lines { opener }
+}
 
 pub fn Lines.is_over(self) -> Bool { @turn == turn_count }
 
@@ -87,6 +94,9 @@ pub fn Lines.play(edit self, move: Move) {
     }
   }
 
+  // They end it in a line only by joining or holding.
+  claim (@door_of((old self).mover()) is not none) == (move is :join(_) | :hold)
+
   // A newcomer goes to the back.
   claim if move is :join(door) {
     @door_of((old self).mover()) == some(door)
@@ -122,11 +132,24 @@ pub proof fn no_place_is_shared(lines: Lines, one: Person, other: Person) {
   claim lines.place_of(one) != lines.place_of(other)
 }
 
+// With no place shared, this means that a line has no gaps.
+pub proof fn places_start_at_the_door(lines: Lines, person: Person) {
+  claim (lines.place_of(person) is none) == (lines.door_of(person) is none)
+  claim if lines.door_of(person) is some(door) and lines.place_of(person) is some(place) {
+    place < Person.all.count(other => lines.door_of(other) == some(door))
+  }
+}
+
 pub const worst_loss = round_count + tax_bill
 
 // What this person gains on the day, after their fees, if the doors open now.
 pub fn Lines.winnings(self, person: Person, layout: Layout) -> Int {
   claim result >= -worst_loss
+  claim if @door_of(person) is some(door) and @place_of(person) is some(place) {
+    result == payout(layout.behind(door), place) - @fees_of(person)
+  } else {
+    result == -@fees_of(person)
+  }
 
   spot = @spots[Int(person)] else return -@fees_of(person)
   payout(layout.behind(spot.door), @joined_before(spot.door, spot.since)) - @fees_of(person)
