@@ -59,12 +59,12 @@ table tastes(person: Person) -> (Int, Int, Int, [Door; 3]) {
 }
 
 // A day as an onlooker sees it. `suspects` has the hands that explain each person's moves so far.
-pub type Town {
+pub data Town {
   opener: Person,
   turn: Int = 0,
   queues: List<List<Person>> = [[], [], []],
   paid: [Int; 6] = [0; 6],
-  pub readonly suspects: List<List<Hand>>,
+  suspects: List<List<Hand>>,
 }
 
 pub fn Town.new(opener: Person) -> Town { Town { opener, suspects: List.filled(6, every_hand()) } }
