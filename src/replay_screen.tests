@@ -1,0 +1,126 @@
+import random
+import ./clues { Card }
+import ./doors { Layout }
+import ./lines { Move }
+import ./model { Town }
+import ./playing
+import ./reading { Screen, card_name, percent, signed }
+
+// A week whose second day has been played, so that the purses have moved.
+fn finished_day(seed: Int) -> Week {
+  moves: List<Move> = [:join(:a), :join(:b), :join(:c), :hold, :leave, :wait]
+  var game = Week.new(seed), rng = random.new(seed)
+  for number in 0..2 {
+    if number > 0 { game.settle() }
+    var wanted = [Move.wait; 4]
+    for edit move in wanted { move = moves[rng.below(moves.size)] }
+    playing.play_out(edit game.today, wanted)
+  }
+
+  game
+}
+
+fn badge(verdict: Verdict) -> Text { verdict.name.upper_ascii().replace("_", " ") }
+
+// What's stamped on a card: a tick for a true sign, a cross for a false one, and nothing for
+// gossip.
+fn stamp(card: Card, layout: Layout) -> Text {
+  :sign(prize, door) = card else return ""
+  if layout.behind(door) == prize { "✓ true" } else { "✗ false" }
+}
+
+test "each move is replayed with the cards, odds and verdict that it had at the time" {
+  game = finished_day(each(0..12))
+  story = replay_of(game)
+  layout = story.secrets.layout
+  var town = Town.new(story.ending.opener)
+  for step, turn in story.turns {
+    screen = Screen.of((edit frame) => draw_move(edit frame, game, step))
+    mover = town.mover()
+    cards = model.cards_by(town.round(), story.secrets.hands[Int(mover)])
+    screen.expect_cards(cards)
+    for slot, card in cards {
+      expect screen.at(18, 2 + 18 * slot, 18 + 18 * slot) == stamp(card, layout)
+    }
+
+    expect screen.at(16, 38).starts_with(mover.title)
+      and screen.at(16, 68) == badge(story.verdict(turn))
+
+    if (if turn.move is :join(joined) { some(joined) } else { town.door_of(mover) }) is some(door) {
+      own = percent(Layout.all.map(other => model.ways_to_draw(cards, other)), :cake, door)
+      crowd = percent(town.weights(ignored: mover), :cake, door)
+      expect screen.at(19, 38) == "Own cards said cake at {door.letter} {own}"
+      expect screen.at(20, 38) == "Others' moves cake at {door.letter} {crowd}"
+    }
+
+    _ = town.play(turn.move)
+    screen.expect_street(town, game.purses)
+    for at, door in Door.all {
+      expect screen.at(2 + 4 * at, 0, 12).contains(layout.behind(door).name.upper_ascii())
+    }
+  }
+}
+
+table stated_heading(verdict: Verdict) -> Str {
+  :knew or :fluke or :misled or :hunch => "Went by their own cards"
+  :followed                            => "Followed other people"
+  :guessed or :gave_up or :waited      => "Neither"
+}
+
+table stated_cause(verdict: Verdict) -> Str {
+  :knew     => "good clue"
+  :fluke    => "fluke"
+  :misled   => "false clue"
+  :hunch    => "hunch"
+  :followed => "read of the street"
+  else      => "wild guess"
+}
+
+test "each person is listed once, under their verdict, with their cards and winnings" {
+  var seen = Set<Verdict>()
+  for seed in 0..80 {
+    game = finished_day(seed)
+    story = replay_of(game)
+    layout = story.secrets.layout
+    screen = Screen.of((edit frame) => draw_verdicts(edit frame, game))
+    var heading = "", listed = List<Person>()
+    for row in 6..20 {
+      person = Person.all.first_where(one => screen.at(row, 13, 19) == one.title) else {
+        heading = screen.at(row, 0, 40)
+        continue
+      }
+
+      verdict = story.verdict_on(person)
+      listed.push(person)
+      seen.add(verdict)
+      expect screen.at(row, 0, 13) == badge(verdict) and heading == stated_heading(verdict)
+      expect screen.at(row, 74) == signed(story.ending.winnings(person, layout))
+
+      hand = story.secrets.hands[Int(person)]
+      (first, second) = (marked(hand.first, layout), marked(hand.second, layout))
+      came_later = story.deciding_turn(person) is some(turn) and turn.lines_before.turn < 12
+      expect screen.at(row, 40, 74)
+        == if came_later { "{first} ({second})" } else { "{first} {second}" }
+    }
+
+    expect listed.sorted_by(person => Int(person)) == Person.all[..]
+    for at, door in Door.all {
+      told = screen.at(2 + at)
+      expect told.starts_with("{door.letter}: {layout.behind(door).name.upper_ascii()}")
+      if story.origin(door) is some(origin) {
+        tail = if origin.followers > 0 { ", and {origin.followers} followed." } else { "." }
+        whose = if origin.founder is :you { "your" } else { "{origin.founder.title}'s" }
+        expect told.ends_with("{whose} {stated_cause(origin.verdict)}{tail}")
+      } else {
+        expect told.ends_with("Nobody was there when it opened.")
+      }
+    }
+  }
+
+  expect seen.size == Verdict.all.size
+}
+
+fn marked(card: Card, layout: Layout) -> Text {
+  if card is :gossip { return "gossip" }
+  "{stamp(card, layout).cut(' ').0} {card_name(card)}"
+}
