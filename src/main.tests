@@ -36,3 +36,20 @@ test "it says so if there's no terminal" {
   Terminal.attached = false
   expect main() == 1 and Log.lines.any(line => line.contains("can't use the terminal"))
 }
+
+// All that's drawn in a run that plays one day, as far as its verdicts.
+fn first_day_drawn(arguments: List<Text>) -> Text {
+  Env.arguments = arguments
+  Stdout.out.clear()
+  Stdin.after(1s, "\r     w     w     w     w   \r\r")
+  Stdin.after(2s, "qy")
+  expect main() == 0 and Stdout.out.contains("knew?")
+  Stdout.out.utf8_lossy()
+}
+
+test "a seed deals the same day each time, and without one each run has a new deal" {
+  run_as_written()
+  expect first_day_drawn(["--seed", "5"]) == first_day_drawn(["--seed", "5"])
+  expect first_day_drawn(["--seed", "5"]) != first_day_drawn(["--seed", "6"])
+  expect first_day_drawn([]) != first_day_drawn([])
+}

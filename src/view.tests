@@ -64,6 +64,12 @@ test "each key makes its move, and the log says so" {
   expect sitting.type_in("   ").contains("With 3 in fees, that's -3 today.")
 }
 
+test "a line can be joined by its letter or its number" {
+  (key, letter) = each(("a", "A"), ("1", "A"), ("b", "B"), ("2", "B"), ("c", "C"), ("3", "C"))
+  var sitting = Sitting.new(1)
+  expect sitting.type_in("     {key}").contains("You  joined {letter}")
+}
+
 test "the log says when a move is no evidence" {
   var sitting = Sitting.new(5)
   expect sitting.play_day("wbhh").contains("Ivy  held at B  no evidence: any clue fits")
@@ -214,6 +220,31 @@ test "the rules state the mix, and the town waits while they're read" {
   sitting.session.advance(1m)
   expect sitting.type_in(" ").contains("is stubborn")
   expect sitting.type_in("\r").contains("Dot is thinking")
+}
+
+test "the rules give the numbers that the game is tested to deal and pay" {
+  var sitting = Sitting.new(1)
+  rules = sitting.type_in("?")
+  for text in [
+    "3 of each of the 3 true signs",
+    "1 of each of the 6 false signs",
+    "another in round 3",
+    "pays 16, 12, 9, 6, 4, 2 coins",
+    "in its line 6 coins",
+    "Pay 1 coin to join",
+    "after 4 rounds",
+  ] {
+    expect rules.contains(text)
+  }
+
+  expect sitting.type_in(" ").contains("Dot B, Ezra C, Flo A, Gus B, Ivy C")
+}
+
+test "the town waits while the player is asked about quitting" {
+  var sitting = Sitting.new(1)
+  _ = sitting.type_in("q")
+  sitting.session.advance(1m)
+  expect sitting.type_in("").contains("Go home?") and sitting.state.week.today.turns.is_empty()
 }
 
 test "a stray q doesn't end the game, and its answer isn't a move" {
