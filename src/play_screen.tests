@@ -12,7 +12,8 @@ fn expect_lesson(screen: Screen, before: Town, after: Town, fit: Fit) {
   expect (said == "no evidence: any clue fits") == (fit is :every_hand)
   expect (said == "no evidence: just a whim") == (fit is :no_hand)
   if fit is :some_hands {
-    expect Door.all.any(door => {
+    queued = after.door_of(before.mover()) else before.door_of(before.mover())
+    expect Door.all.filter(door => queued is none or queued == door).any(door => {
       from = percent(before.weights(), :cake, door)
       to = percent(after.weights(), :cake, door)
       said == if from == to { "very little" } else { "cake at {door.letter} {from} → {to}" }

@@ -124,3 +124,13 @@ fn marked(card: Card, layout: Layout) -> Text {
   if card is :gossip { return "gossip" }
   "{stamp(card, layout).cut(' ').0} {card_name(card)}"
 }
+
+// None of the dealt days above has a line that began this way.
+test "a line that began with two false cards isn't put down to a good clue" {
+  var hands = [clues.Hand { first: :gossip, second: :gossip }; 6]
+  hands[0] = clues.Hand { first: :sign(:tax, :a), second: :sign(:nothing, :b) }
+  var today = day.Day.new(day.Secrets { layout: :nothing_tax_cake, hands }, :you)
+  playing.play_out(edit today, [:wait, :wait, :join(:c), :hold])
+  story = Replay.of(today) else panic("the day is over")
+  expect origin_story(story, :c).starts_with("The line began with your fluke")
+}
