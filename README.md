@@ -39,19 +39,36 @@ Everyone gets a card such as "cake at B" in round 1, and another in round 3. Eac
 
 The *street odds* beside each door are what someone with no cards could work out from the moves so far, yours included.
 
-## What's proved
-- A townsperson's move depends only on their own hand and what's public, and not on a second card before it's dealt. A day's `revealed` gives out the doors and hands only after the last move.
-- A move that the mover would have made with any hand that they could still hold changes nobody's odds. A hand that would have made the move is never ruled out.
-- A newcomer goes to the back, nobody who stays in a line is pushed back, and no place is shared.
-- A move costs its mover one coin if they end it in a line, and is otherwise free. It costs nobody else anything. An earlier place never pays less. Each purse changes by just that day's winnings, and can never fall below zero.
-- The rule that judges a move says "knew" only for a hand with a true card and a move that was right, and "followed" only if the crowd's odds pointed that way. Giving it the right hand and odds is only tested.
+## What's proved, and what's only tested
+These are the six rules in NOTES.md. The tests compare whole days with a model, src/model.tests, which has its own mix, payouts, temperaments and odds, and whose player bluffs and acts on whims.
 
-These cover calls that return. That a move is legal, and that the odds' arithmetic doesn't overflow, are checked at run time.
+**1. The deal is honest.**
+- Proved: the doors come from a roll over all six layouts, and each card from a roll over the 20 cards of the mix for those doors. The mix has the stated number of copies of each card. No move changes the doors or the hands.
+- Only tested: which card each roll picks, for every roll and layout. That the rolls are fair and independent is sampled, for the layouts, for each seat and between seats.
 
-## What's only tested
-- The deal matches the stated mix. The mix is counted for all six layouts, and the draws are sampled.
-- The odds are those of Bayes' rule, and over 600 days the street is right as often as it expects to be.
-- The amounts won, the townspeople's choices, the keys and the screens, including that a screen doesn't give away the doors or a card that hasn't come. test/run.stet plays a whole week in the built program.
+**2. Nobody peeks.**
+- Proved: a townsperson's move, and all that it makes public, depends only on what was public and the cards that have come to them. "Your cards" are just those that have come to you. A day's `revealed` gives out the doors and hands only after the last move. The street is drawn the same whatever the shut doors, the townspeople's cards and a card that hasn't come may be, both while the lines form and as the doors open.
+- Only tested: the code around that drawing, which picks the screen and opens a door at each beat. So is that the third door stays shut when two are open, since by then it can be worked out.
+
+**3. A move that any clue would have led to is no evidence.**
+- Proved: a move that the mover would have made with every hand that they could still hold, or with none, changes nobody's odds. Any other rules out exactly the hands that wouldn't have made it. The odds are those of Bayes' rule for the hands that are left, and a person's own moves are left out of what the crowd tells them.
+- Only tested: which move a hand leads to, that the list of hands is complete, and the rounding to percentages. Over 600 days, the street is right as often as it expects to be.
+
+**4. Nobody jumps the queue.**
+- Proved: a newcomer goes to the back, nobody who stays in a line is pushed back, no place is shared, and a line has no gaps.
+- Only tested: whose turn it is, and that a key's move is the one that reaches the lines.
+
+**5. The money is right.**
+- Proved: joining or holding costs the mover one coin, other moves are free, and nobody else pays. The doors pay the amounts above, and an earlier place never pays less. A day's winnings are the payout less the fees. Settling a day changes each purse by just those, and no purse can fall below zero.
+- Only tested: that each day is settled once, and the ranks.
+
+**6. The replay is fair.**
+- Proved: each move is recorded with the odds from the other people's moves alone. A move or a person is judged "knew" only if they had a true card by then and the move was right, and "followed" only if those odds pointed that way.
+- Only tested: which door a recorded move is about, when each verdict is given, which move a person is judged by, and who began a line.
+
+The keys, and what the screens say, are only tested. Their odds, cards, coins and verdicts are read back and compared, and test/run.stet plays a whole week in the built program.
+
+The proofs cover calls that return. That a move is legal, that the odds' arithmetic doesn't overflow, and that only a finished day is opened or replayed, are checked at run time.
 
 ## The code
 In src/, from the rules outward: `doors`, `clues`, `people` and `lines` are the pieces. `odds`, `mind` and `street` are the reasoning. `day`, `week` and `replay` run the game, `app` handles keys, and `view` draws it through the other modules.
