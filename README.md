@@ -52,7 +52,7 @@ These are the six rules in NOTES.md. The tests compare whole days with a model, 
 
 **3. A move that any clue would have led to is no evidence.**
 - Proved: a move that the mover would have made with every hand that they could still hold, or with none, changes nobody's odds. Any other rules out exactly the hands that wouldn't have made it. The odds are those of Bayes' rule for the hands that are left, and a person's own moves are left out of what the crowd tells them.
-- Only tested: which move a hand leads to, that the list of hands is complete, and the rounding to percentages. Over 600 days, the street is right as often as it expects to be.
+- Only tested: which move a hand leads to, that the list of hands is complete, that the log gets these odds, and the rounding to percentages. Over 600 days, the street is right as often as it expects to be.
 
 **4. Nobody jumps the queue.**
 - Proved: a newcomer goes to the back, nobody who stays in a line is pushed back, no place is shared, and a line has no gaps.
