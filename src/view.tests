@@ -76,6 +76,15 @@ test "the log says when a move is no evidence" {
   expect sitting.type_in("\r\r\x1b[D").contains("Street learned  no evidence: any clue fits")
 }
 
+test "a move that changes the odds only at other doors isn't called very little" {
+  var sitting = Sitting.new(51)
+  before = sitting.type_in("     w     c     ").lines().map(row => "{row}")
+  after = sitting.type_in("l").lines().map(row => "{row}")
+  expect before[6].contains("68%") and after[6].contains("50%")    // Cake at B.
+  expect before[10].contains(" 8%") and after[10].contains(" 8%")  // Cake at C.
+  expect after[21].contains("You  left C     tax at B 15% → 36%")
+}
+
 test "the screen shows nothing of the doors, or of a card that hasn't come" (
   secrets: day.Secrets,
   layout: doors.Layout,
