@@ -3,23 +3,7 @@ import ./day { Secrets }
 import ./doors { Layout }
 import ./model { Town }
 import ./people { Person }
-import ./reading { Screen, percent, signed }
-import ./street { Fit }
-
-// Checks what the log's last row says was learned from a move that left the town like this.
-fn expect_lesson(screen: Screen, before: Town, after: Town, fit: Fit) {
-  said = screen.at(15 + min(after.turn, 6), 54)
-  expect (said == "no evidence: any clue fits") == (fit is :every_hand)
-  expect (said == "no evidence: just a whim") == (fit is :no_hand)
-  if fit is :some_hands {
-    queued = after.door_of(before.mover()) else before.door_of(before.mover())
-    expect Door.all.filter(door => queued is none or queued == door).any(door => {
-      from = percent(before.weights(), :cake, door)
-      to = percent(after.weights(), :cake, door)
-      said == if from == to { "very little" } else { "cake at {door.letter} {from} → {to}" }
-    })
-  }
-}
+import ./reading { Screen, expect_lesson, signed }
 
 fn stated_outcome(town: Town, layout: Layout) -> Text {
   (fees, gain) = (town.paid[0], town.winnings(:you, layout))
@@ -62,7 +46,7 @@ test "all week, the screen has the model's odds, lines, coins and evidence, and 
 
       screen.expect_street(town, purses)
       screen.expect_cards(model.cards_by(town.round(), secrets.hands[0]))
-      expect_lesson(screen, before, town, fit)
+      expect_lesson(screen.at(15 + min(town.turn, 6), 54), before, town, fit)
       if town.turn == 24 {
         expect screen.at(22) == stated_outcome(town, secrets.layout)
       } else if town.mover() is :you and town.door_of(:you) is some(door) {

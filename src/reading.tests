@@ -4,6 +4,7 @@ import ./clues { Card }
 import ./doors { Door, Layout, Prize }
 import ./model { Town }
 import ./people { Person }
+import ./street { Fit }
 
 pub type Screen { rows: List<List<Char>> }
 
@@ -28,11 +29,42 @@ pub fn card_name(card: Card) -> Text {
   if card is :sign(prize, door) { "{prize.name} at {door.letter}" } else { "gossip" }
 }
 
-pub fn percent(weights: [Int], prize: Prize, door: Door) -> Text {
+fn points(weights: [Int], prize: Prize, door: Door) -> Int {
   part =
     Layout.all.sum(layout => if layout.behind(door) == prize { weights[Int(layout)] } else { 0 })
   tenths = 1000 * i128(part) / i128(weights.sum())
-  "{(tenths + 5) / 10}%"
+  Int((tenths + 5) / 10)
+}
+
+pub fn percent(weights: [Int], prize: Prize, door: Door) -> Text {
+  "{points(weights, prize, door)}%"
+}
+
+// One of the nine street odds that a move changed, in the log's words.
+data Change { prize: Prize, door: Door, size: Int, words: Text }
+
+fn changes(before: [Int], after: [Int]) -> List<Change> {
+  Prize.all.flat_map(prize => Door.all.filter_map(door => {
+    (from, to) = (points(before, prize, door), points(after, prize, door))
+    if from == to { return none }
+    words = "{prize.name} at {door.letter} {from}% → {to}%"
+    Change { prize, door, size: (to - from).abs(), words }
+  }))
+}
+
+// Checks what a screen says that the street learned from a move that left the town like this.
+pub fn expect_lesson(said: Str, before: Town, after: Town, fit: Fit) {
+  changed = changes(before.weights(), after.weights())
+  expect (said == "no evidence: any clue fits") == (fit is :every_hand)
+  expect (said == "no evidence: just a whim") == (fit is :no_hand)
+  expect (said == "very little") == (fit is :some_hands and changed.is_empty())
+  if changed.is_empty() { return }
+
+  // Cake at the mover's door comes first, or for a wait, cake anywhere.
+  queued = after.door_of(before.mover()) else before.door_of(before.mover())
+  cakes = changed.filter(one => one.prize is :cake and (queued is none or queued == one.door))
+  news = if cakes.is_empty() { changed } else { cakes }
+  expect news.any(one => one.words == said and news.all(other => other.size <= one.size))
 }
 
 // Checks the odds, the lines and everyone's coins. `purses` is what they had that morning.

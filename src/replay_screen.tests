@@ -4,7 +4,7 @@ import ./doors { Layout }
 import ./lines { Move }
 import ./model { Town }
 import ./playing
-import ./reading { Screen, card_name, percent, signed }
+import ./reading { Screen, card_name, expect_lesson, percent, signed }
 
 // A week whose second day has been played, so that the purses have moved.
 fn finished_day(seed: Int) -> Week {
@@ -53,7 +53,9 @@ test "each move is replayed with the cards, odds and verdict that it had at the 
       expect screen.at(20, 38) == "Others' moves cake at {door.letter} {crowd}"
     }
 
-    _ = town.play(turn.move)
+    before = town
+    fit = town.play(turn.move)
+    expect_lesson(screen.at(21, 54), before, town, fit)
     screen.expect_street(town, game.purses)
     for at, door in Door.all {
       expect screen.at(2 + 4 * at, 0, 12).contains(layout.behind(door).name.upper_ascii())
