@@ -18,6 +18,7 @@
 - The order of turns is fixed within a day and shifts by one each day. The player is last on Monday and first on Saturday.
 - A townsperson takes the move with the best average result if they then stayed put, adjusted by their public temperament. They never bluff or roll dice.
 - Waiting and holding are read as evidence, like any other move. "Any clue" means any hand that the mover's earlier moves still leave possible.
+- The log gives one figure for a move that's evidence: cake at the mover's door, or for a wait, cake wherever it moved most. If that stood still, it gives whichever of the street odds moved most, and says "very little" only if none did.
 - The replay credits a join or a hold to the mover's cards if they favor that door over both others, even if the crowd agreed. Otherwise it's "followed" if the others' moves made cake there likelier than both chance and the cards did.
 - A leave is credited to the mover's cards if they made cake there less likely than chance, and is "knew" only if a true card warned of that by itself. Otherwise it's "followed" if the others' moves made cake there less likely than chance.
 - A person's verdict for the day is that of their last join or leave, by the cards that they had then.

@@ -111,20 +111,40 @@ pub fn deed(turn: Turn) -> Text {
   }
 }
 
-// What the street learned from a move. For a wait, it names the door whose odds moved most.
+// What the street learned from a move.
 pub fn lesson(turn: Turn) -> Text {
   if turn.fit is :every_hand { return "no evidence: any clue fits" }
   if turn.fit is :no_hand { return "no evidence: just a whim" }
 
-  door = turn.door()
-    else Door.all.max_by(each_door => shift(turn, each_door).abs())
-    else panic("no doors")
-  if shift(turn, door) == 0 { return "very little" }
-  "cake at {door.letter} {turn.odds_before.percent(:cake, door)}% → {turn.odds_after.percent(:cake, door)}%"
+  (prize, door) = news(turn) else return "very little"
+  (before, after) = (turn.odds_before.percent(prize, door), turn.odds_after.percent(prize, door))
+  "{prize.name} at {door.letter} {before}% → {after}%"
 }
 
-fn shift(turn: Turn, door: Door) -> Int {
-  turn.odds_after.percent(:cake, door) - turn.odds_before.percent(:cake, door)
+const street_figures: List<(Prize, Door)> =
+  Prize.all.flat_map(prize => Door.all.map(door => (prize, door)))
+
+// Which of the street odds to report. It's cake at the mover's door, or for a wait, cake wherever
+// it moved most. If that stood still, it's whichever of the others moved most.
+fn news(turn: Turn) -> (Prize, Door)? {
+  claim (result is none) == every prize: Prize {
+    every door: Door {
+      turn.odds_after.percent(prize, door) == turn.odds_before.percent(prize, door)
+    }
+  }
+
+  nearest =
+    turn.door() else Door.all.max_by(door => shift(turn, :cake, door)) else panic("no doors")
+  if shift(turn, :cake, nearest) > 0 { return (:cake, nearest) }
+
+  street_figures
+    .filter(((prize, door)) => shift(turn, prize, door) > 0)
+    .max_by(((prize, door)) => shift(turn, prize, door))
+}
+
+// By how many points a move changed one of the street odds, up or down.
+fn shift(turn: Turn, prize: Prize, door: Door) -> Int {
+  (turn.odds_after.percent(prize, door) - turn.odds_before.percent(prize, door)).abs()
 }
 
 // While the lines form, the screen is the same whatever the doors, the townspeople's cards and a
