@@ -17,6 +17,12 @@ test "the roster marks the mover, and has fees taken off" {
   expect rows[2].contains("Dot  hasty    59") and rows[5].contains("> Gus  stubborn 60")
 }
 
+test "a purse of three digits doesn't run into Gus's temperament" {
+  var frame = Frame.new((80, 24))
+  draw_roster(edit frame, Lines.new(:gus), [68, 60, 59, 59, 108, 61], none)
+  expect frame.text().contains("Gus  stubborn 108")
+}
+
 test "only the doors that are open show their prizes" {
   rows = picture([:nothing, :tax])
   expect rows[2].contains("NOTHING") and rows[6].contains("TAX") and rows[9].contains("-6───-6")
