@@ -1,3 +1,5 @@
+import ./reading { Screen }
+
 fn picture(opened: [Prize]) -> List<Text> {
   var queues = Lines.new(:dot), frame = Frame.new((80, 24))
   for move in [lines.Move.join(:b), :wait, :join(:b)] { queues.play(move) }
@@ -27,4 +29,15 @@ test "only the doors that are open show their prizes" {
   rows = picture([:nothing, :tax])
   expect rows[2].contains("NOTHING") and rows[6].contains("TAX") and rows[9].contains("-6───-6")
   expect rows[11].contains("?") and not rows.any(row => row.contains("CAKE"))
+}
+
+// Nobody can have less than nothing, or more than 60 coins and six first slices.
+test "each row of the roster reads as separate words, whatever the purse" {
+  opener = each(Person.all)
+  for coins in 0..=156 {
+    screen =
+      Screen.of((edit frame) => draw_roster(edit frame, Lines.new(opener), [coins; 6], opener))
+    words = [">", opener.title, opener.nature, "{coins}"].filter(word => not word.is_empty())
+    expect screen.at(2) == words.join(" ")
+  }
 }
