@@ -96,7 +96,7 @@ fn draw_bystanders(edit frame: Frame, lines: Lines) {
 
 // Lists everyone in today's order. `purses` is what they had at the start of the day.
 pub fn draw_roster(edit frame: Frame, lines: Lines, purses: [Int], marked: Person?) {
-  frame.put(side_column + 2, 1, "Turns      Coins", dim)
+  frame.put(side_column + 2, 1, "Turns       Coins", dim)
   for turn in 0..head_count {
     person = lines.mover_on(turn)
     row = 2 + turn
@@ -104,6 +104,6 @@ pub fn draw_roster(edit frame: Frame, lines: Lines, purses: [Int], marked: Perso
     paint.name(edit frame, side_column + 2, row, person)
     frame.put(side_column + 7, row, person.nature, dim)
     coins = purses[Int(person)] - lines.fees_of(person)
-    frame.put(side_column + 15, row, "{coins}".pad_start(3), plain)
+    frame.put(side_column + 16, row, "{coins}".pad_start(3), plain)
   }
 }

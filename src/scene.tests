@@ -16,7 +16,7 @@ test "people stand at their door in order, above what their places pay" {
 
 test "the roster marks the mover, and has fees taken off" {
   rows = picture([])
-  expect rows[2].contains("Dot  hasty    59") and rows[5].contains("> Gus  stubborn 60")
+  expect rows[2].contains("Dot  hasty     59") and rows[5].contains("> Gus  stubborn  60")
 }
 
 test "a purse of three digits doesn't run into Gus's temperament" {
