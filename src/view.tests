@@ -272,6 +272,14 @@ test "the game is paused in a window that's too small" (columns: u8, rows: u8) {
   expect sitting.state.week.today.turns.is_empty() == (columns < 80 or rows < 24)
 }
 
+test "with Caps Lock on, q still quits in a window that's too small" {
+  var sitting = Sitting.new(1)
+  sitting.session.resize((60, 20))
+  expect sitting.type_in("").contains("q to quit")
+  _ = sitting.type_in("Q")
+  expect sitting.session.has_quit()
+}
+
 test "mashing keys gets through a whole week" (seed: Int) {
   var state = App.new(seed), rng = random.new(seed)
   keys: List<tui.Key> =
