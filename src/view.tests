@@ -280,6 +280,32 @@ test "with Caps Lock on, q still quits in a window that's too small" {
   expect sitting.session.has_quit()
 }
 
+fn one_of_each_screen() -> List<App> {
+  var sitting = Sitting.new(1), states = List<App>()
+  for keys in ["?", "\r", "q", "n     ", "a     ", "h     h     h   ", "\r", "\r"] {
+    _ = sitting.type_in(keys)
+    states.push(sitting.state)
+  }
+
+  states + [App { ..sitting.state, phase: :standings }]
+}
+
+// What's on the screen after these keys, and whether they ended the game.
+fn response(state: App, size: (Int, Int), keys: Str) -> (Text, Bool) {
+  var sitting = Sitting { state, session: ui.Session.new(size) }
+  screen = sitting.type_in(keys)
+  (screen, sitting.session.has_quit())
+}
+
+test "Caps Lock changes nothing, on any screen" {
+  size = each((80, 24), (79, 24), (80, 23))
+  for state in one_of_each_screen() {
+    for letter in "abcdefghijklmnopqrstuvwxyz".chars {
+      expect response(state, size, "{letter}") == response(state, size, "{letter}".upper_ascii())
+    }
+  }
+}
+
 test "mashing keys gets through a whole week" (seed: Int) {
   var state = App.new(seed), rng = random.new(seed)
   keys: List<tui.Key> =
