@@ -22,5 +22,6 @@
 - The replay credits a join or a hold to the mover's cards if they favor that door over both others, even if the crowd agreed. Otherwise it's "followed" if the others' moves made cake there likelier than both chance and the cards did.
 - A leave is credited to the mover's cards if they made cake there less likely than chance, and is "knew" only if a true card warned of that by itself. Otherwise it's "followed" if the others' moves made cake there less likely than chance.
 - A person's verdict for the day is that of their last join or leave, by the cards that they had then.
-- The game pauses while the rules or the question about quitting are up, or the window is under 80 by 24.
+- The game pauses while the rules or the question about quitting are up, or the window is under 80 by 24. In a window that small, q quits without asking.
+- Capital letters work as small ones.
 - Nothing is saved. A new week, by n at the standings, uses the next seed.

@@ -1,6 +1,6 @@
 // Connects the game to the terminal: its keys, its timer and the screen for each phase.
 import extra/term_ui as ui
-import extra/tui { Frame }
+import extra/tui { Frame, Key }
 import ./app { App }
 import ./paint { stage_columns, stage_rows }
 import ./play_screen
@@ -19,17 +19,24 @@ pub fn show(edit state: App) {
       ui.text(
         "The street needs a window of {stage_columns} by {stage_rows}. Enlarge it, or press q to quit."
       )
-      if ui.is_pressed(:char('q')) { ui.quit() }
+      on_key(key => if key is :char('q') { ui.quit() })
     }
   })
 }
 
-fn show_game(edit state: App, left: Size, top: Size) {
+// Takes each plain key, with a capital letter read as a small one.
+fn on_key(handle: fn(Key)) {
   ui.intercept_keys(event => {
     :key(key, :plain) = event else return false
-    state.press(if key is :char(char) { :char(char.lower_ascii()) } else { key })
-    if state.has_quit { ui.quit() }
+    handle(if key is :char(char) { :char(char.lower_ascii()) } else { key })
     true
+  })
+}
+
+fn show_game(edit state: App, left: Size, top: Size) {
+  on_key(key => {
+    state.press(key)
+    if state.has_quit { ui.quit() }
   })
 
   // The timer is named after the position, so the move after a hurried one gets its whole beat.
