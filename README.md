@@ -55,7 +55,7 @@ These are the six rules in NOTES.md. The tests compare whole days with a model, 
 - Only tested: which move a hand leads to, that the list of hands is complete, that the log gets these odds, and the rounding to percentages. Over 600 days, the street is right as often as it expects to be.
 
 **4. Nobody jumps the queue.**
-- Proved: a newcomer goes to the back, nobody who stays in a line is pushed back, no place is shared, and a line has no gaps.
+- Proved: a newcomer goes to the back, nobody who stays in a line is pushed back or overtaken, no place is shared, and a line has no gaps.
 - Only tested: whose turn it is, and that a key's move is the one that reaches the lines.
 
 **5. The money is right.**

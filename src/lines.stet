@@ -69,6 +69,13 @@ pub fn Lines.place_of(self, person: Person) -> Place? {
   @joined_before(spot.door, spot.since)
 }
 
+spec fn Lines.is_ahead(self, one: Person, other: Person) -> Bool {
+  @door_of(one) == @door_of(other)
+    and @place_of(one) is some(front)
+    and @place_of(other) is some(back)
+    and front < back
+}
+
 // Whether the person whose turn it is may make this move.
 pub fn Lines.allows(self, move: Move) -> Bool {
   current = @door_of(@mover())
@@ -111,6 +118,17 @@ pub fn Lines.play(edit self, move: Move) {
       @door_of(person) == (old self).door_of(person)
         and @place_of(person) is some(after)
         and after <= before
+    }
+  }
+
+  // Nor is anyone who stays overtaken, even as the line closes up.
+  claim every one: Person {
+    every other: Person {
+      if (old self).is_ahead(one, other)
+          and @door_of(one) == (old self).door_of(one)
+          and @door_of(other) == (old self).door_of(other) {
+        @is_ahead(one, other)
+      }
     }
   }
 
