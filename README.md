@@ -43,8 +43,8 @@ The *street odds* beside each door are what someone with no cards could work out
 These are the six rules in NOTES.md. The tests compare whole days with a model, src/model.tests, which has its own mix, payouts, temperaments and odds, and whose player bluffs and acts on whims.
 
 **1. The deal is honest.**
-- Proved: the doors come from a roll over all six layouts, and each card from a roll over the 20 cards of the mix for those doors. The mix has the stated number of copies of each card. No move changes the doors or the hands.
-- Only tested: which card each roll picks, for every roll and layout. That the rolls are fair and independent is sampled, for the layouts, for each seat and between seats.
+- Proved: the doors come from a roll over all six layouts, and each card from a roll over the 20 cards of the mix for those doors. The mix has the stated number of copies of each card. A new day has just what was dealt, and no move changes the doors or the hands.
+- Only tested: which card each roll picks, for every roll and layout, and that each day of the week gets its own deal. That the rolls are fair and independent is sampled, for the layouts, for each seat and between seats.
 
 **2. Nobody peeks.**
 - Proved: a townsperson's move, and all that it makes public, depends only on what was public and the cards that have come to them. "Your cards" are just those that have come to you. A day's `revealed` gives out the doors and hands only after the last move. The street is drawn the same whatever the shut doors, the townspeople's cards and a card that hasn't come may be, both while the lines form and as the doors open.

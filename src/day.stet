@@ -48,7 +48,14 @@ pub fn Turn.door(self) -> Door? {
 pub type Day { secrets: Secrets, pub readonly street: Street, pub readonly turns: List<Turn> = [] }
   claim @turns.size == @street.lines.turn
 
+// Whether this day has just these doors and hands, and nothing about them is public yet.
+pub spec fn Day.is_fresh(self, secrets: Secrets, opener: Person) -> Bool {
+  @secrets == secrets and @turns.is_empty() and identical(@street, Street.new(opener))
+}
+
 pub fn Day.new(secrets: Secrets, opener: Person) -> Day {
+  claim result.is_fresh(secrets, opener)
+
   Day { secrets, street: Street.new(opener) }
 }
 

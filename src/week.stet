@@ -25,6 +25,10 @@ pub type Week {
 // Each day has its own random stream, so how one is played can't change the next one's deal. The
 // player moves last on Monday, and sees how it's done.
 fn deal_day(seed: Int, number: Size) -> Day {
+  // The day is played with what was dealt, and the deal has no say in who moves first.
+  claim Secrets.deal.calls.size == 1
+  claim last Secrets.deal(_) returned dealt and result.is_fresh(dealt, Person.all[(number + 1) % 6])
+
   var rng = random.stream(seed, number)
   Day.new(Secrets.deal(edit rng), Person.all[(number + 1) % head_count])
 }
