@@ -47,7 +47,7 @@ These are the six rules in NOTES.md. The tests compare whole days with a model, 
 - Only tested: which card each roll picks, for every roll and layout, and that each day of the week gets its own deal. That the rolls are fair and independent is sampled, for the layouts, for each seat and between seats.
 
 **2. Nobody peeks.**
-- Proved: a townsperson's move, and all that it makes public, depends only on what was public and the cards that have come to them. "Your cards" are just those that have come to you. A day's `revealed` gives out the doors and hands only after the last move. The street is drawn the same whatever the shut doors, the townspeople's cards and a card that hasn't come may be, both while the lines form and as the doors open.
+- Proved: a townsperson's move, and all that it makes public, depends only on what was public and the cards that have come to them. What your own move makes public doesn't depend on the doors or on anyone's cards. "Your cards" are just those that have come to you. A day's `revealed` gives out the doors and hands only after the last move. The street is drawn the same whatever the shut doors, the townspeople's cards and a card that hasn't come may be, both while the lines form and as the doors open.
 - Only tested: the code around that drawing, which picks the screen and opens a door at each beat. So is that the third door stays shut when two are open, since by then it can be worked out.
 
 **3. A move that any clue would have led to is no evidence.**

@@ -134,7 +134,7 @@ pub spec fn Day.opens_like(self, other: Day, count: Int) -> Bool {
 }
 
 // If two days look alike to the townsperson who's moving, all that's public is the same afterward.
-// Nothing calls this: it's here to be proved.
+// Nothing calls this or the next: they're here to be proved.
 pub fn nobody_peeks(edit one: Day, edit other: Day) -> ProofOnly<Bool> {
   require one.is_towns_turn()
   proved require one.looks_like(other, one.street.lines.mover())
@@ -143,6 +143,18 @@ pub fn nobody_peeks(edit one: Day, edit other: Day) -> ProofOnly<Bool> {
 
   one.play_townsperson()
   other.play_townsperson()
+  proof_only(identical(one.street, other.street) and identical(one.turns, other.turns))
+}
+
+// The same move by the player makes the same things public, whatever the doors and anyone's cards.
+pub fn only_your_move_shows(edit one: Day, edit other: Day, move: Move) -> ProofOnly<Bool> {
+  require one.is_your_turn() and one.street.lines.allows(move)
+  proved require identical(one.street, other.street) and identical(one.turns, other.turns)
+
+  claim result
+
+  one.play_yours(move)
+  other.play_yours(move)
   proof_only(identical(one.street, other.street) and identical(one.turns, other.turns))
 }
 
