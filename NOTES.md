@@ -4,6 +4,8 @@
 - **One clue or several?** SPEC.md says both "everyone holds one clue" and "private clue cards". Here everyone starts a day with one card, and gets a second halfway through.
 - **What is paying to hold a place?** Here it's the price of staying: on your turn in a line, you pay or give the place up. It doesn't reserve a place in one line while you stand in another.
 - **How should the town read the player, who can do anything?** Here it supposes that you play for the best average winnings, with a little patience. So a bluff works. A move that fits no cards you could still hold is put down to whim, and tells it nothing.
+- **Should the town expect you to break ties in one way?** Here, between equally good doors, it supposes that you take A, then B, then C, and no screen says so. Take the other door and you're misread: opening a day with "tax at A", joining B takes cake there to 50%, and joining C to 60%. A move that's as good as any can even be logged as a whim. About one day in nine has such a tie. The town could instead suppose that you toss a coin, or the rules page could give your lucky door.
+- **Did someone know, if a false card picked the door?** Here they did. A true "tax at B" alone is a hunch about A, but with a false "tax at C" beside it, joining A is "knew". That's about one in twenty of the people who knew. It could be a hunch or a fluke instead.
 
 ## Rules that must always hold
 1. **The deal is honest.** Every clue comes from the mix that I'm shown, for the doors as they really are.
@@ -16,10 +18,10 @@
 ## Other rules that a player would notice
 - Everyone starts with 60 coins, which covers the worst possible week. Equal purses share a rank, and can share the win.
 - The order of turns is fixed within a day and shifts by one each day. The player is last on Monday and first on Saturday.
-- A townsperson takes the move with the best average result if they then stayed put, adjusted by their public temperament. They never bluff or roll dice.
+- A townsperson takes the move with the best average result if they then stayed put, adjusted by their public temperament. They never bluff or roll dice. Between equally good doors they take their lucky one, or else the next after it.
 - Waiting and holding are read as evidence, like any other move. "Any clue" means any hand that the mover's earlier moves still leave possible.
 - The log gives one figure for a move that's evidence: cake at the mover's door, or for a wait, cake wherever it moved most. If that stood still, it gives whichever of the street odds moved most, and says "very little" only if none did.
-- The replay credits a join or a hold to the mover's cards if they favor that door over both others, even if the crowd agreed. Otherwise it's "followed" if the others' moves made cake there likelier than both chance and the cards did.
+- The replay credits a join or a hold to the mover's cards if they favor that door over both others, even if the crowd agreed. It's "knew" if the cake was there and either card was true. If the cards don't single out that door, it's "followed" if the others' moves made cake there likelier than both chance and the cards did.
 - A leave is credited to the mover's cards if they made cake there less likely than chance, and is "knew" only if a true card warned of that by itself. Otherwise it's "followed" if the others' moves made cake there less likely than chance.
 - A person's verdict for the day is that of their last join or leave, by the cards that they had then.
 - The game pauses while the rules or the question about quitting are up, or the window is under 80 by 24. In a window that small, q quits without asking.

@@ -51,12 +51,12 @@ These are the six rules in NOTES.md. The tests compare whole days with a model, 
 - Only tested: the code around that drawing, which picks the screen and opens a door at each beat. So is that the third door stays shut when two are open, since by then it can be worked out.
 
 **3. A move that any clue would have led to is no evidence.**
-- Proved: a move that the mover would have made with every hand that they could still hold, or with none, changes nobody's odds. Any other rules out exactly the hands that wouldn't have made it. The odds are those of Bayes' rule for the hands that are left, and a person's own moves are left out of what the crowd tells them.
-- Only tested: which move a hand leads to, that the list of hands is complete, that the log gets these odds, and the rounding to percentages. Over 600 days, the street is right as often as it expects to be.
+- Proved: a move that the mover would have made with every hand that they could still hold, or with none, changes nobody's odds. Any other rules out exactly the hands that wouldn't have made it. The odds are those of Bayes' rule for the hands that are left, and a person's own moves are left out of what the crowd tells them. The log finds a change to report whenever any of the nine percentages changed.
+- Only tested: which move a hand leads to, that the list of hands is complete, that the log gets these odds, which change it reports, and the rounding to percentages. Over 600 days, the street is right as often as it expects to be.
 
 **4. Nobody jumps the queue.**
 - Proved: a newcomer goes to the back, nobody who stays in a line is pushed back or overtaken, no place is shared, and a line has no gaps.
-- Only tested: whose turn it is, and that a key's move is the one that reaches the lines.
+- Only tested: whose turn it is, and that the move chosen, by a key or by a townsperson, is the one that reaches the lines.
 
 **5. The money is right.**
 - Proved: joining or holding costs the mover one coin, other moves are free, and nobody else pays. The doors pay the amounts above, and an earlier place never pays less. A day's winnings are the payout less the fees. Settling a day changes each purse by just those, and no purse can fall below zero.
