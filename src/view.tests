@@ -85,6 +85,51 @@ test "a move that changes the odds only at other doors isn't called very little"
   expect after[21].contains("You  left C     tax at B 15% → 36%")
 }
 
+// A game on the morning of this day, with the player having waited through those before it.
+fn sitting_on(seed: Int, day_name: Str) -> Sitting {
+  var sitting = Sitting.new(seed)
+  while not sitting.type_in("").contains(day_name) {
+    _ = sitting.play_day("wwww")
+    _ = sitting.type_in("\r\r\r")
+  }
+
+  sitting
+}
+
+test "doors that are alike to the player are read alike" {
+  joined = each(doors.Door.all)
+  var sitting = sitting_on(1, "Saturday")
+  screen = sitting.type_in(joined.name)
+  expect screen.contains("You  joined {joined.letter}   cake at {joined.letter} 33% → 47%")
+  for at, door in doors.Door.all {
+    expect screen.lines()[2 + 4 * at].contains(if door == joined { "47%" } else { "27%" })
+  }
+}
+
+test "a leave isn't called a whim because of how an earlier tie was broken" {
+  var sitting = sitting_on(1, "Saturday")
+  expect sitting.type_in("c     l").contains("You  left C     cake at C 29% → 26%")
+}
+
+test "a join that's as good as any isn't called a whim" {
+  var sitting = sitting_on(24, "Wednesday")
+  expect sitting.type_in("     w     w     w     c").contains("You  joined C   cake at C 17% → 23%")
+}
+
+test "the player's move is no evidence if no hand fits it, or if every hand does" {
+  var whimsical = Sitting.new(1), sensible = Sitting.new(10)
+  screen = whimsical.type_in("     a")
+  expect screen.contains("You  joined A   no evidence: just a whim")
+  expect screen.lines()[2].contains("15%")  // Cake at A.
+  expect sensible.type_in("     w").contains("You  waited     no evidence: any clue fits")
+}
+
+test "a townsperson's join says less at their lucky door than at another" {
+  var lucky = Sitting.new(50), other = Sitting.new(53)
+  expect lucky.type_in(" ").contains("Dot  joined B   cake at B 33% → 40%")
+  expect other.type_in(" ").contains("Dot  joined C   cake at C 33% → 47%")
+}
+
 test "the screen shows nothing of the doors, or of a card that hasn't come" (
   secrets: day.Secrets,
   layout: doors.Layout,
