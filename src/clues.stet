@@ -61,6 +61,14 @@ pub data Hand { first: Card, second: Card }
 pub const all_hands: List<Hand> =
   all_cards.flat_map(first => all_cards.map(second => Hand { first, second }))
 
+pub proof fn every_hand_is_listed(hand: Hand) {
+  claim all_hands.has(hand)
+
+  prove all_cards.find(hand.first) is some(row)
+    and all_cards.find(hand.second) is some(column)
+    and all_hands[row * all_cards.size + column] == hand
+}
+
 // Each card is drawn from a full mix, so given the doors, one card says nothing about another.
 pub fn deal(layout: Layout, edit rng: Rng) -> Hand {
   // Each card is picked by a roll over the whole mix for these doors.

@@ -45,8 +45,20 @@ pub fn Turn.door(self) -> Door? {
   @lines_after.door_of(@mover()) else @lines_before.door_of(@mover())
 }
 
+// Whether this move, if it was the player's, was as good as any for this hand.
+spec fn Turn.suits(self, hand: Hand) -> Bool {
+  @mover() is not :you or mind.is_as_good_as_any(@move, @lines_before, @crowd, hand)
+}
+
 pub type Day { secrets: Secrets, pub readonly street: Street, pub readonly turns: List<Turn> = [] }
   claim @turns.size == @street.lines.turn
+  // While the player's moves are as good as any, the street doesn't rule out their real hand, or
+  // call a move of theirs a whim.
+  claim if every turn in @turns { turn.suits(@secrets.hands[Int(Person.you)]) } {
+    @street.could_hold(:you, @secrets.hands[Int(Person.you)]) and every turn in @turns {
+      if turn.mover() is :you { turn.fit is not :no_hand }
+    }
+  }
 
 // Whether this day has just these doors and hands, and nothing about them is public yet.
 pub spec fn Day.is_fresh(self, secrets: Secrets, opener: Person) -> Bool {
@@ -56,6 +68,7 @@ pub spec fn Day.is_fresh(self, secrets: Secrets, opener: Person) -> Bool {
 pub fn Day.new(secrets: Secrets, opener: Person) -> Day {
   claim result.is_fresh(secrets, opener)
 
+  proof clues.every_hand_is_listed(secrets.hands[Int(Person.you)])
   Day { secrets, street: Street.new(opener) }
 }
 

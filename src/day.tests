@@ -89,17 +89,18 @@ test "the street is right as often as it thinks, and some crowds are still wrong
   expect 60 <= wrong_crowds <= 200
 }
 
-// The player may act on their cards, act as if they held others, or pick any legal move.
-type Ploy = honest | bluff(Hand) | whim(u8)
+// The player may act on their cards, act as if they held others, or pick any legal move. The number
+// picks among the moves that the ploy allows.
+type Ploy = honest(u8) | bluff(Hand, u8) | whim(u8)
 
 // Plays a day in both the game and the model, and compares them after every move.
 fn play_beside_model(secrets: Secrets, opener: Person, ploys: [Ploy]) -> List<Turn> {
   var today = Day.new(secrets, opener), town = Town.new(opener)
   for _ in 0..24 {
     mover = town.mover()
-    move = match if mover is :you { ploys[town.round() - 1] } else { Ploy.honest } {
-      :honest => town.choice(secrets.hands[Int(mover)])
-      :bluff(hand) => town.choice(hand)
+    move = match if mover is :you { ploys[town.round() - 1] } else { Ploy.honest(0) } {
+      :honest(pick) => town.choice(secrets.hands[Int(mover)], pick)
+      :bluff(hand, pick) => town.choice(hand, pick)
       :whim(pick) => town.options()[Int(pick) % town.options().size]
     }
 
@@ -140,7 +141,8 @@ test "the model agrees on dealt days too, which have plenty of bluffs and whims"
     var ploys = List<Ploy>()
     for _ in 0..4 {
       pretended = clues.all_hands[rng.below(100)]
-      choices: List<Ploy> = [:honest, :bluff(pretended), :whim(u8(rng.below(4)))]
+      pick = u8(rng.below(4))
+      choices: List<Ploy> = [:honest(pick), :bluff(pretended, pick), :whim(pick)]
       ploys.push(choices[rng.below(3)])
     }
 
@@ -149,4 +151,24 @@ test "the model agrees on dealt days too, which have plenty of bluffs and whims"
   }
 
   for fit in Fit.all { expect fits.count(other => other == fit) >= 50 }
+}
+
+test "however a sensible player breaks their ties, no move of theirs is a whim" {
+  set_time_limit(120s)
+  var rng = random.new(4), ties = 0
+  for number in 0..300 {
+    secrets = Secrets.deal(edit rng)
+    opener = Person.all[number % 6]
+    ploys = List.filled_by(4, _ => Ploy.honest(u8(rng.below(12))))
+    var town = Town.new(opener)
+    for turn in play_beside_model(secrets, opener, ploys) {
+      expect turn.fit != :no_hand
+      if town.choices(secrets.hands[Int(turn.mover())]).size > 1 { ties += 1 }
+      _ = town.play(turn.move)
+    }
+
+    expect town.suspects[0].has(secrets.hands[0])
+  }
+
+  expect ties >= 20
 }

@@ -36,6 +36,14 @@ fn worth(move: Move, lines: Lines, belief: Odds) -> Int {
   }
 }
 
+// Whether no legal move would be worth more to the mover than this one, with this hand.
+pub spec fn is_as_good_as_any(move: Move, lines: Lines, crowd: Odds, hand: Hand) -> Bool {
+  belief = crowd.times(Odds.from_hands([known_in(hand, lines.round())]))
+  every other: Move {
+    if lines.allows(other) { worth(other, lines, belief) <= worth(move, lines, belief) }
+  }
+}
+
 // The mover's best move with this hand, where `crowd` is what the other people's moves suggest.
 pub fn choose(lines: Lines, crowd: Odds, hand: Hand) -> Move {
   require not lines.is_over()

@@ -48,7 +48,8 @@ fn coins(prize: Prize, place: Int) -> Int {
   }
 }
 
-// A person's patience, loyalty and dread, and the doors in the order that they break ties.
+// A person's patience, loyalty and dread, and the doors in the order that they break ties. The
+// player's order decides nothing.
 table tastes(person: Person) -> (Int, Int, Int, [Door; 3]) {
   :you  => (2, 0, 0, [:a, :b, :c])
   :dot  => (-4, 0, 0, [:b, :c, :a])
@@ -90,7 +91,7 @@ pub fn Town.weights(self, ignored: Person? = none) -> List<Int> {
   }))
 }
 
-// The mover's legal moves, in the order that they break ties.
+// The mover's legal moves, in the order that a townsperson breaks ties.
 pub fn Town.options(self) -> List<Move> {
   current = @door_of(@mover())
   stays: List<Move> = if current is none { [:wait] } else { [:hold, :leave] }
@@ -115,21 +116,34 @@ fn Town.feeling(self, move: Move, layout: Layout) -> Int {
   feeling
 }
 
-fn Town.best_move(self, hand: Hand, crowd: [Int]) -> Move {
+// The moves that fit this hand: all of the player's best, or the first of a townsperson's.
+fn Town.fitting_moves(self, hand: Hand, crowd: [Int]) -> List<Move> {
   cards = cards_by(@round(), hand)
   belief = Layout.all.map(layout => crowd[Int(layout)] * ways_to_draw(cards, layout))
-  @options().min_by(move => -Layout.all.sum(layout => belief[Int(layout)] * @feeling(move, layout)))
-    else panic("there's always a move")
+  rated = @options()
+    .map(move => (move, Layout.all.sum(layout => belief[Int(layout)] * @feeling(move, layout))))
+  most = rated.map(((_, worth)) => worth).max()
+  best = rated.filter(((_, worth)) => worth == most).map(((move, _)) => move)
+  if @mover() is :you { best } else { [best[0]] }
 }
 
-pub fn Town.choice(self, hand: Hand) -> Move { @best_move(hand, @weights(ignored: @mover())) }
+pub fn Town.choices(self, hand: Hand) -> List<Move> {
+  @fitting_moves(hand, @weights(ignored: @mover()))
+}
+
+// `pick` breaks the player's ties.
+pub fn Town.choice(self, hand: Hand, pick: u8 = 0) -> Move {
+  moves = @choices(hand)
+  moves[Int(pick) % moves.size]
+}
 
 pub fn Town.play(edit self, move: Move) -> Fit {
   mover = @mover()
   crowd = @weights(ignored: mover)
-  fits = @suspects[Int(mover)].map(hand => @best_move(hand, crowd) == move)
+  suspects = @suspects[Int(mover)]
+  fits = suspects.map(hand => @fitting_moves(hand, crowd).has(move))
   if fits.has(true) {
-    @suspects[Int(mover)] = @suspects[Int(mover)].filter(hand => @best_move(hand, crowd) == move)
+    @suspects[Int(mover)] = suspects.filter(hand => @fitting_moves(hand, crowd).has(move))
   }
 
   if move is not :hold {

@@ -28,6 +28,10 @@ fn Street.evidence_from(self, person: Person) -> Odds { Odds.from_hands(@possibl
 // The hands that the mover could still be holding.
 spec fn Street.suspects(self) -> [Hand] { @possible[Int(@lines.mover())] }
 
+pub spec fn Street.could_hold(self, person: Person, hand: Hand) -> Bool {
+  @possible[Int(person)].has(hand)
+}
+
 // Bayes' rule: the ways to deal the first `seats` people, but for `ignored`, a hand that they could
 // still be holding.
 spec fn Street.ways(self, layout: Layout, ignored: Person?, seats: Int) -> Int {
@@ -77,31 +81,39 @@ pub fn Street.choice(self, hand: Hand) -> Move {
   mind.choose(@lines, @crowd_for(@lines.mover()), hand)
 }
 
+// Whether this hand would explain the move. The player may break a tie in any way.
+spec fn Street.fits(self, move: Move, hand: Hand) -> Bool {
+  if @lines.mover() is :you {
+    mind.is_as_good_as_any(move, @lines, @crowd_for(:you), hand)
+  } else {
+    @choice(hand) == move
+  }
+}
+
 pub fn Street.play(edit self, move: Move) -> Fit {
   require @lines.allows(move)
 
   claim @lines.turn == old @lines.turn + 1
 
-  // A move that would have been made with any hand is no evidence, and nor is a whim.
+  // A move that fits every hand is no evidence, and nor is a whim.
   claim (result is :every_hand)
-    == every hand in (old self).suspects() { (old self).choice(hand) == move }
+    == every hand in (old self).suspects() { (old self).fits(move, hand) }
   claim (result is :no_hand)
-    == every hand in (old self).suspects() { (old self).choice(hand) != move }
+    == every hand in (old self).suspects() { not (old self).fits(move, hand) }
   claim if result is not :some_hands {
     @odds() == (old self).odds()
       and every person: Person { @crowd_for(person) == (old self).crowd_for(person) }
   }
 
-  // A hand that would have made the move is never ruled out.
+  // A hand that fits is never ruled out.
   claim every hand in (old self).suspects() {
-    if (old self).choice(hand) == move { @possible[Int((old @lines).mover())].has(hand) }
+    if (old self).fits(move, hand) { @possible[Int((old @lines).mover())].has(hand) }
   }
 
-  // Any other move rules out just the hands that wouldn't have made it, and none of anyone else's.
+  // Any other move rules out just the hands that don't fit, and none of anyone else's.
   claim every person: Person {
     if person == (old @lines).mover() and result is :some_hands {
-      @possible[Int(person)]
-        == (old self).suspects().filter(hand => (old self).choice(hand) == move)
+      @possible[Int(person)] == (old self).suspects().filter(hand => (old self).fits(move, hand))
     } else {
       @possible[Int(person)] == (old @possible)[Int(person)]
     }
