@@ -4,7 +4,6 @@
 - **One clue or several?** SPEC.md says both "everyone holds one clue" and "private clue cards". Here everyone starts a day with one card, and gets a second halfway through.
 - **What is paying to hold a place?** Here it's the price of staying: on your turn in a line, you pay or give the place up. It doesn't reserve a place in one line while you stand in another.
 - **How should the town read the player, who can do anything?** Here it supposes that you play for the best average winnings, with a little patience. So a bluff works. A move that fits no cards you could still hold is put down to whim, and tells it nothing.
-- **Should the town expect you to break ties in one way?** Here, between equally good doors, it supposes that you take A, then B, then C, and no screen says so. Take the other door and you're misread: opening a day with "tax at A", joining B takes cake there to 50%, and joining C to 60%. A move that's as good as any can even be logged as a whim. About one day in nine has such a tie. The town could instead suppose that you toss a coin, or the rules page could give your lucky door.
 - **Did someone know, if a false card picked the door?** Here they did. A true "tax at B" alone is a hunch about A, but with a false "tax at C" beside it, joining A is "knew". That's about one in twenty of the people who knew. It could be a hunch or a fluke instead.
 
 ## Rules that must always hold
@@ -14,11 +13,13 @@
 4. **Nobody jumps the queue.** A newcomer goes to the back, and a place that I pay to hold never gets worse.
 5. **The money is right.** I pay only for joining and holding, an earlier place never pays less than a later one, and I never run out of coins.
 6. **The replay is fair.** It says that someone knew only if they held a true clue, and followed only if other people's moves pointed that way.
+7. **Sensible play isn't misread.** If each of my moves today was as good as any other for the cards that I had, the street never rules out my real hand, and never calls my move a whim.
 
 ## Other rules that a player would notice
 - Everyone starts with 60 coins, which covers the worst possible week. Equal purses share a rank, and can share the win.
 - The order of turns is fixed within a day and shifts by one each day. The player is last on Monday and first on Saturday.
 - A townsperson takes the move with the best average result if they then stayed put, adjusted by their public temperament. They never bluff or roll dice. Between equally good doors they take their lucky one, or else the next after it.
+- The player has no lucky door. Their move, of whatever kind, fits a hand if no other legal move would have been worth more with it. The street keeps just the hands that fit, and each counts in full, tie or no tie.
 - Waiting and holding are read as evidence, like any other move. "Any clue" means any hand that the mover's earlier moves still leave possible.
 - The log gives one figure for a move that's evidence: cake at the mover's door, or for a wait, cake wherever it moved most. If that stood still, it gives whichever of the street odds moved most, and says "very little" only if none did.
 - The replay credits a join or a hold to the mover's cards if they favor that door over both others, even if the crowd agreed. It's "knew" if the cake was there and either card was true. If the cards don't single out that door, it's "followed" if the others' moves made cake there likelier than both chance and the cards did.

@@ -37,10 +37,10 @@ Everyone gets a card such as "cake at B" in round 1, and another in round 3. Eac
 | ? | Show the rules, and the townspeople's habits |
 | q, then y | Quit |
 
-The *street odds* beside each door are what someone with no cards could work out from the moves so far, yours included.
+The *street odds* beside each door are what someone with no cards could work out from the moves so far, yours included. You have no lucky door, so your move fits any hand for which no other move was better. The street doesn't try to guess how often you'd take each of several equally good moves: a hand that fits counts in full, even if it had a tie.
 
 ## What's proved, and what's only tested
-These are the six rules in NOTES.md. The tests compare whole days with a model, src/model.tests, which has its own mix, payouts, temperaments and odds, and whose player bluffs and acts on whims.
+These are the seven rules in NOTES.md. The tests compare whole days with a model, src/model.tests, which has its own mix, payouts, temperaments and odds, and whose player bluffs and acts on whims.
 
 **1. The deal is honest.**
 - Proved: the doors come from a roll over all six layouts, and each card from a roll over the 20 cards of the mix for those doors. The mix has the stated number of copies of each card. A new day has just what was dealt, and no move changes the doors or the hands.
@@ -51,8 +51,8 @@ These are the six rules in NOTES.md. The tests compare whole days with a model, 
 - Only tested: the code around that drawing, which picks the screen and opens a door at each beat. So is that the third door stays shut when two are open, since by then it can be worked out.
 
 **3. A move that any clue would have led to is no evidence.**
-- Proved: a move that the mover would have made with every hand that they could still hold, or with none, changes nobody's odds. Any other rules out exactly the hands that wouldn't have made it. The odds are those of Bayes' rule for the hands that are left, and a person's own moves are left out of what the crowd tells them. The log finds a change to report whenever any of the nine percentages changed.
-- Only tested: which move a hand leads to, that the list of hands is complete, that the log gets these odds, which change it reports, and the rounding to percentages. Over 600 days, the street is right as often as it expects to be.
+- Proved: a move that fits every hand that the mover could still hold, or none, changes nobody's odds. Any other rules out exactly the hands that it doesn't fit. A townsperson's move fits if they'd have chosen it, and yours if no legal move was worth more. The odds are those of Bayes' rule for the hands that are left, each counted in full, and a person's own moves are left out of what the crowd tells them. The log finds a change to report whenever any of the nine percentages changed.
+- Only tested: what a move is worth, which one a townsperson chooses, that the log gets these odds, which change it reports, and the rounding to percentages. Over 600 days, the street is right as often as it expects to be.
 
 **4. Nobody jumps the queue.**
 - Proved: a newcomer goes to the back, nobody who stays in a line is pushed back or overtaken, no place is shared, and a line has no gaps.
@@ -65,6 +65,10 @@ These are the six rules in NOTES.md. The tests compare whole days with a model, 
 **6. The replay is fair.**
 - Proved: each move is recorded with the odds from the other people's moves alone. A move or a person is judged "knew" only if they had a true card by then and the move was right, and "followed" only if those odds pointed that way.
 - Only tested: which door a recorded move is about, when each verdict is given, which move a person is judged by, and who began a line.
+
+**7. Sensible play isn't misread.**
+- Proved: a day starts with every hand possible. While each of your moves is worth as much as any other legal one for the cards that had come to you, your real hand stays possible, and no move of yours is recorded as a whim.
+- Only tested: what the town supposes that a move is worth to you, which the claim takes from the code, and the log's words.
 
 The keys, and what the screens say, are only tested. Their odds, cards, coins and verdicts are read back and compared, and test/run.stet plays a whole week in the built program.
 

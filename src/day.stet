@@ -154,8 +154,14 @@ pub fn nobody_peeks(edit one: Day, edit other: Day) -> ProofOnly<Bool> {
 
   claim result
 
+  spec seat = Int(one.street.lines.mover())
+  spec round = one.street.lines.round()
+  prove mind.known_in(one.secrets.hands[seat], round)
+    == mind.known_in(other.secrets.hands[seat], round)
   one.play_townsperson()
   other.play_townsperson()
+  prove one.turns.last()?.move == other.turns.last()?.move
+  prove identical(one.street, other.street)
   proof_only(identical(one.street, other.street) and identical(one.turns, other.turns))
 }
 
@@ -178,6 +184,14 @@ fn Day.play(edit self, move: Move) {
   odds_before = @street.odds()
   crowd = @street.crowd_for(lines_before.mover())
   fit = @street.play(move)
+
+  spec yours = @secrets.hands[Int(Person.you)]
+  prove if (old @street).could_hold(:you, yours)
+      and (lines_before.mover() is not :you
+        or mind.is_as_good_as_any(move, lines_before, crowd, yours)) {
+    @street.could_hold(:you, yours)
+  }
+
   @turns.push(Turn {
     move,
     fit,

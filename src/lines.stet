@@ -8,6 +8,8 @@ pub const turn_count = round_count * head_count
 // Joining a line gives up any place in another.
 pub type Move = join(Door) | hold | leave | wait
 
+pub const all_moves: [Move; 6] = [:join(:a), :join(:b), :join(:c), :hold, :leave, :wait]
+
 pub fn Move.fee(self) -> Int {
   if self is :join(_) | :hold { 1 } else { 0 }
 }

@@ -1,7 +1,8 @@
-// How a townsperson chooses a move. It's given no doors and nobody else's cards, so it can't peek.
+// How a townsperson chooses a move, and which moves a hand explains. It's given no doors and nobody
+// else's cards, so it can't peek.
 import ./clues { Hand }
 import ./doors { Door, Place, Prize, payout }
-import ./lines { Lines, Move, round_count }
+import ./lines { Lines, Move, all_moves, round_count }
 import ./odds { Odds }
 import ./people { Person }
 
@@ -11,6 +12,11 @@ pub const second_card_round = 2
 // The hand as its holder knows it in this round. A card that hasn't come says as little as gossip.
 pub fn known_in(hand: Hand, round: Int) -> Hand {
   if round < second_card_round { Hand { first: hand.first, second: :gossip } } else { hand }
+}
+
+// The mover's odds with this hand, where `crowd` is what the other people's moves suggest.
+fn belief_of(lines: Lines, crowd: Odds, hand: Hand) -> Odds {
+  crowd.times(Odds.from_hands([known_in(hand, lines.round())]))
 }
 
 // What it's worth to keep a place until the doors open, in tenths of a coin times `belief.total()`.
@@ -38,32 +44,55 @@ fn worth(move: Move, lines: Lines, belief: Odds) -> Int {
 
 // Whether no legal move would be worth more to the mover than this one, with this hand.
 pub spec fn is_as_good_as_any(move: Move, lines: Lines, crowd: Odds, hand: Hand) -> Bool {
-  belief = crowd.times(Odds.from_hands([known_in(hand, lines.round())]))
+  belief = belief_of(lines, crowd, hand)
   every other: Move {
     if lines.allows(other) { worth(other, lines, belief) <= worth(move, lines, belief) }
   }
 }
 
-// The mover's best move with this hand, where `crowd` is what the other people's moves suggest.
+// A townsperson's best move with this hand.
 pub fn choose(lines: Lines, crowd: Odds, hand: Hand) -> Move {
-  require not lines.is_over()
+  require not lines.is_over() and lines.mover() is not :you
 
   claim lines.allows(result)
 
-  belief = crowd.times(Odds.from_hands([known_in(hand, lines.round())]))
+  lucky = lines.mover().lucky else panic("every townsperson has a lucky door")
+  belief = belief_of(lines, crowd, hand)
 
   // The earlier option wins a tie.
   var options: List<Move> = [:hold, :wait, :leave]
-  for step in 0..3 {
-    options.push(:join(Door.all[(Int(lines.mover().lucky) + step) % 3]))
-  }
+  for step in 0..3 { options.push(:join(Door.all[(Int(lucky) + step) % 3])) }
 
   options.filter(move => lines.allows(move)).min_by(move => -worth(move, lines, belief))
     else panic("anyone can wait or leave")
 }
 
+// Whether the mover might make this move with this hand. A townsperson has one such move, but the
+// player might take any of several that are equally good.
+pub fn fits(move: Move, lines: Lines, crowd: Odds, hand: Hand) -> Bool {
+  require lines.allows(move)
+
+  claim result
+    == if lines.mover() is :you {
+      is_as_good_as_any(move, lines, crowd, hand)
+    } else {
+      choose(lines, crowd, hand) == move
+    }
+
+  if lines.mover() is not :you { return choose(lines, crowd, hand) == move }
+
+  belief = belief_of(lines, crowd, hand)
+  value = worth(move, lines, belief)
+  not all_moves.any(other => lines.allows(other) and worth(other, lines, belief) > value)
+}
+
 pub proof fn second_card_is_unseen_at_first(lines: Lines, crowd: Odds, one: Hand, other: Hand) {
   require lines.turn < 12 and one.first == other.first
 
-  claim choose(lines, crowd, one) == choose(lines, crowd, other)
+  claim if lines.mover() is not :you { choose(lines, crowd, one) == choose(lines, crowd, other) }
+  claim every move: Move {
+    if lines.allows(move) {
+      fits(move, lines, crowd, one) == fits(move, lines, crowd, other)
+    }
+  }
 }

@@ -1,4 +1,5 @@
 import ./clues { Card }
+import ./playing { fitting_moves }
 
 fn holding(card: Card) -> Hand { Hand { first: card, second: :gossip } }
 
@@ -21,13 +22,20 @@ fn alone_at_a(person: Person) -> Lines {
 
 test "anyone who smells cake takes an empty line for it" {
   door = each(Door.all)
-  expect choose(Lines.new(each(Person.all)), odds.even, holding(:sign(:cake, door))) == :join(door)
+  expect fitting_moves(Lines.new(each(Person.all)), odds.even, holding(:sign(:cake, door)))
+    == [:join(door)]
 }
 
 test "only Dot joins with nothing to go on" {
   person = each(Person.all)
   expected: Move = if person is :dot { :join(:b) } else { :wait }
-  expect choose(Lines.new(person), odds.even, holding(:gossip)) == expected
+  expect fitting_moves(Lines.new(person), odds.even, holding(:gossip)) == [expected]
+}
+
+test "between two doors that are alike, Dot takes her lucky one, and the player may take either" {
+  hand = holding(:sign(:tax, :a))
+  expect fitting_moves(Lines.new(:dot), odds.even, hand) == [:join(:b)]
+  expect fitting_moves(Lines.new(:you), odds.even, hand) == [:join(:b), :join(:c)]
 }
 
 test "a strong crowd outweighs a private card" {

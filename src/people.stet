@@ -9,10 +9,11 @@ import ./doors { Door }
 //
 // Between doors that look equally good, they take their lucky one, or else the next after it.
 //
-// The player's row is only what the town supposes when it reads the player's moves.
+// The player's row is only what the town supposes when it reads the player's moves. It supposes
+// nothing about how they break ties.
 pub table Person | title: Str | nature: Str | patience: Int | loyalty: Int | dread: Int
-    | lucky: Door {
-  you  | "You"  | ""         | 2  | 0   | 0  | :a
+    | lucky: Door? {
+  you  | "You"  | ""         | 2  | 0   | 0  | none
   dot  | "Dot"  | "hasty"    | -4 | 0   | 0  | :b
   ezra | "Ezra" | "patient"  | 7  | 0   | 0  | :c
   flo  | "Flo"  | "fickle"   | 0  | -10 | 0  | :a

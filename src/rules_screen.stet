@@ -50,7 +50,8 @@ fn rules() -> List<Section> {
 }
 
 fn town() -> List<Section> {
-  lucky_doors = Person.all[1..].map(person => "{person.title} {person.lucky.letter}").join(", ")
+  lucky_doors =
+    Person.all.filter_map(person => "{person.title} {try person.lucky?.letter}").join(", ")
   [
     Section {
       heading: "The town",
@@ -62,6 +63,7 @@ fn town() -> List<Section> {
           Gus    is stubborn, and holds on when he shouldn't
           Ivy    is tax-shy, and hates even a small risk of it
         Ties go to a lucky door: {lucky_doors}.
+        You have no lucky door: any of your best moves is sensible.
         """,
     },
     Section {

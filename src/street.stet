@@ -1,7 +1,8 @@
 // All that an onlooker knows: the lines, and which hands each person could still be holding.
 //
 // A townsperson's move follows from their hand and what's public. So to read a move, try it against
-// each hand that they could hold, and keep the hands that would have made it.
+// each hand that they could hold, and keep the hands that would have made it. For the player, keep
+// those for which it was as good as any other.
 import ./clues { Hand }
 import ./doors { Layout }
 import ./lines { Lines, Move }
@@ -14,7 +15,7 @@ pub type Street { pub readonly lines: Lines, possible: List<List<Hand>> }
   // No run of moves, however odd, leaves the town without an explanation.
   claim every hands in @possible { hands.size > 0 }
 
-// Which of the mover's possible hands would have made a move. Only `some_hands` is evidence.
+// Which of the mover's possible hands a move fits. Only `some_hands` is evidence.
 pub type Fit = every_hand | some_hands | no_hand
 
 pub fn Street.new(opener: Person) -> Street {
@@ -74,20 +75,15 @@ pub fn Street.odds(self) -> Odds {
 
 // The move that a townsperson would make now with this hand.
 pub fn Street.choice(self, hand: Hand) -> Move {
-  require not @lines.is_over()
+  require not @lines.is_over() and @lines.mover() is not :you
 
   claim @lines.allows(result)
 
   mind.choose(@lines, @crowd_for(@lines.mover()), hand)
 }
 
-// Whether this hand would explain the move. The player may break a tie in any way.
 spec fn Street.fits(self, move: Move, hand: Hand) -> Bool {
-  if @lines.mover() is :you {
-    mind.is_as_good_as_any(move, @lines, @crowd_for(:you), hand)
-  } else {
-    @choice(hand) == move
-  }
+  mind.fits(move, @lines, @crowd_for(@lines.mover()), hand)
 }
 
 pub fn Street.play(edit self, move: Move) -> Fit {
@@ -124,7 +120,7 @@ pub fn Street.play(edit self, move: Move) -> Fit {
 
   mover = @lines.mover()
   crowd = @crowd_for(mover)
-  fitting = @possible[Int(mover)].filter(hand => mind.choose(@lines, crowd, hand) == move)
+  fitting = @possible[Int(mover)].filter(hand => mind.fits(move, @lines, crowd, hand))
   @lines.play(move)
 
   if fitting.size == @possible[Int(mover)].size { return :every_hand }

@@ -1,4 +1,5 @@
 import ./doors { Layout }
+import ./playing { fitting_moves }
 
 fn after(opener: Person, moves: [Move]) -> Street {
   var street = Street.new(opener)
@@ -41,11 +42,17 @@ test "a move that no hand explains is a whim, and changes no odds" {
 }
 
 // The model goes back over the whole day for each hand, where the code narrows a list as it goes.
-test "the odds are what Bayes' rule gives for the moves" (opener: Person, hands: [Hand; 6]) {
+test "the odds are what Bayes' rule gives for the moves" (
+  opener: Person,
+  hands: [Hand; 6],
+  picks: [u8; 4],
+) {
   var street = Street.new(opener), history = List<(Lines, Odds, Move)>()
   while not street.lines.is_over() {
     mover = street.lines.mover()
-    move = street.choice(hands[Int(mover)])
+    moves = fitting_moves(street.lines, street.crowd_for(mover), hands[Int(mover)])
+    if mover is not :you { expect moves == [street.choice(hands[Int(mover)])] }
+    move = moves[Int(picks[street.lines.round()]) % moves.size]
     history.push((street.lines, street.crowd_for(mover), move))
     expect street.play(move) != :no_hand
   }
@@ -53,7 +60,7 @@ test "the odds are what Bayes' rule gives for the moves" (opener: Person, hands:
   var weights = [1; 6]
   for person in Person.all {
     explanations = clues.all_hands.filter(hand => history.all(((lines, crowd, move)) => {
-      lines.mover() != person or mind.choose(lines, crowd, hand) == move
+      lines.mover() != person or mind.fits(move, lines, crowd, hand)
     }))
 
     expect explanations.has(hands[Int(person)])

@@ -291,7 +291,9 @@ test "the rules give the numbers that the game is tested to deal and pay" {
     expect rules.contains(text)
   }
 
-  expect sitting.type_in(" ").contains("Dot B, Ezra C, Flo A, Gus B, Ivy C")
+  habits = sitting.type_in(" ")
+  expect habits.contains("lucky door: Dot B, Ezra C, Flo A, Gus B, Ivy C.")
+  expect habits.contains("You have no lucky door: any of your best moves is sensible.")
 }
 
 test "the town waits while the player is asked about quitting" {
