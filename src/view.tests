@@ -250,6 +250,29 @@ test "the replay shows whose false card started a crowd, and who followed it" {
     and verdicts.contains("FOLLOWED   You  joined C, round 1")
 }
 
+test "someone whose false card picked the door had a fluke, even with a true card beside it" {
+  var sitting = Sitting.new(50)
+  _ = sitting.play_day("wwww")
+  move = sitting.type_in("\r" + " ".repeat(15))
+  for text in ["move 16 of 24", "Gus moved to A", "FLUKE", "A false clue pointed the right way."] {
+    expect move.contains(text)
+  }
+
+  verdicts = sitting.type_in("\r")
+  expect verdicts.contains("FLUKE      Gus  moved to A, round 3  ✗ tax at B      ✓ tax at C")
+  expect verdicts.contains("KNEW       Ezra joined A, round 3    ✓ nothing at B  ✓ cake at A")
+}
+
+test "someone whose true cards picked the door knew, even with a false card beside them" {
+  (seed, row) = each(
+    (2, "KNEW       Ivy  joined A, round 3    ✓ tax at B      ✓ nothing at C"),
+    (9, "KNEW       Flo  moved to A, round 3  ✗ nothing at A  ✓ cake at A"),
+  )
+  var sitting = Sitting.new(seed)
+  _ = sitting.play_day("wwww")
+  expect sitting.type_in("\r\r").contains(row)
+}
+
 test "any day's replay can be stepped through, forward and back" (seed: u8, keys: [u8; 4]) {
   var sitting = Sitting.new(Int(seed))
   for key in keys {
