@@ -89,6 +89,18 @@ spec fn Replay.held_true_card(self, turn: Turn) -> Bool {
     or (turn.lines_before.turn >= 12 and hand.second.is_true(@secrets.layout))
 }
 
+// Whether the true cards that the mover had by then leave the cake nowhere to be but at their door.
+spec fn Replay.true_cards_pick_door(self, turn: Turn) -> Bool {
+  door = turn.door() else return false
+  hand = @secrets.hands[Int(turn.mover())]
+  cards = if turn.lines_before.turn < 12 { [hand.first] } else { [hand.first, hand.second] }
+  every other: Layout {
+    if other.behind(door) is not :cake {
+      any card in cards { card.is_true(@secrets.layout) and not card.is_true(other) }
+    }
+  }
+}
+
 // Whether the move was toward the cake, or out of a line that had none.
 spec fn Replay.was_right(self, turn: Turn) -> Bool {
   turn.door() is some(door) and (@secrets.layout.behind(door) is :cake) != (turn.move is :leave)
@@ -109,6 +121,7 @@ spec fn went_with_crowd(turn: Turn) -> Bool {
 
 pub fn Replay.verdict(self, turn: Turn) -> Verdict {
   claim if result is :knew { @held_true_card(turn) and @was_right(turn) }
+  claim if result is :knew and turn.move is not :leave { @true_cards_pick_door(turn) }
   claim if result is :followed { went_with_crowd(turn) }
 
   door = turn.door() else return :waited
@@ -127,7 +140,10 @@ pub fn Replay.deciding_turn(self, person: Person) -> Turn? {
 pub fn Replay.verdict_on(self, person: Person) -> Verdict {
   claim if result is :knew {
     any turn in @turns {
-      turn.mover() == person and @held_true_card(turn) and @was_right(turn)
+      turn.mover() == person
+        and @held_true_card(turn)
+        and @was_right(turn)
+        and (turn.move is :leave or @true_cards_pick_door(turn))
     }
   }
 

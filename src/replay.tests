@@ -79,6 +79,11 @@ fn chance_by_cards(cards: [Card], door: Door) -> (Int, Int) {
 
 fn is_above(one: (Int, Int), other: (Int, Int)) -> Bool { one.0 * other.1 > other.0 * one.1 }
 
+fn singles_out(cards: [Card], door: Door) -> Bool {
+  Door.all.count(other => is_above(chance_by_cards(cards, door), chance_by_cards(cards, other)))
+    == 2
+}
+
 // The verdict by NOTES.md, on a move that's about to be made in the model.
 fn stated_verdict(town: Town, move: Move, secrets: Secrets) -> Verdict {
   door = match move {
@@ -102,12 +107,22 @@ fn stated_verdict(town: Town, move: Move, secrets: Secrets) -> Verdict {
     return if was_warned { :knew } else { :fluke }
   }
 
-  if Door.all.count(other => is_above(own, chance_by_cards(cards, other))) == 2 {
-    return if not is_cake { :misled } else if true_cards.is_empty() { :fluke } else { :knew }
+  if singles_out(cards, door) {
+    if not is_cake { return :misled }
+    return if singles_out(true_cards, door) { :knew } else { :fluke }
   }
 
   if is_above(crowd, (1, 3)) and is_above(crowd, own) { return :followed }
   if is_above(own, (1, 3)) { :hunch } else { :guessed }
+}
+
+test "a join gets the model's verdict with every hand, at every door of every layout" {
+  (layout, door) = (each(Layout.all), each(Door.all))
+  town = Town { ..Town.new(:you), turn: 12 }
+  for hand in clues.all_hands {
+    expect judge_queuing(door, hand, odds.even, layout)
+      == stated_verdict(town, :join(door), Secrets { layout, hands: [hand; 6] })
+  }
 }
 
 // Plays a day, compares all that its replay says with the model, and returns each move's verdict.
