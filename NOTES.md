@@ -4,7 +4,6 @@
 - **One clue or several?** SPEC.md says both "everyone holds one clue" and "private clue cards". Here everyone starts a day with one card, and gets a second halfway through.
 - **What is paying to hold a place?** Here it's the price of staying: on your turn in a line, you pay or give the place up. It doesn't reserve a place in one line while you stand in another.
 - **How should the town read the player, who can do anything?** Here it supposes that you play for the best average winnings, with a little patience. So a bluff works. A move that fits no cards you could still hold is put down to whim, and tells it nothing.
-- **Did someone know, if a false card picked the door?** Here they did. A true "tax at B" alone is a hunch about A, but with a false "tax at C" beside it, joining A is "knew". That's about one in twenty of the people who knew. It could be a hunch or a fluke instead.
 
 ## Rules that must always hold
 1. **The deal is honest.** Every clue comes from the mix that I'm shown, for the doors as they really are.
@@ -12,7 +11,7 @@
 3. **A move that any clue would have led to is no evidence.** It changes nobody's odds, however long the line gets. Other moves count for exactly what they give away.
 4. **Nobody jumps the queue.** A newcomer goes to the back, and a place that I pay to hold never gets worse.
 5. **The money is right.** I pay only for joining and holding, an earlier place never pays less than a later one, and I never run out of coins.
-6. **The replay is fair.** It says that someone knew only if they held a true clue, and followed only if other people's moves pointed that way.
+6. **The replay is fair.** It says that someone knew only if they held a true clue, and that they knew to join or hold only if their true cards alone picked that door. It says that they followed only if other people's moves pointed that way.
 7. **Sensible play isn't misread.** If each of my moves today was as good as any other for the cards that I had, the street never rules out my real hand, and never calls my move a whim.
 
 ## Other rules that a player would notice
@@ -22,7 +21,7 @@
 - The player has no lucky door. Their move, of whatever kind, fits a hand if no other legal move would have been worth more with it. The street keeps just the hands that fit, and each counts in full, tie or no tie.
 - Waiting and holding are read as evidence, like any other move. "Any clue" means any hand that the mover's earlier moves still leave possible.
 - The log gives one figure for a move that's evidence: cake at the mover's door, or for a wait, cake wherever it moved most. If that stood still, it gives whichever of the street odds moved most, and says "very little" only if none did.
-- The replay credits a join or a hold to the mover's cards if they favor that door over both others, even if the crowd agreed. It's "knew" if the cake was there and either card was true. If the cards don't single out that door, it's "followed" if the others' moves made cake there likelier than both chance and the cards did.
+- The replay credits a join or a hold to the mover's cards if they favor that door over both others, even if the crowd agreed. If the cake was there, it's "knew" if the true cards that had come by then favor that door over both others by themselves, and otherwise a fluke. If the cards don't single out that door, it's "followed" if the others' moves made cake there likelier than both chance and the cards did.
 - A leave is credited to the mover's cards if they made cake there less likely than chance, and is "knew" only if a true card warned of that by itself. Otherwise it's "followed" if the others' moves made cake there less likely than chance.
 - A person's verdict for the day is that of their last join or leave, by the cards that they had then.
 - The game pauses while the rules or the question about quitting are up, or the window is under 80 by 24. In a window that small, q quits without asking.

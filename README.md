@@ -63,7 +63,7 @@ These are the seven rules in NOTES.md. The tests compare whole days with a model
 - Only tested: that each day is settled once, and the ranks.
 
 **6. The replay is fair.**
-- Proved: each move is recorded with the odds from the other people's moves alone. A move or a person is judged "knew" only if they had a true card by then and the move was right, and "followed" only if those odds pointed that way.
+- Proved: each move is recorded with the odds from the other people's moves alone. A move or a person is judged "knew" only if they had a true card by then and the move was right, and "followed" only if those odds pointed that way. A join or a hold is "knew" only if the true cards that had come by then leave the cake no other door.
 - Only tested: which door a recorded move is about, when each verdict is given, which move a person is judged by, and who began a line.
 
 **7. Sensible play isn't misread.**

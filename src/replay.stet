@@ -11,8 +11,8 @@ import ./odds { Odds }
 import ./people { Person }
 
 pub type Verdict =
-  | knew      // Their own cards pointed that way, rightly.
-  | fluke     // False cards pointed the right way by chance.
+  | knew      // Their true cards pointed that way by themselves.
+  | fluke     // A false card pointed the right way by chance.
   | misled    // Their own cards pointed that way, wrongly.
   | hunch     // Their cards narrowed it down, but not to one door.
   | followed  // Other people's moves pointed that way, more than their own cards did.
@@ -29,6 +29,18 @@ fn truly_warns(card: Card, door: Door, layout: Layout) -> Bool {
   card.is_true(layout) and card is :sign(prize, named) and (prize == :cake) != (named == door)
 }
 
+fn favors(belief: Odds, door: Door) -> Bool {
+  Door.all.all(other => other == door or belief.weight(:cake, door) > belief.weight(:cake, other))
+}
+
+// The hand with any false card swapped for gossip, which says nothing.
+fn true_part(hand: Hand, layout: Layout) -> Hand {
+  Hand {
+    first: if hand.first.is_true(layout) { hand.first } else { :gossip },
+    second: if hand.second.is_true(layout) { hand.second } else { :gossip },
+  }
+}
+
 fn judge_queuing(door: Door, hand: Hand, crowd: Odds, layout: Layout) -> Verdict {
   claim if result is :knew {
     layout.behind(door) is :cake and (hand.first.is_true(layout) or hand.second.is_true(layout))
@@ -37,9 +49,9 @@ fn judge_queuing(door: Door, hand: Hand, crowd: Odds, layout: Layout) -> Verdict
   claim if result is :followed { 3 * crowd.weight(:cake, door) > crowd.total() }
 
   own = Odds.from_hands([hand])
-  if Door.all.all(other => other == door or own.weight(:cake, door) > own.weight(:cake, other)) {
+  if favors(own, door) {
     if layout.behind(door) is not :cake { return :misled }
-    return if hand.first.is_true(layout) or hand.second.is_true(layout) { :knew } else { :fluke }
+    return if favors(Odds.from_hands([true_part(hand, layout)]), door) { :knew } else { :fluke }
   }
 
   if is_likelier(crowd, odds.even, door) and is_likelier(crowd, own, door) { return :followed }

@@ -25,7 +25,7 @@ fn Wording.new(group: Group, badge: Str, color: Color, meaning: Str) -> Wording 
 fn wording(verdict: Verdict) -> Wording {
   match verdict {
     :knew => Wording(:cards, "KNEW", :green, "A true clue pointed that way.")
-    :fluke => Wording(:cards, "FLUKE", :cyan, "False clues pointed the right way.")
+    :fluke => Wording(:cards, "FLUKE", :cyan, "A false clue pointed the right way.")
     :misled => Wording(:cards, "MISLED", :red, "A false clue pointed the wrong way.")
     :hunch => Wording(:cards, "HUNCH", :cyan, "The cards only narrowed it to two doors.")
     :followed => Wording(:crowd, "FOLLOWED", :yellow, "Other people's moves pointed that way.")
