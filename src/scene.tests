@@ -31,6 +31,10 @@ test "only the doors that are open show their prizes" {
   expect rows[11].contains("?") and not rows.any(row => row.contains("CAKE"))
 }
 
+test "with the cake found at A, the heading doesn't promise cake at B and C" {
+  expect picture([:cake])[1].contains("Each place pays, if it's cake")
+}
+
 // Nobody can have less than nothing, or more than 60 coins and six first slices.
 test "each row of the roster reads as separate words, whatever the purse" {
   opener = each(Person.all)
