@@ -67,8 +67,13 @@ pub fn expect_lesson(said: Str, before: Town, after: Town, fit: Fit) {
   expect news.any(one => one.words == said and news.all(other => other.size <= one.size))
 }
 
-// Checks the odds, the lines and everyone's coins. `purses` is what they had that morning.
+// Checks the heading, the odds, the lines and everyone's coins. `purses` is what they had that
+// morning.
 pub fn Screen.expect_street(self, town: Town, purses: [Int]) {
+  is_any_shut = Door.all.any(door => @at(3 + 4 * Int(door), 0, 12).contains("?"))
+  expect @at(1, 30, 60)
+    == if is_any_shut { "Each place pays, if it's cake" } else { "Each place pays" }
+
   for door in Door.all {
     top = 2 + 4 * Int(door)
     for at, prize in Prize.all {

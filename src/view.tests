@@ -216,6 +216,8 @@ test "the doors open one at a time, a beat apart, and the result comes last" {
       }
     }
 
+    heading = if open_count < 3 { "Each place pays, if it's cake" } else { "Each place pays" }
+    expect rows[1][30..60].trim() == heading
     expect screen.contains("in fees") == (open_count == 3)
     sitting.session.advance(beat)
   }
