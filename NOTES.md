@@ -24,6 +24,7 @@
 - The replay credits a join or a hold to the mover's cards if they favor that door over both others, even if the crowd agreed. If the cake was there, it's "knew" if the true cards that had come by then favor that door over both others by themselves, and otherwise a fluke. If the cards don't single out that door, it's "followed" if the others' moves made cake there likelier than both chance and the cards did.
 - A leave is credited to the mover's cards if they made cake there less likely than chance, and is "knew" only if a true card warned of that by itself. Otherwise it's "followed" if the others' moves made cake there less likely than chance.
 - A person's verdict for the day is that of their last join or leave, by the cards that they had then.
+- A shut door shows cake's payouts, so their heading says "if it's cake" until all three doors are open.
 - The game pauses while the rules or the question about quitting are up, or the window is under 80 by 24. In a window that small, q quits without asking.
 - Capital letters work as small ones.
 - Nothing is saved. A new week, by n at the standings, uses the next seed.

@@ -25,7 +25,7 @@ pub fn draw(edit frame: Frame, lines: Lines, odds: Odds, opened: [Prize]) {
   frame.put(
     line_column,
     1,
-    if opened.is_empty() { "Each place pays, if it's cake" } else { "Each place pays" },
+    if opened.size < Door.all.size { "Each place pays, if it's cake" } else { "Each place pays" },
     dim,
   )
   for at, door in Door.all {
