@@ -1,9 +1,7 @@
 # Notes
 
 ## Open questions
-- **One clue or several?** SPEC.md says both "everyone holds one clue" and "private clue cards". Here everyone starts a day with one card, and gets a second halfway through.
-- **What is paying to hold a place?** Here it's the price of staying: on your turn in a line, you pay or give the place up. It doesn't reserve a place in one line while you stand in another.
-- **How should the town read the player, who can do anything?** Here it supposes that you play for the best average winnings, with a little patience. So a bluff works. A move that fits no cards you could still hold is put down to whim, and tells it nothing.
+None.
 
 ## Rules that must always hold
 1. **The deal is honest.** Every clue comes from the mix that I'm shown, for the doors as they really are.
@@ -17,7 +15,10 @@
 ## Other rules that a player would notice
 - Everyone starts with 60 coins, which covers the worst possible week. Equal purses share a rank, and can share the win.
 - The order of turns is fixed within a day and shifts by one each day. The player is last on Monday and first on Saturday.
+- Everyone gets a card in round 1 and another in round 3.
+- Holding is paying each turn to stay in a line. It doesn't reserve a place in one line while you stand in another.
 - A townsperson takes the move with the best average result if they then stayed put, adjusted by their public temperament. They never bluff or roll dice. Between equally good doors they take their lucky one, or else the next after it.
+- The town takes the player to be sensible: it supposes that they play for the best average winnings, with a little patience. So a bluff works. A move that fits no hand that they could still hold is a whim, and no evidence.
 - The player has no lucky door. Their move, of whatever kind, fits a hand if no other legal move would have been worth more with it. The street keeps just the hands that fit, and each counts in full, tie or no tie.
 - Waiting and holding are read as evidence, like any other move. "Any clue" means any hand that the mover's earlier moves still leave possible.
 - The log gives one figure for a move that's evidence: cake at the mover's door, or for a wait, cake wherever it moved most. If that stood still, it gives whichever of the street odds moved most, and says "very little" only if none did.
