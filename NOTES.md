@@ -5,12 +5,15 @@ None.
 
 ## Rules that must always hold
 1. **The deal is honest.** Every clue comes from the mix that I'm shown, for the doors as they really are.
-2. **Nobody peeks.** Townspeople go by their own cards and the public moves. I see neither their cards nor the doors until the doors open.
+2. **Nobody peeks.** Townspeople go by their own cards and the public moves and answers. I see neither their face-down cards nor the doors until the doors open.
 3. **A move that any clue would have led to is no evidence.** It changes nobody's odds, however long the line gets. Other moves count for exactly what they give away.
 4. **Nobody jumps the queue.** A newcomer goes to the back, and a place that I pay to hold never gets worse.
 5. **The money is right.** I pay only for joining and holding, an earlier place never pays less than a later one, and I never run out of coins.
-6. **The replay is fair.** It says that someone knew only if they held a true clue, and that they knew to join or hold only if their true cards alone picked that door. It says that they followed only if other people's moves pointed that way.
-7. **Sensible play isn't misread.** If each of my moves today was as good as any other for the cards that I had, the street never rules out my real hand, and never calls my move a whim.
+6. **The replay is fair.** It says that someone knew only if they held a true clue, and that they knew to join or hold only if their true cards alone picked that door. It says that they followed only if other people's moves pointed that way, beyond what any face-up cards said, and that they heard only if other people's face-up cards did.
+7. **Sensible play isn't misread.** If each of my moves today was as good as any other for the cards that I had, the street never rules out my real hand, never calls my move a whim, and never catches me bluffing.
+8. **An answer is honest.** It shows just that person's real cards that have come, and nothing else secret.
+9. **A face-up card counts once.** The street never rules one out, and never counts one twice.
+10. **Questions are limited, and free.** I get six a week and one a turn, and the town gets one a day. Asking changes no coin, place or turn.
 
 ## Other rules that a player would notice
 - Everyone starts with 60 coins, which covers the worst possible week. Equal purses share a rank, and can share the win.
@@ -20,10 +23,15 @@ None.
 - A townsperson takes the move with the best average result if they then stayed put, adjusted by their public temperament. They never bluff or roll dice. Between equally good doors they take their lucky one, or else the next after it.
 - The town takes the player to be sensible: it supposes that they play for the best average winnings, with a little patience. So a bluff works. A move that fits no hand that they could still hold is a whim, and no evidence.
 - The player has no lucky door. Their move, of whatever kind, fits a hand if no other legal move would have been worth more with it. The street keeps just the hands that fit, and each counts in full, tie or no tie.
-- Waiting and holding are read as evidence, like any other move. "Any clue" means any hand that the mover's earlier moves still leave possible.
+- Waiting and holding are read as evidence, like any other move. "Any clue" means any hand that the mover's earlier moves and answers still leave possible.
 - The log gives one figure for a move that's evidence: cake at the mover's door, or for a wait, cake wherever it moved most. If that stood still, it gives whichever of the street odds moved most, and says "very little" only if none did.
-- The replay credits a join or a hold to the mover's cards if they favor that door over both others, even if the crowd agreed. If the cake was there, it's "knew" if the true cards that had come by then favor that door over both others by themselves, and otherwise a fluke. If the cards don't single out that door, it's "followed" if the others' moves made cake there likelier than both chance and the cards did.
-- A leave is credited to the mover's cards if they made cake there less likely than chance, and is "knew" only if a true card warned of that by itself. Otherwise it's "followed" if the others' moves made cake there less likely than chance.
+- A question's figure is chosen as for a wait, and is "nothing new" if no percentage moved. "Caught bluffing" takes its place, in the log and in the replay. The log's six lines are shared by moves and questions.
+- A refused question closes the list too. If there are several reasons, the player is told the first of these: none left, already asked this turn, nothing face down.
+- The list opens only on the player's turn. The keys ? and q work there as anywhere, and come back to it.
+- An answer stays on the street screen until the asker has moved.
+- The replay credits a join or a hold to the mover's cards if they favor that door over both others, even if the crowd agreed. If the cake was there, it's "knew" if the true cards that had come by then favor that door over both others by themselves, and otherwise a fluke. If the cards don't single out that door, it's "followed" if the others' moves and answers made cake there likelier than both chance and the cards did, or "heard" if their face-up cards alone did so too.
+- A leave is credited to the mover's cards if they made cake there less likely than chance, and is "knew" only if a true card warned of that by itself. Otherwise it's "followed" if the others' moves and answers made cake there less likely than chance, or "heard" if their face-up cards alone did so too.
+- Someone who heard is listed under "Followed other people", but isn't one of a line's followers. A line that they began is put down to their "tip-off".
 - A person's verdict for the day is that of their last join or leave, by the cards that they had then.
 - A shut door shows cake's payouts, so their heading says "if it's cake" until all three doors are open.
 - The game pauses while the rules or the question about quitting are up, or the window is under 80 by 24. In a window that small, q quits without asking.
