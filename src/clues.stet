@@ -58,6 +58,16 @@ fn card_at(layout: Layout, position: Int) -> Card {
 // One person's cards for a day. They don't see the second until halfway through it.
 pub data Hand { first: Card, second: Card }
 
+// Whether someone with this hand could have shown these cards, in the order that they came.
+pub fn Hand.begins_with(self, cards: [Card]) -> Bool {
+  match cards {
+    [] => true
+    [first] => @first == first
+    [first, second] => @first == first and @second == second
+    else => false
+  }
+}
+
 pub const all_hands: List<Hand> =
   all_cards.flat_map(first => all_cards.map(second => Hand { first, second }))
 

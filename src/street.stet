@@ -1,17 +1,18 @@
-// All that an onlooker knows: the lines, and which hands each person could still be holding.
+// All that an onlooker knows: the lines, the cards that are face up, and which hands each person
+// could still be holding.
 //
 // A townsperson's move follows from their hand and what's public. So to read a move, try it against
 // each hand that they could hold, and keep the hands that would have made it. For the player, keep
 // those for which it was as good as any other.
-import ./clues { Hand }
+import ./clues { Card, Hand }
 import ./doors { Layout }
 import ./lines { Lines, Move }
 import ./mind
 import ./odds { Odds }
 import ./people { Person, head_count }
 
-pub type Street { pub readonly lines: Lines, possible: List<List<Hand>> }
-  claim @possible.size == head_count
+pub type Street { pub readonly lines: Lines, face_up: List<List<Card>>, possible: List<List<Hand>> }
+  claim @possible.size == head_count and @face_up.size == head_count
   // No run of moves, however odd, leaves the town without an explanation.
   claim every hands in @possible { hands.size > 0 }
 
@@ -21,8 +22,14 @@ pub type Fit = every_hand | some_hands | no_hand
 pub fn Street.new(opener: Person) -> Street {
   claim every hands in result.possible { hands == clues.all_hands }
 
-  Street { lines: Lines.new(opener), possible: List.filled_by(head_count, _ => clues.all_hands) }
+  Street {
+    lines: Lines.new(opener),
+    face_up: List.filled(head_count, List<Card>()),
+    possible: List.filled_by(head_count, _ => clues.all_hands),
+  }
 }
+
+pub fn Street.shown_by(self, person: Person) -> [Card] { @face_up[Int(person)] }
 
 fn Street.evidence_from(self, person: Person) -> Odds { Odds.from_hands(@possible[Int(person)]) }
 
@@ -42,15 +49,15 @@ spec fn Street.ways(self, layout: Layout, ignored: Person?, seats: Int) -> Int {
   earlier * odds.ways_to_deal(@possible[seats - 1], layout)
 }
 
-// Whether these odds count everyone's moves but this person's.
+// Whether these odds count everyone's moves and answers but this person's.
 pub spec fn Street.is_crowd_for(self, crowd: Odds, person: Person) -> Bool {
   every layout: Layout {
     crowd.weights[Int(layout)] == @ways(layout, person, head_count)
   }
 }
 
-// What everyone else's moves suggest. A person's own moves are left out, or they'd count their own
-// cards twice.
+// What everyone else's moves and answers suggest. A person's own are left out, or they'd count
+// their own cards twice.
 pub fn Street.crowd_for(self, person: Person) -> Odds {
   claim @is_crowd_for(result, person)
 
@@ -64,7 +71,7 @@ pub fn Street.crowd_for(self, person: Person) -> Odds {
   crowd
 }
 
-// What all the moves suggest to someone with no cards.
+// What all the moves and answers suggest to someone with no cards.
 pub fn Street.odds(self) -> Odds {
   claim every layout: Layout {
     result.weights[Int(layout)] == @ways(layout, none, head_count)
@@ -127,4 +134,21 @@ pub fn Street.play(edit self, move: Move) -> Fit {
   if fitting.is_empty() { return :no_hand }  // Only the player can do this.
   @possible[Int(mover)] = fitting
   :some_hands
+}
+
+// Turns these cards of this person's face up. Returns true if they're caught bluffing, since no
+// hand that their moves left possible has those cards.
+pub fn Street.hear(edit self, person: Person, cards: [Card]) -> Bool {
+  require cards.size <= 2
+
+  matching = @possible[Int(person)].filter(hand => hand.begins_with(cards))
+  is_caught = matching.is_empty()
+  @possible[Int(person)] = if is_caught {
+    clues.all_hands.filter(hand => hand.begins_with(cards))
+  } else {
+    matching
+  }
+
+  @face_up[Int(person)] = cards
+  is_caught
 }

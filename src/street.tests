@@ -1,4 +1,5 @@
 import ./doors { Layout }
+import ./model { ways_to_draw }
 import ./playing { fitting_moves }
 
 fn after(opener: Person, moves: [Move]) -> Street {
@@ -69,6 +70,46 @@ test "the odds are what Bayes' rule gives for the moves" (
         hand => hand.first.copies(layout) * hand.second.copies(layout)
       )
     }
+  }
+
+  expect street.odds().weights == weights
+}
+
+test "an answer is evidence for everyone else, but not for the one who gave it" {
+  var street = Street.new(:you)
+  expect not street.hear(:dot, [:sign(:cake, :a)])
+  expect street.shown_by(:dot) == [:sign(:cake, :a)] and street.shown_by(:ezra).is_empty()
+  expect street.odds().percent(:cake, :a) == 60 and street.crowd_for(:dot).percent(:cake, :a) == 33
+}
+
+test "a card that a move or an earlier answer gave away doesn't count again" {
+  var street = after(:ezra, [:join(:a)])
+  before = street.odds()
+  expect not street.hear(:ezra, [:sign(:cake, :a)]) and street.odds() == before
+  expect not street.hear(:ezra, [:sign(:cake, :a), :gossip])
+  expect street.odds().percent(:cake, :a) == 60
+}
+
+test "a bluff that's caught is forgotten, and only the card counts" {
+  var bluffed = after(:you, [:join(:a)]), quiet = Street.new(:you)
+  expect bluffed.hear(:you, [:sign(:tax, :a)]) and not quiet.hear(:you, [:sign(:tax, :a)])
+  expect bluffed.odds() == quiet.odds() and bluffed.odds().percent(:tax, :a) == 60
+}
+
+test "with every card face up, the odds are those of the twelve cards, whatever the moves were" (
+  opener: Person,
+  moves: [Move; 24],
+  hands: [Hand; 6],
+) {
+  var street = Street.new(opener), weights = [1; 6]
+  for move in moves {
+    if street.lines.allows(move) { _ = street.play(move) }
+  }
+
+  for seat, hand in hands {
+    cards = [hand.first, hand.second]
+    _ = street.hear(Person.all[seat], cards)
+    for at, layout in Layout.all { weights[at] *= ways_to_draw(cards, layout) }
   }
 
   expect street.odds().weights == weights
