@@ -1,4 +1,5 @@
-// One day's play. The doors and the hands are private to this module until the last move is made.
+// One day's play. The doors and the hands are private to this module until the last move is made,
+// but for the cards that are shown in answer to a question.
 import random { Rng }
 import ./clues { Card, Hand }
 import ./doors { Door, Layout }
@@ -6,6 +7,7 @@ import ./lines { Lines, Move }
 import ./mind
 import ./odds { Odds }
 import ./people { Person, head_count }
+import ./questions { Question, Refusal, questions_per_week }
 import ./street { Fit, Street }
 
 pub data Secrets { layout: Layout, hands: [Hand; head_count] }
@@ -27,7 +29,7 @@ pub fn Secrets.deal(edit rng: Rng) -> Secrets {
   Secrets { layout, hands }
 }
 
-// The public record of a move. `crowd` is what the others' moves had suggested to the mover.
+// The public record of a move. `crowd` is what the others' moves and answers had told the mover.
 pub data Turn {
   move: Move,
   fit: Fit,
@@ -50,7 +52,13 @@ spec fn Turn.suits(self, hand: Hand) -> Bool {
   @mover() is not :you or mind.is_as_good_as_any(@move, @lines_before, @crowd, hand)
 }
 
-pub type Day { secrets: Secrets, pub readonly street: Street, pub readonly turns: List<Turn> = [] }
+pub type Day {
+  secrets: Secrets,
+  pub readonly street: Street,
+  pub readonly turns: List<Turn> = [],
+  pub readonly questions: List<Question> = [],
+  pub readonly questions_left: Size,  // The player's, for the rest of the week.
+}
   claim @turns.size == @street.lines.turn
   // While the player's moves are as good as any, the street doesn't rule out their real hand, or
   // call a move of theirs a whim.
@@ -62,14 +70,17 @@ pub type Day { secrets: Secrets, pub readonly street: Street, pub readonly turns
 
 // Whether this day has just these doors and hands, and nothing about them is public yet.
 pub spec fn Day.is_fresh(self, secrets: Secrets, opener: Person) -> Bool {
-  @secrets == secrets and @turns.is_empty() and identical(@street, Street.new(opener))
+  @secrets == secrets
+    and @turns.is_empty()
+    and @questions.is_empty()
+    and identical(@street, Street.new(opener))
 }
 
-pub fn Day.new(secrets: Secrets, opener: Person) -> Day {
-  claim result.is_fresh(secrets, opener)
+pub fn Day.new(secrets: Secrets, opener: Person, questions_left: Size = questions_per_week) -> Day {
+  claim result.is_fresh(secrets, opener) and result.questions_left == questions_left
 
   proof clues.every_hand_is_listed(secrets.hands[Int(Person.you)])
-  Day { secrets, street: Street.new(opener) }
+  Day { secrets, street: Street.new(opener), questions_left }
 }
 
 pub fn Day.is_over(self) -> Bool { @street.lines.is_over() }
@@ -125,6 +136,40 @@ pub fn Day.play_townsperson(edit self) {
   )
 
   @play(@street.choice(@secrets.hands[Int(@street.lines.mover())]))
+}
+
+// The question that the mover has just asked, if there is one.
+pub fn Day.fresh_question(self) -> Question? {
+  latest = try @questions.last()
+  if latest.lines.turn == @turns.size { latest } else { none }
+}
+
+// Why the player can't ask this person on this turn, or none if they can.
+pub fn Day.refusal(self, answerer: Person) -> Refusal? {
+  if @questions_left == 0 { return :none_left }
+  if @fresh_question() is not none { return :already_asked }
+  if @street.has_face_down(answerer) { none } else { :all_face_up }
+}
+
+pub fn Day.ask_yours(edit self, answerer: Person) {
+  require @is_your_turn() and answerer is not :you and @refusal(answerer) is none
+
+  @questions_left -= 1
+  @ask(answerer)
+}
+
+fn Day.ask(edit self, answerer: Person) {
+  cards = cards_in(@secrets.hands[Int(answerer)], @street.lines.round())
+  odds_before = @street.odds()
+  is_caught_bluffing = @street.hear(answerer, cards)
+  @questions.push(Question {
+    answerer,
+    cards,
+    is_caught_bluffing,
+    lines: @street.lines,
+    odds_before,
+    odds_after: @street.odds(),
+  })
 }
 
 // Whether this person can't tell the two days apart, by the public moves and the cards that have

@@ -46,15 +46,36 @@ test "two cards on the table match no more or less often than chance has it" {
   }
 }
 
-test "whatever the player does, no townsperson's move is taken for a whim" (
+test "whatever the player does, no townsperson's move is taken for a whim or a bluff" (
   secrets: Secrets,
   opener: Person,
   wanted: [Move; 4],
+  asked: [Person?; 4],
 ) {
   var today = Day.new(secrets, opener)
-  playing.play_out(edit today, wanted)
+  playing.play_out(edit today, wanted, asked)
   expect today.revealed() == secrets
   expect today.turns.all(turn => turn.mover() is :you or turn.fit is not :no_hand)
+  expect today.questions.all(one => one.answerer is :you or not one.is_caught_bluffing)
+}
+
+test "a question needs one to be left, a fresh turn and a face-down card" (secrets: Secrets) {
+  var today = Day.new(secrets, :you, questions_left: 2)
+  lines_before = today.street.lines
+  today.ask_yours(:ivy)
+  expect today.questions_left == 1 and today.street.lines == lines_before
+  expect today.refusal(:gus) == :already_asked
+
+  today.play_yours(:wait)
+  while today.is_towns_turn() { today.play_townsperson() }
+  expect today.refusal(:ivy) == :all_face_up
+
+  today.play_yours(:wait)
+  while today.is_towns_turn() { today.play_townsperson() }
+  expect today.street.shown_by(:ivy) == [secrets.hands[5].first]
+  today.ask_yours(:ivy)
+  expect today.street.shown_by(:ivy) == [secrets.hands[5].first, secrets.hands[5].second]
+  expect today.refusal(:gus) == :none_left
 }
 
 test "the second card comes in the third round" (secrets: Secrets) {
@@ -93,11 +114,33 @@ test "the street is right as often as it thinks, and some crowds are still wrong
 // picks among the moves that the ploy allows.
 type Ploy = honest(u8) | bluff(Hand, u8) | whim(u8)
 
-// Plays a day in both the game and the model, and compares them after every move.
-fn play_beside_model(secrets: Secrets, opener: Person, ploys: [Ploy]) -> List<Turn> {
+// Puts the question that was just asked in the game to the model too, and compares them.
+fn answer_beside_model(today: Day, edit town: Town, answerer: Person) {
+  question = today.fresh_question() else panic("the question wasn't recorded")
+  hand = today.secrets.hands[Int(answerer)]
+  expect question.asker() == town.mover() and question.answerer == answerer
+  expect question.cards == model.cards_by(town.round(), hand)
+  expect reduced(question.odds_before.weights) == town.weights()
+  expect question.is_caught_bluffing == town.answer(answerer, hand)
+  expect reduced(question.odds_after.weights) == town.weights()
+  expect Person.all.all(person => today.street.shown_by(person) == town.face_up[Int(person)])
+}
+
+// Plays a day in both the game and the model, and compares them after every move and question.
+// `asked` is whom the player tries to ask in each round.
+fn play_beside_model(secrets: Secrets, opener: Person, ploys: [Ploy], asked: [Person?; 4]) -> Day {
   var today = Day.new(secrets, opener), town = Town.new(opener)
   for _ in 0..24 {
     mover = town.mover()
+    if mover is :you and asked[town.round() - 1] is some(answerer) and answerer is not :you {
+      if town.has_face_down(answerer) {
+        today.ask_yours(answerer)
+        answer_beside_model(today, edit town, answerer)
+      } else {
+        expect today.refusal(answerer) == :all_face_up
+      }
+    }
+
     move = match if mover is :you { ploys[town.round() - 1] } else { Ploy.honest(0) } {
       :honest(pick) => town.choice(secrets.hands[Int(mover)], pick)
       :bluff(hand, pick) => town.choice(hand, pick)
@@ -122,15 +165,16 @@ fn play_beside_model(secrets: Secrets, opener: Person, ploys: [Ploy]) -> List<Tu
       == town.winnings(person, secrets.layout)
   }
 
-  today.turns
+  today
 }
 
 test "a day's moves, odds and winnings are the model's" (
   secrets: Secrets,
   opener: Person,
   ploys: [Ploy; 4],
+  asked: [Person?; 4],
 ) {
-  _ = play_beside_model(secrets, opener, ploys)
+  _ = play_beside_model(secrets, opener, ploys, asked)
 }
 
 test "the model agrees on dealt days too, which have plenty of bluffs and whims" {
@@ -146,14 +190,15 @@ test "the model agrees on dealt days too, which have plenty of bluffs and whims"
       ploys.push(choices[rng.below(3)])
     }
 
-    turns = play_beside_model(secrets, Person.all[number % 6], ploys)
+    asked = playing.random_questions(edit rng)
+    turns = play_beside_model(secrets, Person.all[number % 6], ploys, asked).turns
     fits.append(turns.filter(turn => turn.mover() is :you).map(turn => turn.fit))
   }
 
   for fit in Fit.all { expect fits.count(other => other == fit) >= 50 }
 }
 
-test "however a sensible player breaks their ties, no move of theirs is a whim" {
+test "however a sensible player breaks their ties, no move of theirs is a whim or a bluff" {
   set_time_limit(120s)
   var rng = random.new(4), ties = 0
   for number in 0..300 {
@@ -161,7 +206,12 @@ test "however a sensible player breaks their ties, no move of theirs is a whim" 
     opener = Person.all[number % 6]
     ploys = List.filled_by(4, _ => Ploy.honest(u8(rng.below(12))))
     var town = Town.new(opener)
-    for turn in play_beside_model(secrets, opener, ploys) {
+    today = play_beside_model(secrets, opener, ploys, playing.random_questions(edit rng))
+    for turn in today.turns {
+      if today.questions.first_where(one => one.lines.turn == town.turn) is some(question) {
+        expect not town.answer(question.answerer, secrets.hands[Int(question.answerer)])
+      }
+
       expect turn.fit != :no_hand
       if town.choices(secrets.hands[Int(turn.mover())]).size > 1 { ties += 1 }
       _ = town.play(turn.move)

@@ -66,6 +66,7 @@ pub data Town {
   queues: List<List<Person>> = [[], [], []],
   paid: [Int; 6] = [0; 6],
   suspects: List<List<Hand>>,
+  face_up: List<List<Card>> = [[], [], [], [], [], []],
 }
 
 pub fn Town.new(opener: Person) -> Town { Town { opener, suspects: List.filled(6, every_hand()) } }
@@ -78,7 +79,7 @@ pub fn Town.door_of(self, person: Person) -> Door? {
   Door.all.first_where(door => @queues[Int(door)].has(person))
 }
 
-// Bayes' rule, for the moves of everyone but `ignored`.
+// Bayes' rule, for the moves and answers of everyone but `ignored`.
 pub fn Town.weights(self, ignored: Person? = none) -> List<Int> {
   reduced(Layout.all.map(layout => {
     var weight = 1
@@ -155,6 +156,21 @@ pub fn Town.play(edit self, move: Move) -> Fit {
   @turn += 1
 
   if not fits.has(false) { :every_hand } else if fits.has(true) { :some_hands } else { :no_hand }
+}
+
+pub fn Town.has_face_down(self, person: Person) -> Bool {
+  @face_up[Int(person)].size != [1, 1, 2, 2][@round() - 1]
+}
+
+// This person, who holds this hand, answers a question. Returns true if they're caught bluffing.
+pub fn Town.answer(edit self, person: Person, hand: Hand) -> Bool {
+  round = @round()
+  cards = cards_by(round, hand)
+  is_caught = @suspects[Int(person)].all(other => cards_by(round, other) != cards)
+  if is_caught { @suspects[Int(person)] = every_hand() }
+  @suspects[Int(person)].retain(other => cards_by(round, other) == cards)
+  @face_up[Int(person)] = cards
+  is_caught
 }
 
 pub fn Town.winnings(self, person: Person, layout: Layout) -> Int {

@@ -1,4 +1,5 @@
 // Helpers for tests that play whole days.
+import random { Rng }
 import ./clues { Hand }
 import ./day { Day, Secrets }
 import ./lines { Lines, Move, all_moves }
@@ -7,7 +8,8 @@ import ./odds { Odds }
 import ./people { Person }
 
 // The player makes each round's wanted move if it's allowed, and otherwise stays as they are.
-pub fn play_out(edit today: Day, wanted: [Move; 4]) {
+// First they ask that round's question, if there is one and it isn't refused.
+pub fn play_out(edit today: Day, wanted: [Move; 4], asked: [Person?; 4] = [none; 4]) {
   while not today.is_over() {
     if today.is_towns_turn() {
       today.play_townsperson()
@@ -15,9 +17,20 @@ pub fn play_out(edit today: Day, wanted: [Move; 4]) {
     }
 
     now = today.street.lines
+    if asked[now.round()] is some(person) and person is not :you and today.refusal(person) is none {
+      today.ask_yours(person)
+    }
+
     move = [wanted[now.round()], :hold, :wait].first_where(option => now.allows(option))
     today.play_yours(move else panic("no move is allowed"))
   }
+}
+
+// Whom to ask in each round, which is nobody about half of the time.
+pub fn random_questions(edit rng: Rng) -> [Person?; 4] {
+  var asked: [Person?; 4] = [none; 4]
+  for edit person in asked { person = Person.all.get(1 + rng.below(10)) }
+  asked
 }
 
 pub fn fitting_moves(queues: Lines, crowd: Odds, hand: Hand) -> List<Move> {

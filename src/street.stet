@@ -31,6 +31,11 @@ pub fn Street.new(opener: Person) -> Street {
 
 pub fn Street.shown_by(self, person: Person) -> [Card] { @face_up[Int(person)] }
 
+// Whether a card that has come to this person is still face down.
+pub fn Street.has_face_down(self, person: Person) -> Bool {
+  @shown_by(person).size < if @lines.round() < mind.second_card_round { 1 } else { 2 }
+}
+
 fn Street.evidence_from(self, person: Person) -> Odds { Odds.from_hands(@possible[Int(person)]) }
 
 // The hands that the mover could still be holding.

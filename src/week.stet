@@ -3,6 +3,7 @@ import random
 import ./day { Day, Secrets }
 import ./lines { worst_loss }
 import ./people { Person, head_count }
+import ./questions { questions_per_week }
 
 pub const day_names: List<Text> = [
   "Monday", "Tuesday", "Wednesday", "Thursday", "Friday", "Saturday",
@@ -24,16 +25,16 @@ pub type Week {
 
 // Each day has its own random stream, so how one is played can't change the next one's deal. The
 // player moves last on Monday, and sees how it's done.
-fn deal_day(seed: Int, number: Size) -> Day {
+fn deal_day(seed: Int, number: Size, questions_left: Size) -> Day {
   // The day is played with what was dealt, and the deal has no say in who moves first.
   claim Secrets.deal.calls.size == 1
   claim last Secrets.deal(_) returned dealt and result.is_fresh(dealt, Person.all[(number + 1) % 6])
 
   var rng = random.stream(seed, number)
-  Day.new(Secrets.deal(edit rng), Person.all[(number + 1) % head_count])
+  Day.new(Secrets.deal(edit rng), Person.all[(number + 1) % head_count], questions_left)
 }
 
-pub fn Week.new(seed: Int) -> Week { Week { seed, today: deal_day(seed, 0) } }
+pub fn Week.new(seed: Int) -> Week { Week { seed, today: deal_day(seed, 0, questions_per_week) } }
 
 pub fn Week.is_over(self) -> Bool { @days_settled == day_count }
 
@@ -59,7 +60,9 @@ pub fn Week.settle(edit self) {
   for seat, person in Person.all { purses[seat] += @today.street.lines.winnings(person, layout) }
   @purses = purses
   @days_settled += 1
-  if @days_settled < day_count { @today = deal_day(@seed, @days_settled) }
+  if @days_settled < day_count {
+    @today = deal_day(@seed, @days_settled, @today.questions_left)
+  }
 }
 
 // 1 is the richest, and equal purses share a rank.

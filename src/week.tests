@@ -32,3 +32,15 @@ test "equal purses share a rank" {
   week = Week { ..Week.new(1), purses: [70, 80, 70, 60, 80, 65] }
   expect Person.all.map(person => week.rank(person)) == [3, 1, 3, 6, 1, 5]
 }
+
+test "unused questions carry to the next day, and cards that were face up don't" {
+  var week = Week.new(1), left = List<Int>()
+  while not week.is_over() {
+    expect Person.all.all(person => week.today.street.shown_by(person).is_empty())
+    left.push(week.today.questions_left)
+    playing.play_out(edit week.today, [:wait; 4], [:dot, :dot, none, :ivy])
+    week.settle()
+  }
+
+  expect left == [6, 4, 2, 0, 0, 0] and week.purses[0] == 60
+}

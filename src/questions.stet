@@ -1,0 +1,23 @@
+// What's public about a question, and why the player may be refused one.
+import ./clues { Card }
+import ./lines { Lines }
+import ./odds { Odds }
+import ./people { Person }
+
+// How many questions the player gets.
+pub const questions_per_week = 6
+
+// The public record of a question, and of the cards that were shown in answer.
+pub data Question {
+  answerer: Person,
+  cards: List<Card>,
+  is_caught_bluffing: Bool,
+  lines: Lines,
+  odds_before: Odds,
+  odds_after: Odds,
+}
+
+// People ask on their own turn, before they move.
+pub fn Question.asker(self) -> Person { @lines.mover() }
+
+pub type Refusal = none_left | already_asked | all_face_up
