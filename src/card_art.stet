@@ -17,7 +17,7 @@ table flavor(card: Card) -> [Str; 2] {
   :gossip             => ["Nice weather", "for a queue."]
 }
 
-fn label(card: Card) -> Text {
+pub fn label(card: Card) -> Text {
   match card {
     :sign(prize, door) => "{prize.name} at {door.letter}"
     :gossip => "gossip"

@@ -52,6 +52,22 @@ spec fn Turn.suits(self, hand: Hand) -> Bool {
   @mover() is not :you or mind.is_as_good_as_any(@move, @lines_before, @crowd, hand)
 }
 
+pub type Step = move(Turn) | question(Question)
+
+// Moves and questions in the order that they came. The last asker may not have moved yet.
+pub fn steps(turns: [Turn], asked: [Question]) -> List<Step> {
+  var merged = List<Step>()
+  for number in 0..=turns.size {
+    for question in asked {
+      if question.lines.turn == number { merged.push(:question(question)) }
+    }
+
+    if turns.get(number) is some(turn) { merged.push(:move(turn)) }
+  }
+
+  merged
+}
+
 pub type Day {
   secrets: Secrets,
   pub readonly street: Street,

@@ -1,11 +1,13 @@
 // The street while the lines form, and as the doors open.
 import extra/tui { Frame }
 import ./card_art
-import ./day { Turn }
+import ./day { Step, Turn }
 import ./doors { Door, Prize, payout }
 import ./lines { Lines, round_count }
 import ./mind
+import ./odds { Odds }
 import ./paint { dim, plain }
+import ./questions { Question }
 import ./scene
 import ./week { Week }
 
@@ -84,15 +86,34 @@ fn draw_day(edit frame: Frame, game: Week, stage: Str, opened: [Prize]) {
     if today.is_over() { none } else { queues.mover() },
   )
   card_art.draw_hand(edit frame, "Your cards", today.your_cards())
-  draw_log(edit frame, today.turns)
+  draw_log(edit frame, day.steps(today.turns, today.questions))
+
+  scene.mark_face_up(edit frame, today.street)
+  if today.fresh_question() is some(question) {
+    frame.put(1, 14, answer(question), paint.person_style(question.answerer))
+  }
+
+  if not today.questions.is_empty() { frame.put(47, 14, "{scene.face_up_mark} card face up", dim) }
+  frame.put(63, 14, "Questions left: {today.questions_left}", plain)
 }
 
-fn draw_log(edit frame: Frame, turns: [Turn]) {
+fn answer(question: Question) -> Text {
+  verb = if question.answerer is :you { "show" } else { "shows" }
+  cards = question.cards.map(card => "\"{card_art.label(card)}\"").join(" and ")
+  "{question.answerer.title} {verb} {cards}."
+}
+
+fn draw_log(edit frame: Frame, steps: [Step]) {
   frame.put(38, 15, "Latest moves    What they told the street", dim)
-  for at, turn in turns.last_items(6) {
-    paint.name(edit frame, 38, 16 + at, turn.mover())
-    frame.put(43, 16 + at, deed(turn), plain)
-    frame.put(54, 16 + at, lesson(turn), if turn.fit is :some_hands { plain } else { dim })
+  for at, step in steps.last_items(6) {
+    (person, action, told, is_evidence) = match step {
+      :move(turn) => (turn.mover(), deed(turn), lesson(turn), turn.fit is :some_hands)
+      :question(question) => (question.asker(), asking(question), answer_lesson(question), true)
+    }
+
+    paint.name(edit frame, 38, 16 + at, person)
+    frame.put(43, 16 + at, action, plain)
+    frame.put(54, 16 + at, told, if is_evidence { plain } else { dim })
   }
 }
 
@@ -116,35 +137,47 @@ pub fn lesson(turn: Turn) -> Text {
   if turn.fit is :every_hand { return "no evidence: any clue fits" }
   if turn.fit is :no_hand { return "no evidence: just a whim" }
 
-  (prize, door) = news(turn) else return "very little"
-  (before, after) = (turn.odds_before.percent(prize, door), turn.odds_after.percent(prize, door))
-  "{prize.name} at {door.letter} {before}% → {after}%"
+  figure(turn.odds_before, turn.odds_after, turn.door()) else "very little"
+}
+
+pub fn asking(question: Question) -> Text {
+  "asked {if question.answerer is :you { "you" } else { question.answerer.title }}"
+}
+
+// What the street learned from an answer.
+pub fn answer_lesson(question: Question) -> Text {
+  if question.is_caught_bluffing { return "caught bluffing" }
+  figure(question.odds_before, question.odds_after, none) else "nothing new"
+}
+
+fn figure(before: Odds, after: Odds, movers_door: Door?) -> Text? {
+  (prize, door) = try news(before, after, movers_door)
+  "{prize.name} at {door.letter} {before.percent(prize, door)}% → {after.percent(prize, door)}%"
 }
 
 const street_figures: List<(Prize, Door)> =
   Prize.all.flat_map(prize => Door.all.map(door => (prize, door)))
 
-// Which of the street odds to report. It's cake at the mover's door, or for a wait, cake wherever
-// it moved most. If that stood still, it's whichever of the others moved most.
-fn news(turn: Turn) -> (Prize, Door)? {
+// Which of the street odds to report. It's cake at the mover's door, or for a wait or an answer,
+// cake wherever it moved most. If that stood still, it's whichever of the others moved most.
+fn news(before: Odds, after: Odds, movers_door: Door?) -> (Prize, Door)? {
   claim (result is none) == every prize: Prize {
-    every door: Door {
-      turn.odds_after.percent(prize, door) == turn.odds_before.percent(prize, door)
-    }
+    every door: Door { after.percent(prize, door) == before.percent(prize, door) }
   }
 
-  nearest =
-    turn.door() else Door.all.max_by(door => shift(turn, :cake, door)) else panic("no doors")
-  if shift(turn, :cake, nearest) > 0 { return (:cake, nearest) }
+  nearest = movers_door
+    else Door.all.max_by(door => shift(before, after, :cake, door))
+    else panic("no doors")
+  if shift(before, after, :cake, nearest) > 0 { return (:cake, nearest) }
 
   street_figures
-    .filter(((prize, door)) => shift(turn, prize, door) > 0)
-    .max_by(((prize, door)) => shift(turn, prize, door))
+    .filter(((prize, door)) => shift(before, after, prize, door) > 0)
+    .max_by(((prize, door)) => shift(before, after, prize, door))
 }
 
-// By how many points a move changed one of the street odds, up or down.
-fn shift(turn: Turn, prize: Prize, door: Door) -> Int {
-  (turn.odds_after.percent(prize, door) - turn.odds_before.percent(prize, door)).abs()
+// By how many points one of the street odds changed, up or down.
+fn shift(before: Odds, after: Odds, prize: Prize, door: Door) -> Int {
+  (after.percent(prize, door) - before.percent(prize, door)).abs()
 }
 
 // While the lines form, the screen is the same whatever the doors, the townspeople's cards and a

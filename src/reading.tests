@@ -58,10 +58,20 @@ pub fn expect_lesson(said: Str, before: Town, after: Town, fit: Fit) {
   expect (said == "no evidence: any clue fits") == (fit is :every_hand)
   expect (said == "no evidence: just a whim") == (fit is :no_hand)
   expect (said == "very little") == (fit is :some_hands and changed.is_empty())
-  if changed.is_empty() { return }
+  expect_figure(said, changed, after.door_of(before.mover()) else before.door_of(before.mover()))
+}
 
-  // Cake at the mover's door comes first, or for a wait, cake anywhere.
-  queued = after.door_of(before.mover()) else before.door_of(before.mover())
+// The same, for an answer.
+pub fn expect_answer_lesson(said: Str, before: Town, after: Town, is_caught: Bool) {
+  changed = changes(before.weights(), after.weights())
+  expect (said == "caught bluffing") == is_caught
+  expect (said == "nothing new") == (not is_caught and changed.is_empty())
+  if not is_caught { expect_figure(said, changed, none) }
+}
+
+// Cake at the mover's door comes first, or for a wait or an answer, cake anywhere.
+fn expect_figure(said: Str, changed: [Change], queued: Door?) {
+  if changed.is_empty() { return }
   cakes = changed.filter(one => one.prize is :cake and (queued is none or queued == one.door))
   news = if cakes.is_empty() { changed } else { cakes }
   expect news.any(one => one.words == said and news.all(other => other.size <= one.size))
@@ -95,5 +105,17 @@ pub fn Screen.expect_cards(self, cards: [Card]) {
   for slot in 0..2 {
     name = if cards.get(slot) is some(card) { card_name(card).upper_ascii() } else { "" }
     expect @at(17, 2 + 18 * slot, 18 + 18 * slot) == name
+  }
+}
+
+// Checks that each person has a mark below their name for each of their face-up cards.
+pub fn Screen.expect_marks(self, town: Town) {
+  queuing = [2, 6, 10].flat_map(row => [31, 36, 41, 46, 51, 56].map(column => (row, column)))
+  looking = [10, 12].flat_map(row => [63, 69, 75].map(column => (row, column)))
+  spots = queuing + looking
+  for person in Person.all {
+    (row, column) = spots.first_where(spot => @at(spot.0, spot.1, spot.1 + 4) == person.title)
+      else panic("everyone is on the street")
+    expect @at(row + 1, column + 2, column + 5) == "■".repeat(town.face_up[Int(person)].size)
   }
 }

@@ -5,6 +5,7 @@ import ./lines { Lines }
 import ./odds { Odds }
 import ./paint { dim, plain }
 import ./people { Person, head_count }
+import ./street { Street }
 
 const odds_column = 13
 const line_column = 30
@@ -35,13 +36,11 @@ pub fn draw(edit frame: Frame, lines: Lines, odds: Odds, opened: [Prize]) {
     draw_pavement(edit frame, top + 3, opened.get(at))
   }
 
-  for person in Person.all {
-    if lines.door_of(person) is some(door) and lines.place_of(person) is some(place) {
-      draw_figure(edit frame, line_column + 1 + place * place_width, 2 + 4 * Int(door), person)
-    }
+  if Person.all.any(person => lines.door_of(person) is none) {
+    frame.put(side_column + 2, 9, "Just looking", dim)
   }
 
-  draw_bystanders(edit frame, lines)
+  for person in Person.all { draw_figure(edit frame, lines, person) }
 }
 
 fn draw_door(edit frame: Frame, top: Int, door: Door, prize: Prize?) {
@@ -77,20 +76,34 @@ fn draw_pavement(edit frame: Frame, row: Int, prize: Prize?) {
   }
 }
 
-fn draw_figure(edit frame: Frame, column: Int, top: Int, person: Person) {
+// The column and row of a person's name, in their line or among those who are just looking.
+fn position_of(lines: Lines, person: Person) -> (Int, Int) {
+  if lines.door_of(person) is some(door) and lines.place_of(person) is some(place) {
+    return (line_column + 1 + place * place_width, 2 + 4 * Int(door))
+  }
+
+  at = Person.all[..Int(person)].count(other => lines.door_of(other) is none)
+  (side_column + 2 + at % 3 * 6, 10 + at / 3 * 2)
+}
+
+fn draw_figure(edit frame: Frame, lines: Lines, person: Person) {
+  (column, top) = position_of(lines, person)
   paint.name(edit frame, column, top, person)
+  if lines.door_of(person) is none {
+    return frame.put(column, top + 1, "<o ", paint.person_style(person))
+  }
+
   frame.put(column, top + 1, " o ", paint.person_style(person))
   frame.put(column, top + 2, `/█\`, paint.person_style(person))
 }
 
-fn draw_bystanders(edit frame: Frame, lines: Lines) {
-  bystanders = Person.all.filter(person => lines.door_of(person) is none)
-  if not bystanders.is_empty() { frame.put(side_column + 2, 9, "Just looking", dim) }
-  for at, person in bystanders {
-    column = side_column + 2 + at % 3 * 6
-    row = 10 + at / 3 * 2
-    paint.name(edit frame, column, row, person)
-    frame.put(column, row + 1, "<o ", paint.person_style(person))
+pub const face_up_mark = "■"
+
+// Puts a mark beside a person's head for each card that they have face up.
+pub fn mark_face_up(edit frame: Frame, public: Street) {
+  for person in Person.all {
+    (column, top) = position_of(public.lines, person)
+    frame.put(column + 2, top + 1, face_up_mark.repeat(public.shown_by(person).size), paint.bold)
   }
 }
 
