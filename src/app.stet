@@ -1,13 +1,13 @@
 // Where the player is in the game, and what each key does there.
 import extra/tui { Key }
-import ./lines { Move, turn_count }
+import ./lines { Move }
 import ./rules_screen { Page }
 import ./week { Week }
 
 pub type Phase =
   | queuing
   | opening(Size)  // This many doors are open.
-  | replay(Size)   // This move is showing.
+  | replay(Size)   // This move or question is showing.
   | verdicts
   | standings
 
@@ -74,20 +74,20 @@ fn App.press_in_phase(edit self, key: Key) {
   match @phase {
     :queuing => if move_for(key) is some(move) { @try_move(move) }
     :opening(_) => if key is :enter { @phase = :replay(0) }
-    :replay(step) => @phase = replay_after(key, step)
+    :replay(step) => @phase = replay_after(key, step, @week.today.steps().size)
     :verdicts => match key {
       :enter => @end_day()
       :char('r') => @phase = :replay(0)
-      :left => @phase = :replay(turn_count - 1)
+      :left => @phase = :replay(@week.today.steps().size - 1)
       else => {}
     }
     :standings => if key is :char('n') { (@week, @phase) = (Week.new(@week.seed +% 1), :queuing) }
   }
 }
 
-fn replay_after(key: Key, step: Size) -> Phase {
+fn replay_after(key: Key, step: Size, step_count: Size) -> Phase {
   match key {
-    :right | :char(' ') if step + 1 < turn_count => :replay(step + 1)
+    :right | :char(' ') if step + 1 < step_count => :replay(step + 1)
     :right | :char(' ') | :enter => :verdicts
     :left if step > 0 => :replay(step - 1)
     else => :replay(step)

@@ -54,20 +54,6 @@ spec fn Turn.suits(self, hand: Hand) -> Bool {
 
 pub type Step = move(Turn) | question(Question)
 
-// Moves and questions in the order that they came. The last asker may not have moved yet.
-pub fn steps(turns: [Turn], asked: [Question]) -> List<Step> {
-  var merged = List<Step>()
-  for number in 0..=turns.size {
-    for question in asked {
-      if question.lines.turn == number { merged.push(:question(question)) }
-    }
-
-    if turns.get(number) is some(turn) { merged.push(:move(turn)) }
-  }
-
-  merged
-}
-
 pub type Day {
   secrets: Secrets,
   pub readonly street: Street,
@@ -104,6 +90,22 @@ pub fn Day.is_over(self) -> Bool { @street.lines.is_over() }
 pub fn Day.is_your_turn(self) -> Bool { not @is_over() and @street.lines.mover() is :you }
 
 pub fn Day.is_towns_turn(self) -> Bool { not @is_over() and not @is_your_turn() }
+
+// The moves and questions in the order that they came. The last asker may not have moved yet.
+pub fn Day.steps(self) -> List<Step> { merge(@turns, @questions) }
+
+fn merge(turns: [Turn], asked: [Question]) -> List<Step> {
+  var merged = List<Step>()
+  for number in 0..=turns.size {
+    for question in asked {
+      if question.lines.turn == number { merged.push(:question(question)) }
+    }
+
+    if turns.get(number) is some(turn) { merged.push(:move(turn)) }
+  }
+
+  merged
+}
 
 pub fn Day.your_cards(self) -> List<Card> {
   spec yours = @secrets.hands[Int(Person.you)]

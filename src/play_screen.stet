@@ -86,7 +86,7 @@ fn draw_day(edit frame: Frame, game: Week, stage: Str, opened: [Prize]) {
     if today.is_over() { none } else { queues.mover() },
   )
   card_art.draw_hand(edit frame, "Your cards", today.your_cards())
-  draw_log(edit frame, day.steps(today.turns, today.questions))
+  draw_log(edit frame, today.steps())
 
   scene.mark_face_up(edit frame, today.street)
   if today.fresh_question() is some(question) {

@@ -1,11 +1,13 @@
-// The replay, a move at a time with the cards face up, and the verdicts that end it.
+// The replay, a move or a question at a time with the cards face up, and the verdicts that end it.
 import extra/tui { Color, Frame, Style }
 import ./card_art
 import ./day { Turn }
 import ./doors { Door }
+import ./lines { Lines }
+import ./odds { Odds }
 import ./paint { bold, dim, plain }
 import ./people { Person }
-import ./play_screen { day_title, deed, lesson }
+import ./play_screen { answer_lesson, asking, day_title, deed, lesson }
 import ./replay { Replay, Verdict }
 import ./scene
 import ./week { Week }
@@ -48,26 +50,50 @@ fn replay_of(game: Week) -> Replay {
   Replay.of(game.today) else panic("only a finished day is replayed")
 }
 
-pub fn draw_move(edit frame: Frame, game: Week, step: Size) {
+pub fn draw_step(edit frame: Frame, game: Week, step: Size) {
   story = replay_of(game)
-  turn = story.turns[step]
-  mover = turn.mover()
-  round = turn.lines_before.round()
-  layout = story.secrets.layout
-  paint.title_bar(edit frame, day_title(game), "Replay, move {step + 1} of {story.turns.size}")
+  match game.today.steps()[step] {
+    :move(turn) => {
+      title = "Replay, move {turn.lines_after.turn} of {story.turns.size}"
+      paint.title_bar(edit frame, day_title(game), title)
+      draw_street(edit frame, story, turn.lines_after, turn.odds_after)
+      scene.draw_roster(edit frame, turn.lines_after, game.purses, turn.mover())
+      draw_cards(edit frame, story, turn.mover(), turn.lines_before.round())
+      draw_reasons(edit frame, story, turn)
+    }
+    :question(question) => {
+      paint.title_bar(edit frame, day_title(game), "Replay, a question")
+      draw_street(edit frame, story, question.lines, question.odds_after)
+      scene.draw_roster(edit frame, question.lines, game.purses, question.asker())
+      draw_cards(edit frame, story, question.answerer, question.lines.round())
+      draw_event(edit frame, question.asker(), asking(question), answer_lesson(question))
+      frame.put(38, 17, "These cards were shown to everyone.", plain)
+    }
+  }
+
+  paint.keys(edit frame, [("Space →", "next step"), ("←", "back"), ("Enter", "skip to who knew")])
+}
+
+fn draw_street(edit frame: Frame, story: Replay, queues: Lines, street_odds: Odds) {
   scene.draw(
     edit frame,
-    turn.lines_after,
-    turn.odds_after,
-    Door.all.map(door => layout.behind(door)),
+    queues,
+    street_odds,
+    Door.all.map(door => story.secrets.layout.behind(door)),
   )
-  scene.draw_roster(edit frame, turn.lines_after, game.purses, mover)
+}
 
-  cards = day.cards_in(story.secrets.hands[Int(mover)], round)
-  card_art.draw_hand(edit frame, "{possessive(mover)} cards in round {round + 1}", cards)
-  card_art.stamp_hand(edit frame, cards, layout)
-  draw_reasons(edit frame, story, turn)
-  paint.keys(edit frame, [("Space →", "next move"), ("←", "back"), ("Enter", "skip to who knew")])
+fn draw_cards(edit frame: Frame, story: Replay, holder: Person, round: Int) {
+  cards = day.cards_in(story.secrets.hands[Int(holder)], round)
+  card_art.draw_hand(edit frame, "{possessive(holder)} cards in round {round + 1}", cards)
+  card_art.stamp_hand(edit frame, cards, story.secrets.layout)
+}
+
+fn draw_event(edit frame: Frame, person: Person, action: Str, told: Str) {
+  paint.name(edit frame, 38, 16, person)
+  frame.put(39 + person.title.size, 16, action, bold)
+  frame.put(38, 21, "Street learned", dim)
+  frame.put(54, 21, told, plain)
 }
 
 fn possessive(person: Person) -> Text {
@@ -76,19 +102,15 @@ fn possessive(person: Person) -> Text {
 
 fn draw_reasons(edit frame: Frame, story: Replay, turn: Turn) {
   verdict = story.verdict(turn)
-  paint.name(edit frame, 38, 16, turn.mover())
-  frame.put(39 + turn.mover().title.size, 16, deed(turn), bold)
+  draw_event(edit frame, turn.mover(), deed(turn), lesson(turn))
   draw_badge(edit frame, 68, 16, verdict)
   frame.put(38, 17, wording(verdict).meaning, plain)
   if turn.door() is some(door) {
     frame.put(38, 19, "Own cards said", dim)
-    frame.put(54, 19, "cake at {door.letter} {story.own_odds(turn).percent(:cake, door)}%", plain)
-    frame.put(38, 20, "Others' moves", dim)
-    frame.put(54, 20, "cake at {door.letter} {turn.crowd.percent(:cake, door)}%", plain)
+    frame.put(65, 19, "cake at {door.letter} {story.own_odds(turn).percent(:cake, door)}%", plain)
+    frame.put(38, 20, "Others' moves and answers", dim)
+    frame.put(65, 20, "cake at {door.letter} {turn.crowd.percent(:cake, door)}%", plain)
   }
-
-  frame.put(38, 21, "Street learned", dim)
-  frame.put(54, 21, lesson(turn), plain)
 }
 
 pub fn draw_verdicts(edit frame: Frame, game: Week) {

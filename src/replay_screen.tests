@@ -4,7 +4,7 @@ import ./doors { Layout }
 import ./lines { Move }
 import ./model { Town }
 import ./playing
-import ./reading { Screen, card_name, expect_lesson, percent, signed }
+import ./reading { Screen, card_name, expect_answer_lesson, expect_lesson, percent, signed }
 
 // A week whose second day has been played, so that the purses have moved.
 fn finished_day(seed: Int) -> Week {
@@ -14,7 +14,7 @@ fn finished_day(seed: Int) -> Week {
     if number > 0 { game.settle() }
     var wanted = [Move.wait; 4]
     for edit move in wanted { move = moves[rng.below(moves.size)] }
-    playing.play_out(edit game.today, wanted)
+    playing.play_out(edit game.today, wanted, playing.random_questions(edit rng))
   }
 
   game
@@ -29,19 +29,40 @@ fn stamp(card: Card, layout: Layout) -> Text {
   if layout.behind(door) == prize { "✓ true" } else { "✗ false" }
 }
 
-test "each move is replayed with the cards, odds and verdict that it had at the time" {
+fn expect_stamped(screen: Screen, cards: [Card], layout: Layout) {
+  screen.expect_cards(cards)
+  for slot, card in cards {
+    expect screen.at(18, 2 + 18 * slot, 18 + 18 * slot) == stamp(card, layout)
+  }
+}
+
+test "each step is replayed with the cards, odds and verdict that it had at the time" {
   game = finished_day(each(0..12))
   story = replay_of(game)
   layout = story.secrets.layout
-  var town = Town.new(story.ending.opener)
-  for step, turn in story.turns {
-    screen = Screen.of((edit frame) => draw_move(edit frame, game, step))
+  var town = Town.new(story.ending.opener), step = 0
+  for turn in story.turns {
+    if game.today.questions.first_where(one => one.lines.turn == town.turn) is some(question) {
+      asked = Screen.of((edit frame) => draw_step(edit frame, game, step))
+      step += 1
+      hand = story.secrets.hands[Int(question.answerer)]
+      whom = if question.answerer is :you { "you" } else { question.answerer.title }
+      expect asked.at(0, 54) == "Replay, a question"
+      expect asked.at(16, 38) == "{town.mover().title} asked {whom}"
+      expect_stamped(asked, model.cards_by(town.round(), hand), layout)
+
+      unasked = town
+      is_caught = town.answer(question.answerer, hand)
+      expect_answer_lesson(asked.at(21, 54), unasked, town, is_caught)
+      asked.expect_street(town, game.purses)
+    }
+
+    screen = Screen.of((edit frame) => draw_step(edit frame, game, step))
+    step += 1
+    expect screen.at(0, 54) == "Replay, move {town.turn + 1} of 24"
     mover = town.mover()
     cards = model.cards_by(town.round(), story.secrets.hands[Int(mover)])
-    screen.expect_cards(cards)
-    for slot, card in cards {
-      expect screen.at(18, 2 + 18 * slot, 18 + 18 * slot) == stamp(card, layout)
-    }
+    expect_stamped(screen, cards, layout)
 
     expect screen.at(16, 38).starts_with(mover.title)
       and screen.at(16, 68) == badge(story.verdict(turn))
@@ -50,7 +71,7 @@ test "each move is replayed with the cards, odds and verdict that it had at the 
       own = percent(Layout.all.map(other => model.ways_to_draw(cards, other)), :cake, door)
       crowd = percent(town.weights(ignored: mover), :cake, door)
       expect screen.at(19, 38) == "Own cards said cake at {door.letter} {own}"
-      expect screen.at(20, 38) == "Others' moves cake at {door.letter} {crowd}"
+      expect screen.at(20, 38) == "Others' moves and answers cake at {door.letter} {crowd}"
     }
 
     before = town

@@ -68,7 +68,7 @@ fn draw_phase(edit frame: Frame, state: App) {
   match state.phase {
     :queuing => play_screen.draw_queuing(edit frame, state.week, state.notice)
     :opening(count) => play_screen.draw_opening(edit frame, state.week, count)
-    :replay(step) => replay_screen.draw_move(edit frame, state.week, step)
+    :replay(step) => replay_screen.draw_step(edit frame, state.week, step)
     :verdicts => replay_screen.draw_verdicts(edit frame, state.week)
     :standings => standings_screen.draw(edit frame, state.week)
   }
