@@ -1,11 +1,13 @@
 // Where the player is in the game, and what each key does there.
 import extra/tui { Key }
 import ./lines { Move }
+import ./people { Person }
 import ./rules_screen { Page }
 import ./week { Week }
 
 pub type Phase =
   | queuing
+  | asking         // The list of people to ask is open.
   | opening(Size)  // This many doors are open.
   | replay(Size)   // This move or question is showing.
   | verdicts
@@ -72,7 +74,10 @@ fn help_after(key: Key, page: Page) -> Page? {
 
 fn App.press_in_phase(edit self, key: Key) {
   match @phase {
+    :queuing if key is :char('t') => @phase = :asking
     :queuing => if move_for(key) is some(move) { @try_move(move) }
+    :asking if key is :escape | :char('t') => @phase = :queuing
+    :asking => if answerer_for(key) is some(person) { @try_asking(person) }
     :opening(_) => if key is :enter { @phase = :replay(0) }
     :replay(step) => @phase = replay_after(key, step, @week.today.steps().size)
     :verdicts => match key {
@@ -112,6 +117,25 @@ fn App.try_move(edit self, move: Move) {
     @notice = "You're in line {door.letter}. To stay in it, press h and pay to hold your place."
   } else {
     @notice = "You aren't in a line. Join one with a, b or c, or press w to wait."
+  }
+}
+
+table answerer_for(key: Key) -> Person? {
+  :char('d') => :dot
+  :char('e') => :ezra
+  :char('f') => :flo
+  :char('g') => :gus
+  :char('i') => :ivy
+  else       => none
+}
+
+fn App.try_asking(edit self, person: Person) {
+  @phase = :queuing
+  refusal = @week.today.refusal(person) else return @week.today.ask_yours(person)
+  @notice = match refusal {
+    :none_left => "You have no questions left this week."
+    :already_asked => "You've already asked this turn. Now make your move."
+    :all_face_up => "{person.title}'s cards so far are all face up already."
   }
 }
 

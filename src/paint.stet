@@ -10,6 +10,7 @@ pub const stage_rows = 24
 pub const plain = Style {}
 pub const bold = Style { bold: true }
 pub const dim = Style { dim: true }
+pub const key_style = Style { color: :cyan, bold: true }
 
 pub table prize_color(prize: Prize) -> Color {
   :cake    => :green
@@ -57,7 +58,7 @@ pub fn status(edit frame: Frame, text: Str) { frame.put(1, stage_rows - 2, text,
 pub fn keys(edit frame: Frame, entries: [(Str, Str)]) {
   var column = 1
   for (key, action) in entries {
-    frame.put(column, stage_rows - 1, key, Style { color: :cyan, bold: true })
+    frame.put(column, stage_rows - 1, key, key_style)
     column += key.char_count() + 1
     frame.put(column, stage_rows - 1, action, plain)
     column += action.char_count() + 3

@@ -7,13 +7,16 @@ import ./lines { Lines, round_count }
 import ./mind
 import ./odds { Odds }
 import ./paint { dim, plain }
+import ./people { Person }
 import ./questions { Question }
 import ./scene
+import ./street { Street }
 import ./week { Week }
 
 pub fn draw_queuing(edit frame: Frame, game: Week, notice: Str) {
   queues = game.today.street.lines
-  draw_day(edit frame, game, "Round {queues.round() + 1} of {round_count}", [])
+  draw_day(edit frame, game, round_title(queues), [])
+  draw_log(edit frame, game.today.steps())
   if game.today.is_towns_turn() {
     paint.status(edit frame, "{queues.mover().title} is thinking…")
     return paint.keys(edit frame, [("Space", "hurry up")])
@@ -22,9 +25,44 @@ pub fn draw_queuing(edit frame: Frame, game: Week, notice: Str) {
   paint.status(edit frame, if notice.is_empty() { prompt(queues) } else { "{notice}" })
   if queues.door_of(:you) is some(current) {
     others = Door.all.filter(door => door != current).map(door => door.name).join(" ")
-    paint.keys(edit frame, [("h", "hold (1 coin)"), (others, "switch (1 coin)"), ("l", "leave")])
+    paint.keys(edit frame, [
+      ("h", "hold (1 coin)"),
+      (others, "switch (1 coin)"),
+      ("l", "leave"),
+      ("t", "ask"),
+    ])
   } else {
-    paint.keys(edit frame, [("a b c", "join a line (1 coin)"), ("w", "wait and watch")])
+    paint.keys(edit frame, [
+      ("a b c", "join a line (1 coin)"),
+      ("w", "wait and watch"),
+      ("t", "ask"),
+    ])
+  }
+}
+
+fn round_title(queues: Lines) -> Text { "Round {queues.round() + 1} of {round_count}" }
+
+// The street, with the list of people to ask in place of the log.
+pub fn draw_asking(edit frame: Frame, game: Week) {
+  draw_day(edit frame, game, round_title(game.today.street.lines), [])
+  draw_face_up(edit frame, game.today.street)
+  paint.status(edit frame, "Ask whom what this line is for? Everyone will see their cards.")
+  paint.keys(edit frame, [("d e f g i", "ask that person"), ("Esc t", "close the list")])
+}
+
+fn draw_face_up(edit frame: Frame, public: Street) {
+  frame.put(38, 15, "Ask      Face-up cards", dim)
+  for at, person in Person.all {
+    row = 16 + at
+    if person is not :you {
+      frame.put(38, row, person.name.first_bytes(1), paint.key_style)
+    }
+
+    paint.name(edit frame, 40, row, person)
+    if public.shown_by(person).is_empty() { frame.put(47, row, "-", dim) }
+    for slot, card in public.shown_by(person) {
+      frame.put(47 + 15 * slot, row, card_art.label(card), card_art.style(card))
+    }
   }
 }
 
@@ -52,6 +90,7 @@ pub fn draw_opening(edit frame: Frame, game: Week, open_count: Size) {
     "The doors open",
     Door.all[..open_count].map(door => layout.behind(door)),
   )
+  draw_log(edit frame, game.today.steps())
   if Door.all.get(open_count) is some(next) {
     paint.status(edit frame, "A key turns in door {next.letter}…")
     return paint.keys(edit frame, [("Space", "hurry up")])
@@ -86,7 +125,6 @@ fn draw_day(edit frame: Frame, game: Week, stage: Str, opened: [Prize]) {
     if today.is_over() { none } else { queues.mover() },
   )
   card_art.draw_hand(edit frame, "Your cards", today.your_cards())
-  draw_log(edit frame, today.steps())
 
   scene.mark_face_up(edit frame, today.street)
   if today.fresh_question() is some(question) {

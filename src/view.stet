@@ -67,6 +67,7 @@ fn stage(state: App) -> Frame {
 fn draw_phase(edit frame: Frame, state: App) {
   match state.phase {
     :queuing => play_screen.draw_queuing(edit frame, state.week, state.notice)
+    :asking => play_screen.draw_asking(edit frame, state.week)
     :opening(count) => play_screen.draw_opening(edit frame, state.week, count)
     :replay(step) => replay_screen.draw_step(edit frame, state.week, step)
     :verdicts => replay_screen.draw_verdicts(edit frame, state.week)

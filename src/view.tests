@@ -6,6 +6,7 @@ import ./doors
 import ./lines { Move }
 import ./model { Town }
 import ./people { Person }
+import ./reading
 import ./week
 
 type Sitting { state: App, session: ui.Session }
@@ -354,7 +355,7 @@ test "with Caps Lock on, q still quits in a window that's too small" {
 
 fn one_of_each_screen() -> List<App> {
   var sitting = Sitting.new(1), states = List<App>()
-  for keys in ["?", "\r", "q", "n     ", "a     ", "h     h     h   ", "\r", "\r"] {
+  for keys in ["?", "\r", "q", "n     ", "t", "d", "a     ", "h     h     h   ", "\r", "\r"] {
     _ = sitting.type_in(keys)
     states.push(sitting.state)
   }
@@ -380,10 +381,74 @@ test "Caps Lock changes nothing, on any screen" {
 
 test "mashing keys gets through a whole week" (seed: Int) {
   var state = App.new(seed), rng = random.new(seed)
-  keys: List<tui.Key> =
-    "abchlwrnq?      ".char_list().map(char => tui.Key.char(char)) + [:enter, :left, :right]
+  keys: List<tui.Key> = "abchlwrnq?tdefgi      ".char_list().map(char => tui.Key.char(char))
+    + [:enter, :escape, :left, :right]
   while state.week.seed == seed {
     state.press(keys[rng.below(keys.size)])
     if rng.below(10) == 0 { _ = stage(state) }
   }
+}
+
+// Hurries the town along to the player's turn, and then types these keys.
+fn Sitting.on_turn(edit self, keys: Str) -> Text {
+  while @state.is_running() { _ = @type_in(" ") }
+  @type_in(keys)
+}
+
+fn expect_all(screen: Str, texts: [Str]) {
+  for text in texts { expect screen.contains(text) }
+}
+
+test "I may ask once a turn, about a card that's face down, and then I still move" {
+  var sitting = Sitting.new(50)
+  expect_all(sitting.on_turn(""), ["Questions left: 6", "t ask"])
+  expect_all(sitting.type_in("td"), [
+    `Dot shows "gossip".`,
+    "You  asked Dot  cake at B 29% → 23%",
+    "Questions left: 5",
+    "> You            60",
+    "Your turn.",
+  ])
+  expect_all(sitting.type_in("tg"), ["already asked this turn", "Questions left: 5"])
+  expect sitting.type_in("w ").contains("Dot  moved to C no evidence: any clue fits")
+
+  expect_all(sitting.on_turn("td"), ["Dot's cards so far are all face up", "Questions left: 5"])
+  expect_all(sitting.type_in("tg"), [
+    `Gus shows "tax at B".`,
+    "You  asked Gus  cake at C 47% → 38%",
+  ])
+  expect sitting.type_in("w").contains("You  waited     no evidence: just a whim")
+}
+
+test "each initial asks its person, whose card is then the only new one on the list" {
+  (key, person) = each(
+    ("d", Person.dot),
+    ("e", Person.ezra),
+    ("f", Person.flo),
+    ("g", Person.gus),
+    ("i", Person.ivy),
+  )
+  var hands = [clues.Hand { first: :gossip, second: :gossip }; 6]
+  for seat in 0..6 { hands[seat].first = clues.all_cards[seat] }
+  var sitting = sitting_after(1, day.Secrets { layout: :cake_nothing_tax, hands }, :you, "t{key}t")
+  screen = reading.Screen.of((edit frame) => draw_phase(edit frame, sitting.state))
+  for seat, label in ["You", "d Dot", "e Ezra", "f Flo", "g Gus", "i Ivy"] {
+    card = if seat == Int(person) { reading.card_name(hands[seat].first) } else { "-" }
+    expect screen.at(16 + seat, 38) == "{label} {card}"
+  }
+}
+
+test "move keys do nothing in the list, and Escape or t closes it" {
+  var sitting = Sitting.new(50)
+  before = sitting.on_turn("")
+  list = sitting.type_in("t")
+  expect list.contains("Face-up cards") and sitting.type_in("abc123hlwy \r") == list
+  expect sitting.type_in("?\rqn") == list
+  expect sitting.type_in(each("\x1b", "t")) == before
+}
+
+test "the list opens only on my turn, and an initial asks only there" {
+  var sitting = Sitting.new(50)
+  expect sitting.type_in("") == sitting.type_in("td")
+  expect sitting.on_turn("") == sitting.type_in("defgi")
 }
