@@ -30,14 +30,14 @@ pub fn App.is_running(self) -> Bool {
   @phase is :opening(0..=2) or (@phase is :queuing and @week.today.is_towns_turn())
 }
 
-// Makes a townsperson's move, or opens a door.
+// Has a townsperson ask or move, or opens a door.
 pub fn App.tick(edit self) {
   require @is_running()
 
   if @phase is :opening(count) {
     @phase = :opening(count + 1)
   } else {
-    @week.today.play_townsperson()
+    @week.today.advance_town()
     @after_move()
   }
 }

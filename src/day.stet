@@ -7,7 +7,7 @@ import ./lines { Lines, Move }
 import ./mind
 import ./odds { Odds }
 import ./people { Person, head_count }
-import ./questions { Question, Refusal, questions_per_week }
+import ./questions { Question, Refusal, long_line, questions_per_week }
 import ./street { Fit, Street }
 
 pub data Secrets { layout: Layout, hands: [Hand; head_count] }
@@ -145,7 +145,7 @@ pub fn Day.play_yours(edit self, move: Move) {
   @play(move)
 }
 
-pub fn Day.play_townsperson(edit self) {
+fn Day.play_townsperson(edit self) {
   require @is_towns_turn()
 
   claim @records(
@@ -174,6 +174,27 @@ pub fn Day.ask_yours(edit self, answerer: Person) {
 
   @questions_left -= 1
   @ask(answerer)
+}
+
+// Whom the townsperson whose turn it is will ask before they move, if anyone. With the asker
+// outside the lines, only one line can be long enough.
+pub fn Day.town_answerer(self) -> Person? {
+  queues = @street.lines
+  if not @is_towns_turn() or queues.door_of(queues.mover()) is not none { return none }
+  if @questions.any(question => question.asker() is not :you) { return none }
+  Person.all.first_where(person => {
+    queues.door_of(person) is some(door)
+      and queues.length(door) >= long_line
+      and queues.place_of(person) == some(0)
+      and @street.has_face_down(person)
+  })
+}
+
+// One beat of a townsperson's turn: the town's question if it's due, and otherwise their move.
+pub fn Day.advance_town(edit self) {
+  require @is_towns_turn()
+
+  if @town_answerer() is some(answerer) { @ask(answerer) } else { @play_townsperson() }
 }
 
 fn Day.ask(edit self, answerer: Person) {

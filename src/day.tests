@@ -67,11 +67,11 @@ test "a question needs one to be left, a fresh turn and a face-down card" (secre
   expect today.refusal(:gus) == :already_asked
 
   today.play_yours(:wait)
-  while today.is_towns_turn() { today.play_townsperson() }
+  while today.is_towns_turn() { today.advance_town() }
   expect today.refusal(:ivy) == :all_face_up
 
   today.play_yours(:wait)
-  while today.is_towns_turn() { today.play_townsperson() }
+  while today.is_towns_turn() { today.advance_town() }
   expect today.street.shown_by(:ivy) == [secrets.hands[5].first]
   today.ask_yours(:ivy)
   expect today.street.shown_by(:ivy) == [secrets.hands[5].first, secrets.hands[5].second]
@@ -83,7 +83,7 @@ test "the second card comes in the third round" (secrets: Secrets) {
   for _ in 0..2 {
     expect today.your_cards() == [secrets.hands[0].first]
     today.play_yours(:wait)
-    while today.is_towns_turn() { today.play_townsperson() }
+    while today.is_towns_turn() { today.advance_town() }
   }
 
   expect today.your_cards() == [secrets.hands[0].first, secrets.hands[0].second]
@@ -141,13 +141,18 @@ fn play_beside_model(secrets: Secrets, opener: Person, ploys: [Ploy], asked: [Pe
       }
     }
 
+    if town.due_to_answer() is some(answerer) {
+      today.advance_town()
+      answer_beside_model(today, edit town, answerer)
+    }
+
     move = match if mover is :you { ploys[town.round() - 1] } else { Ploy.honest(0) } {
       :honest(pick) => town.choice(secrets.hands[Int(mover)], pick)
       :bluff(hand, pick) => town.choice(hand, pick)
       :whim(pick) => town.options()[Int(pick) % town.options().size]
     }
 
-    if mover is :you { today.play_yours(move) } else { today.play_townsperson() }
+    if mover is :you { today.play_yours(move) } else { today.advance_town() }
 
     turn = today.turns.last() else panic("the move wasn't recorded")
     expect turn.mover() == mover and turn.move == move
@@ -179,7 +184,7 @@ test "a day's moves, odds and winnings are the model's" (
 
 test "the model agrees on dealt days too, which have plenty of bluffs and whims" {
   set_time_limit(120s)
-  var rng = random.new(2), fits = List<Fit>()
+  var rng = random.new(2), fits = List<Fit>(), caught = 0
   for number in 0..120 {
     secrets = Secrets.deal(edit rng)
     var ploys = List<Ploy>()
@@ -191,11 +196,13 @@ test "the model agrees on dealt days too, which have plenty of bluffs and whims"
     }
 
     asked = playing.random_questions(edit rng)
-    turns = play_beside_model(secrets, Person.all[number % 6], ploys, asked).turns
-    fits.append(turns.filter(turn => turn.mover() is :you).map(turn => turn.fit))
+    today = play_beside_model(secrets, Person.all[number % 6], ploys, asked)
+    caught += today.questions.count(question => question.is_caught_bluffing)
+    fits.append(today.turns.filter(turn => turn.mover() is :you).map(turn => turn.fit))
   }
 
   for fit in Fit.all { expect fits.count(other => other == fit) >= 50 }
+  expect caught >= 5
 }
 
 test "however a sensible player breaks their ties, no move of theirs is a whim or a bluff" {

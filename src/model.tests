@@ -67,6 +67,7 @@ pub data Town {
   paid: [Int; 6] = [0; 6],
   suspects: List<List<Hand>>,
   face_up: List<List<Card>> = [[], [], [], [], [], []],
+  has_asked: Bool = false,
 }
 
 pub fn Town.new(opener: Person) -> Town { Town { opener, suspects: List.filled(6, every_hand()) } }
@@ -170,7 +171,15 @@ pub fn Town.answer(edit self, person: Person, hand: Hand) -> Bool {
   if is_caught { @suspects[Int(person)] = every_hand() }
   @suspects[Int(person)].retain(other => cards_by(round, other) == cards)
   @face_up[Int(person)] = cards
+  if @mover() is not :you { @has_asked = true }
   is_caught
+}
+
+// Whom the town asks at the start of this turn, if anyone.
+pub fn Town.due_to_answer(self) -> Person? {
+  if @has_asked or @mover() is :you or @door_of(@mover()) is not none { return none }
+  queue = try @queues.first_where(one => one.size >= 3 and @has_face_down(one[0]))
+  queue[0]
 }
 
 pub fn Town.winnings(self, person: Person, layout: Layout) -> Int {

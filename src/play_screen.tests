@@ -63,13 +63,18 @@ test "all week, the screen has the model's odds, lines, coins and evidence, and 
         expect_answer(game, edit town, answerer, secrets.hands[Int(answerer)])
       }
 
+      if town.due_to_answer() is some(answerer) {
+        game.today.advance_town()
+        expect_answer(game, edit town, answerer, secrets.hands[Int(answerer)])
+      }
+
       move = if town.mover() is :you {
         rng.choice(town.options()) else panic("there's always a move")
       } else {
         town.choice(secrets.hands[Int(town.mover())])
       }
 
-      if town.mover() is :you { game.today.play_yours(move) } else { game.today.play_townsperson() }
+      if town.mover() is :you { game.today.play_yours(move) } else { game.today.advance_town() }
       before = town
       fit = town.play(move)
 

@@ -12,7 +12,7 @@ import ./people { Person }
 pub fn play_out(edit today: Day, wanted: [Move; 4], asked: [Person?; 4] = [none; 4]) {
   while not today.is_over() {
     if today.is_towns_turn() {
-      today.play_townsperson()
+      today.advance_town()
       continue
     }
 
@@ -42,7 +42,7 @@ pub fn sensible_day(secrets: Secrets, opener: Person) -> Day {
   var today = Day.new(secrets, opener)
   while not today.is_over() {
     if today.is_towns_turn() {
-      today.play_townsperson()
+      today.advance_town()
     } else {
       moves = fitting_moves(today.street.lines, today.street.crowd_for(:you), secrets.hands[0])
       today.play_yours(moves[0])

@@ -7,6 +7,9 @@ import ./people { Person }
 // How many questions the player gets.
 pub const questions_per_week = 6
 
+// The town asks about a line of at least this many people.
+pub const long_line = 3
+
 // The public record of a question, and of the cards that were shown in answer.
 pub data Question {
   answerer: Person,

@@ -134,6 +134,10 @@ fn judge_beside_model(secrets: Secrets, opener: Person, wanted: [Move; 4]) -> Li
   var town = Town.new(opener), verdicts = List<Verdict>(), last_word = [Verdict.waited; 6]
   var founders = Map<Door, (Person, Verdict)>()
   for turn in replay.turns {
+    if today.questions.first_where(one => one.lines.turn == town.turn) is some(question) {
+      _ = town.answer(question.answerer, secrets.hands[Int(question.answerer)])
+    }
+
     mover = town.mover()
     verdict = stated_verdict(town, turn.move, secrets)
     expect replay.verdict(turn) == verdict

@@ -39,8 +39,8 @@ fn show_game(edit state: App, left: Size, top: Size) {
     if state.has_quit { ui.quit() }
   })
 
-  // The timer is named after the position, so the move after a hurried one gets its whole beat.
-  if state.is_running() and ui.after("{state.phase} {state.week.today.turns.size}", beat) {
+  // The timer is named after the position, so the step after a hurried one gets its whole beat.
+  if state.is_running() and ui.after("{state.phase} {state.week.today.steps().size}", beat) {
     state.tick()
   }
 

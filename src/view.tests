@@ -40,10 +40,10 @@ fn Sitting.play_day(edit self, keys: Str) -> Text {
 test "townspeople move by themselves, and then wait for the player" {
   var sitting = Sitting.new(1)
   expect sitting.type_in("").contains("Dot is thinking")
-  for beats in 1..=8 {
+  for moves_made in [1, 2, 3, 3, 4, 5, 5, 5] {  // On the fourth beat, Gus asks Dot.
     sitting.session.advance(beat)
     _ = sitting.type_in("")
-    expect sitting.state.week.today.turns.size == min(beats, 5)
+    expect sitting.state.week.today.turns.size == moves_made
   }
 
   expect sitting.type_in("   \r").contains("Your turn.")
@@ -51,15 +51,15 @@ test "townspeople move by themselves, and then wait for the player" {
 
 test "a move that's out of turn or not allowed costs nothing" {
   var sitting = Sitting.new(1)
-  expect sitting.type_in("abw     h").contains("You aren't in a line")
-  expect sitting.type_in("A     w").contains("You're in line A")
+  expect sitting.type_in("abw      h").contains("You aren't in a line")
+  expect sitting.type_in("A      w").contains("You're in line A")
   expect sitting.state.week.today.street.lines.fees_of(:you) == 1
 }
 
 test "each key makes its move, and the log says so" {
   var sitting = Sitting.new(1)
   for (key, deed) in [("2", "joined B"), ("h", "held at B"), ("c", "moved to C"), ("l", "left C")] {
-    expect sitting.type_in("     {key}").contains("You  {deed}")
+    expect sitting.type_in("      {key}").contains("You  {deed}")
   }
 
   expect sitting.type_in("   ").contains("With 3 in fees, that's -3 today.")
@@ -68,7 +68,7 @@ test "each key makes its move, and the log says so" {
 test "a line can be joined by its letter or its number" {
   (key, letter) = each(("a", "A"), ("1", "A"), ("b", "B"), ("2", "B"), ("c", "C"), ("3", "C"))
   var sitting = Sitting.new(1)
-  expect sitting.type_in("     {key}").contains("You  joined {letter}")
+  expect sitting.type_in("      {key}").contains("You  joined {letter}")
 }
 
 test "the log says when a move is no evidence" {
@@ -79,7 +79,7 @@ test "the log says when a move is no evidence" {
 
 test "a move that changes the odds only at other doors isn't called very little" {
   var sitting = Sitting.new(51)
-  before = sitting.type_in("     w     c     ").lines().map(row => "{row}")
+  before = sitting.type_in("      w      c      ").lines().map(row => "{row}")
   after = sitting.type_in("l").lines().map(row => "{row}")
   expect before[6].contains("68%") and after[6].contains("50%")    // Cake at B.
   expect before[10].contains(" 8%") and after[10].contains(" 8%")  // Cake at C.
@@ -109,20 +109,28 @@ test "doors that are alike to the player are read alike" {
 
 test "a leave isn't called a whim because of how an earlier tie was broken" {
   var sitting = sitting_on(1, "Saturday")
-  expect sitting.type_in("c     l").contains("You  left C     cake at C 29% → 26%")
+  expect sitting.type_in("c      l").contains("You  left C     cake at C 29% → 26%")
 }
 
 test "a join that's as good as any isn't called a whim" {
-  var sitting = sitting_on(24, "Wednesday")
-  expect sitting.type_in("     w     w     w     c").contains("You  joined C   cake at C 17% → 23%")
+  // Every hand that fits this join has another move that's just as good.
+  var sitting = Sitting.new(18)
+  expect sitting.play_day("wwwc").contains("You  joined C   cake at C 15% → 25%")
+}
+
+test "the town's question can make a whim of a sensible move, and the other way around" {
+  var late = sitting_on(24, "Wednesday"), early = Sitting.new(1)
+  for _ in 0..3 { _ = late.on_turn("w") }
+  expect late.on_turn("c").contains("You  joined C   no evidence: just a whim")
+  expect early.on_turn("a").contains("You  joined A   cake at A 19% → 42%")
 }
 
 test "the player's move is no evidence if no hand fits it, or if every hand does" {
   var whimsical = Sitting.new(1), sensible = Sitting.new(10)
-  screen = whimsical.type_in("     a")
-  expect screen.contains("You  joined A   no evidence: just a whim")
-  expect screen.lines()[2].contains("15%")  // Cake at A.
-  expect sensible.type_in("     w").contains("You  waited     no evidence: any clue fits")
+  screen = whimsical.type_in("      c")
+  expect screen.contains("You  joined C   no evidence: just a whim")
+  expect screen.lines()[10].contains("11%")  // Cake at C.
+  expect sensible.type_in("      w").contains("You  waited     no evidence: any clue fits")
 }
 
 test "a townsperson's join says less at their lucky door than at another" {
@@ -140,7 +148,7 @@ test "the screen shows nothing of the doors, or of a card that hasn't come" (
   for edit hand in changed.hands { hand.second = second }
   one.state.week.today = day.Day.new(secrets, :dot)
   other.state.week.today = day.Day.new(changed, :dot)
-  for key in "     a     ".chars { expect one.type_in("{key}") == other.type_in("{key}") }
+  for key in "      a      ".chars { expect one.type_in("{key}") == other.type_in("{key}") }
 }
 
 table key_for(move: Move) -> Char {
@@ -160,7 +168,7 @@ fn sitting_after(seed: Int, secrets: day.Secrets, opener: Person, keys: Str) -> 
   sitting
 }
 
-// Other doors, and other cards that would have led the town to the same moves.
+// Other doors, and other cards that would have led to the same moves and answers.
 fn twin_of(secrets: day.Secrets, town: Town, edit rng: random.Rng) -> day.Secrets {
   var twin = day.Secrets.deal(edit rng)
   twin.hands[0].first = secrets.hands[0].first
@@ -177,12 +185,28 @@ test "no character or color on the screen depends on a secret, until a door open
   opener = Person.all[number % 6]
   var rng = random.new(number), town = Town.new(opener), keys = ""
   secrets = day.Secrets.deal(edit rng)
-  for moves_made in 0..=24 {
+  loop {
     var one = sitting_after(1, secrets, opener, keys)
     var other = sitting_after(2, twin_of(secrets, town, edit rng), opener, keys)
-    expect one.state.week.today.turns.size == moves_made
+    expect one.state.week.today.turns.size == town.turn
     expect one.screen().runs() == other.screen().runs()
-    if moves_made == 24 { break }
+    if town.turn == 24 { break }
+
+    if town.due_to_answer() is some(person) {
+      keys.push(' ')
+      _ = town.answer(person, secrets.hands[Int(person)])
+      continue
+    }
+
+    if town.mover() is :you {
+      expect one.type_in("t") == other.type_in("t") and one.screen().runs() == other.screen().runs()
+      if Person.all.get(1 + rng.below(10)) is some(person)
+          and one.state.week.today.refusal(person) is none {
+        keys.add("t{person.name.first_bytes(1)}")
+        _ = town.answer(person, secrets.hands[Int(person)])
+        continue
+      }
+    }
 
     move = if town.mover() is :you {
       rng.choice(town.options()) else panic("there's always a move")
@@ -204,7 +228,7 @@ table door_top(prize: doors.Prize) -> Str {
 test "the doors open one at a time, a beat apart, and the result comes last" {
   layout = each(doors.Layout.all)
   secrets = day.Secrets { layout, hands: [clues.Hand { first: :gossip, second: :gossip }; 6] }
-  var sitting = sitting_after(1, secrets, :dot, "     a     h     h     h")
+  var sitting = sitting_after(1, secrets, :dot, "      a      h      h      h")
   for open_count in 0..=3 {
     // Enter can't skip to the replay while a door is shut.
     screen = sitting.type_in(if open_count < 3 { "\r" } else { "" })
@@ -281,14 +305,26 @@ test "any day's replay can be stepped through, forward and back" (seed: u8, keys
   for key in keys {
     while sitting.state.is_running() { _ = sitting.type_in(" ") }
 
+    _ = sitting.type_in("t{Char("ttdefgi"[key % 7])}")
+
     // If the first key is refused, one of the others is taken. The rest come out of turn.
     _ = sitting.type_in("{Char("abclw"[key % 5])}hw")
   }
 
+  var titles = List<Text>()
+  for move in 1..=24 {
+    if sitting.state.week.today.questions.any(question => question.lines.turn == move - 1) {
+      titles.push("a question")
+    }
+
+    titles.push("move {move} of 24")
+  }
+
   expect sitting.type_in("   \r\x1b[D").contains("move 1 of 24")
-  for move in 2..=24 { expect sitting.type_in(" ").contains("move {move} of 24") }
+  for title in titles[1..] { expect sitting.type_in(" ").contains(title) }
   expect sitting.type_in("\x1b[C ").contains("Who knew?")
-  expect sitting.type_in("\x1b[D\x1b[D").contains("move 23 of 24")
+  for title in reverse titles { expect sitting.type_in("\x1b[D").contains(title) }
+  expect sitting.type_in(" ").contains("move 2 of 24")
   expect sitting.type_in("\rr").contains("move 1 of 24")
 }
 
@@ -331,7 +367,7 @@ test "the town waits while the player is asked about quitting" {
 
 test "a stray q doesn't end the game, and its answer isn't a move" {
   var sitting = Sitting.new(1)
-  expect sitting.type_in("     q").contains("Go home?")
+  expect sitting.type_in("      q").contains("Go home?")
   expect sitting.type_in("a").contains("Your turn.") and not sitting.session.has_quit()
   _ = sitting.type_in("qy")
   expect sitting.session.has_quit()
@@ -355,7 +391,7 @@ test "with Caps Lock on, q still quits in a window that's too small" {
 
 fn one_of_each_screen() -> List<App> {
   var sitting = Sitting.new(1), states = List<App>()
-  for keys in ["?", "\r", "q", "n     ", "t", "d", "a     ", "h     h     h   ", "\r", "\r"] {
+  for keys in ["?", "\r", "q", "n      ", "t", "d", "a      ", "h      h      h   ", "\r", "\r"] {
     _ = sitting.type_in(keys)
     states.push(sitting.state)
   }
@@ -451,4 +487,41 @@ test "the list opens only on my turn, and an initial asks only there" {
   var sitting = Sitting.new(50)
   expect sitting.type_in("") == sitting.type_in("td")
   expect sitting.on_turn("") == sitting.type_in("defgi")
+}
+
+test "the town's question takes its own beat, and catches my bluff" {
+  var sitting = sitting_on(1, "Saturday")
+  before = sitting.type_in("a  ")
+  expect before.lines()[2].contains("78%  You  Dot  Ezra") and before.contains("TAX AT A")
+
+  sitting.session.advance(beat)
+  asked = sitting.type_in("")
+  expect_all(asked, ["Flo  asked you  caught bluffing", `You show "tax at A".`, "Flo is thinking"])
+  expect_all(asked.lines()[2], ["50%  You  Dot  Ezra", "You            59"])
+  sitting.session.advance(beat / 2)
+  expect sitting.type_in("") == asked
+  sitting.session.advance(beat / 2)
+  expect sitting.type_in("").contains("Flo  waited")
+
+  expect sitting.on_turn("t").contains("You    tax at A")
+  expect sitting.type_in("th").contains("You  held at A  no evidence: any clue fits")
+  _ = sitting.play_day("hh")
+  expect sitting.state.week.today.questions.size == 1
+}
+
+test "an honest answer to the town is nothing new, and costs me no question" {
+  var sitting = Sitting.new(11)
+  expect sitting.on_turn("a").contains("CAKE AT A")
+  expect_all(sitting.on_turn(""), ["Round 2", "Flo  asked you  nothing new", "Questions left: 6"])
+}
+
+test "the town saves its question if the front person has nothing face down" {
+  var quiet = Sitting.new(2), curious = Sitting.new(2)
+  _ = quiet.on_turn("w")
+  expect_all(quiet.on_turn(""), ["Round 2", "Gus  asked Ezra nothing new"])
+
+  _ = curious.on_turn("tew")
+  _ = curious.on_turn("w")
+  expect curious.state.week.today.questions.map(question => question.asker()) == [:you]
+  expect_all(curious.on_turn(""), ["Round 3", "Gus  asked Dot  cake at B 18% → 27%"])
 }

@@ -42,5 +42,6 @@ test "unused questions carry to the next day, and cards that were face up don't"
     week.settle()
   }
 
-  expect left == [6, 4, 2, 0, 0, 0] and week.purses[0] == 60
+  // Dot can't be asked twice, and on Monday the town has asked her first.
+  expect left == [6, 5, 3, 1, 0, 0] and week.purses[0] == 60
 }

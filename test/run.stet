@@ -33,9 +33,17 @@ fn main() {
   terminal.add("\r".bytes)
   wait_for(terminal, edit screen, "Ezra is thinking")  // Dot has moved by the real clock.
 
-  // Five spaces are always enough to reach the player's turn, where more do nothing.
-  for _ in 0..6 {
-    terminal.add("     a     h     h     h        \r\r".bytes)
+  // Six spaces are always enough to reach the player's turn, where more do nothing.
+  for number in 0..6 {
+    terminal.add("      t".bytes)
+    wait_for(terminal, edit screen, "Face-up cards")
+    terminal.add("\x1b".bytes)
+    wait_for(terminal, edit screen, "Your turn.")
+
+    // If the town has already asked Dot, Ezra answers in her place.
+    terminal.add("tdte".bytes)
+    wait_for(terminal, edit screen, "Questions left: {5 - number}")
+    terminal.add("      a      h      h      h         \r\r".bytes)
     wait_for(terminal, edit screen, "Who knew?")
     terminal.add("\r".bytes)
   }
