@@ -29,11 +29,13 @@ pub fn Secrets.deal(edit rng: Rng) -> Secrets {
   Secrets { layout, hands }
 }
 
-// The public record of a move. `crowd` is what the others' moves and answers had told the mover.
+// The public record of a move. `crowd` is what the others' moves and answers had told the mover,
+// and `heard` is what their face-up cards alone had.
 pub data Turn {
   move: Move,
   fit: Fit,
   crowd: Odds,
+  heard: Odds,
   lines_before: Lines,
   lines_after: Lines,
   odds_before: Odds,
@@ -267,6 +269,7 @@ fn Day.play(edit self, move: Move) {
   lines_before = @street.lines
   odds_before = @street.odds()
   crowd = @street.crowd_for(lines_before.mover())
+  heard = @street.heard_by(lines_before.mover())
   fit = @street.play(move)
 
   spec yours = @secrets.hands[Int(Person.you)]
@@ -280,6 +283,7 @@ fn Day.play(edit self, move: Move) {
     move,
     fit,
     crowd,
+    heard,
     lines_before,
     lines_after: @street.lines,
     odds_before,

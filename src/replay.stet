@@ -15,6 +15,7 @@ pub type Verdict =
   | fluke     // A false card pointed the right way by chance.
   | misled    // Their own cards pointed that way, wrongly.
   | hunch     // Their cards narrowed it down, but not to one door.
+  | heard     // Other people's face-up cards pointed that way, more than their own cards did.
   | followed  // Other people's moves pointed that way, more than their own cards did.
   | guessed   // Nothing pointed to the line that they chose.
   | gave_up   // Nothing pointed against the line that they left.
@@ -22,6 +23,11 @@ pub type Verdict =
 
 fn is_likelier(one: Odds, other: Odds, door: Door) -> Bool {
   one.weight(:cake, door) * other.total() > other.weight(:cake, door) * one.total()
+}
+
+// Whether what other people gave away makes cake likelier than both chance and one's own cards do.
+fn draws_toward(others: Odds, own: Odds, door: Door) -> Bool {
+  is_likelier(others, odds.even, door) and is_likelier(others, own, door)
 }
 
 // Whether this card is true, and by itself says that there's no cake behind this door.
@@ -41,7 +47,7 @@ fn true_part(hand: Hand, layout: Layout) -> Hand {
   }
 }
 
-fn judge_queuing(door: Door, hand: Hand, crowd: Odds, layout: Layout) -> Verdict {
+fn judge_queuing(door: Door, hand: Hand, crowd: Odds, heard: Odds, layout: Layout) -> Verdict {
   claim if result is :knew {
     layout.behind(door) is :cake and (hand.first.is_true(layout) or hand.second.is_true(layout))
   }
@@ -54,11 +60,14 @@ fn judge_queuing(door: Door, hand: Hand, crowd: Odds, layout: Layout) -> Verdict
     return if favors(Odds.from_hands([true_part(hand, layout)]), door) { :knew } else { :fluke }
   }
 
-  if is_likelier(crowd, odds.even, door) and is_likelier(crowd, own, door) { return :followed }
+  if draws_toward(crowd, own, door) {
+    return if draws_toward(heard, own, door) { :heard } else { :followed }
+  }
+
   if is_likelier(own, odds.even, door) { :hunch } else { :guessed }
 }
 
-fn judge_leaving(door: Door, hand: Hand, crowd: Odds, layout: Layout) -> Verdict {
+fn judge_leaving(door: Door, hand: Hand, crowd: Odds, heard: Odds, layout: Layout) -> Verdict {
   claim if result is :knew {
     layout.behind(door) is not :cake and (hand.first.is_true(layout) or hand.second.is_true(layout))
   }
@@ -71,7 +80,8 @@ fn judge_leaving(door: Door, hand: Hand, crowd: Odds, layout: Layout) -> Verdict
     return if was_warned { :knew } else { :fluke }
   }
 
-  if is_likelier(odds.even, crowd, door) { :followed } else { :gave_up }
+  if not is_likelier(odds.even, crowd, door) { return :gave_up }
+  if is_likelier(odds.even, heard, door) { :heard } else { :followed }
 }
 
 // A finished day, with its secrets.
@@ -138,9 +148,9 @@ pub fn Replay.verdict(self, turn: Turn) -> Verdict {
 
   door = turn.door() else return :waited
   if turn.move is :leave {
-    judge_leaving(door, @hand_on(turn), turn.crowd, @secrets.layout)
+    judge_leaving(door, @hand_on(turn), turn.crowd, turn.heard, @secrets.layout)
   } else {
-    judge_queuing(door, @hand_on(turn), turn.crowd, @secrets.layout)
+    judge_queuing(door, @hand_on(turn), turn.crowd, turn.heard, @secrets.layout)
   }
 }
 

@@ -9,29 +9,50 @@ const toward_a = Odds.from_hands([holding(:sign(:cake, :a))])
 
 test "the same place in the cake line can be knowledge, following or luck" {
   layout = Layout.cake_tax_nothing
-  expect judge_queuing(:a, holding(:sign(:cake, :a)), toward_a, layout) == :knew
-  expect judge_queuing(:a, holding(:sign(:tax, :b), :sign(:nothing, :c)), odds.even, layout)
-    == :knew
-  expect judge_queuing(:a, holding(:sign(:tax, :c), :sign(:nothing, :b)), odds.even, layout)
-    == :fluke
-  expect judge_queuing(:a, holding(:gossip), toward_a, layout) == :followed
-  expect judge_queuing(:a, holding(:sign(:cake, :b)), toward_a, layout) == :followed
-  expect judge_queuing(:a, holding(:sign(:tax, :b)), toward_a, layout) == :followed
-  expect judge_queuing(:a, holding(:sign(:tax, :b)), odds.even, layout) == :hunch
-  expect judge_queuing(:a, holding(:gossip), odds.even, layout) == :guessed
+  expect judge_queuing(:a, holding(:sign(:cake, :a)), toward_a, odds.even, layout) == :knew
+  expect judge_queuing(
+    :a,
+    holding(:sign(:tax, :b), :sign(:nothing, :c)),
+    odds.even,
+    odds.even,
+    layout,
+  ) == :knew
+  expect judge_queuing(
+    :a,
+    holding(:sign(:tax, :c), :sign(:nothing, :b)),
+    odds.even,
+    odds.even,
+    layout,
+  ) == :fluke
+  expect judge_queuing(:a, holding(:gossip), toward_a, odds.even, layout) == :followed
+  expect judge_queuing(:a, holding(:sign(:cake, :b)), toward_a, odds.even, layout) == :followed
+  expect judge_queuing(:a, holding(:sign(:tax, :b)), toward_a, odds.even, layout) == :followed
+  expect judge_queuing(:a, holding(:sign(:tax, :b)), odds.even, odds.even, layout) == :hunch
+  expect judge_queuing(:a, holding(:gossip), odds.even, odds.even, layout) == :guessed
 }
 
 test "leaving a line is judged too" {
   layout = Layout.cake_tax_nothing
-  expect judge_leaving(:b, holding(:sign(:tax, :b)), odds.even, layout) == :knew
-  expect judge_leaving(:a, holding(:sign(:tax, :a)), odds.even, layout) == :misled
-  expect judge_leaving(:b, holding(:gossip), toward_a, layout) == :followed
-  expect judge_leaving(:a, holding(:gossip), toward_a, layout) == :gave_up
+  expect judge_leaving(:b, holding(:sign(:tax, :b)), odds.even, odds.even, layout) == :knew
+  expect judge_leaving(:a, holding(:sign(:tax, :a)), odds.even, odds.even, layout) == :misled
+  expect judge_leaving(:b, holding(:gossip), toward_a, odds.even, layout) == :followed
+  expect judge_leaving(:a, holding(:gossip), toward_a, odds.even, layout) == :gave_up
+}
+
+test "a follower heard only if the face-up cards alone beat both chance and their own cards" {
+  layout = Layout.cake_tax_nothing
+  not_b = holding(:sign(:tax, :b))
+  expect judge_queuing(:a, not_b, toward_a, toward_a, layout) == :heard
+  expect judge_queuing(:a, not_b, toward_a, Odds.from_hands([not_b]), layout) == :followed
+  expect judge_queuing(:a, holding(:gossip), odds.even, toward_a, layout) == :guessed
+  expect judge_queuing(:a, holding(:sign(:cake, :a)), toward_a, toward_a, layout) == :knew
+  expect judge_leaving(:b, holding(:gossip), toward_a, toward_a, layout) == :heard
+  expect judge_leaving(:b, holding(:gossip), odds.even, toward_a, layout) == :gave_up
 }
 
 test "a true card about another door doesn't make a lucky exit knowledge" {
   hand = holding(:sign(:tax, :b), :sign(:tax, :c))
-  expect judge_leaving(:c, hand, odds.even, :cake_tax_nothing) == :fluke
+  expect judge_leaving(:c, hand, odds.even, odds.even, :cake_tax_nothing) == :fluke
 }
 
 test "nobody is called misled unless they held a false card" {
@@ -39,8 +60,8 @@ test "nobody is called misled unless they held a false card" {
   door = each(Door.all)
   for hand in clues.all_hands {
     if [hand.first, hand.second].all(card => card is :gossip or card.is_true(layout)) {
-      expect judge_queuing(door, hand, toward_a, layout) != :misled
-      expect judge_leaving(door, hand, toward_a, layout) != :misled
+      expect judge_queuing(door, hand, toward_a, odds.even, layout) != :misled
+      expect judge_leaving(door, hand, toward_a, odds.even, layout) != :misled
     }
   }
 }
@@ -51,9 +72,10 @@ test "one false card can lead a crowd to the tax office" {
   today = playing.sensible_day(Secrets { layout: :cake_nothing_tax, hands }, :ezra)
   replay = Replay.of(today) else panic("the day is over")
 
-  expect replay.ending.length(:c) >= 3
-  expect replay.origin(:c)
-    == Origin { founder: :ezra, verdict: :misled, followers: replay.ending.length(:c) - 1 }
+  // Flo and Gus follow him. Then Ivy asks, and the rest have seen his card.
+  expect replay.ending.length(:c) == 6
+  expect replay.origin(:c) == Origin { founder: :ezra, verdict: :misled, followers: 2 }
+  expect Person.all.filter(person => replay.verdict_on(person) is :heard) == [:you, :dot, :ivy]
 }
 
 test "a card that came later gets no credit for an earlier move" {
@@ -96,9 +118,12 @@ fn stated_verdict(town: Town, move: Move, secrets: Secrets) -> Verdict {
   true_cards = cards.filter(card => model.stated_copies(card, secrets.layout) == 3)
   own = chance_by_cards(cards, door)
   crowd = chance(town.weights(ignored: town.mover()), door)
+  others = Person.all.filter(person => person != town.mover())
+  heard = chance_by_cards(others.flat_map(person => town.face_up[Int(person)]), door)
   is_cake = secrets.layout.behind(door) is :cake
   if move is :leave {
     if not is_above((1, 3), own) {
+      if is_above((1, 3), crowd) and is_above((1, 3), heard) { return :heard }
       return if is_above((1, 3), crowd) { :followed } else { :gave_up }
     }
 
@@ -112,6 +137,7 @@ fn stated_verdict(town: Town, move: Move, secrets: Secrets) -> Verdict {
     return if singles_out(true_cards, door) { :knew } else { :fluke }
   }
 
+  if [crowd, heard].all(told => is_above(told, (1, 3)) and is_above(told, own)) { return :heard }
   if is_above(crowd, (1, 3)) and is_above(crowd, own) { return :followed }
   if is_above(own, (1, 3)) { :hunch } else { :guessed }
 }
@@ -120,15 +146,20 @@ test "a join gets the model's verdict with every hand, at every door of every la
   (layout, door) = (each(Layout.all), each(Door.all))
   town = Town { ..Town.new(:you), turn: 12 }
   for hand in clues.all_hands {
-    expect judge_queuing(door, hand, odds.even, layout)
+    expect judge_queuing(door, hand, odds.even, odds.even, layout)
       == stated_verdict(town, :join(door), Secrets { layout, hands: [hand; 6] })
   }
 }
 
 // Plays a day, compares all that its replay says with the model, and returns each move's verdict.
-fn judge_beside_model(secrets: Secrets, opener: Person, wanted: [Move; 4]) -> List<Verdict> {
+fn judge_beside_model(
+  secrets: Secrets,
+  opener: Person,
+  wanted: [Move; 4],
+  asked: [Person?; 4],
+) -> List<Verdict> {
   var today = day.Day.new(secrets, opener)
-  playing.play_out(edit today, wanted)
+  playing.play_out(edit today, wanted, asked)
   replay = Replay.of(today) else panic("the day is over")
 
   var town = Town.new(opener), verdicts = List<Verdict>(), last_word = [Verdict.waited; 6]
@@ -164,8 +195,13 @@ fn judge_beside_model(secrets: Secrets, opener: Person, wanted: [Move; 4]) -> Li
   verdicts
 }
 
-test "a day's verdicts are the model's" (secrets: Secrets, opener: Person, wanted: [Move; 4]) {
-  _ = judge_beside_model(secrets, opener, wanted)
+test "a day's verdicts are the model's" (
+  secrets: Secrets,
+  opener: Person,
+  wanted: [Move; 4],
+  asked: [Person?; 4],
+) {
+  _ = judge_beside_model(secrets, opener, wanted, asked)
 }
 
 test "the model agrees on dealt days too, which have every verdict" {
@@ -175,7 +211,10 @@ test "the model agrees on dealt days too, which have every verdict" {
   for number in 0..200 {
     var wanted = [Move.wait; 4]
     for edit move in wanted { move = moves[rng.below(moves.size)] }
-    verdicts.append(judge_beside_model(Secrets.deal(edit rng), Person.all[number % 6], wanted))
+    asked = playing.random_questions(edit rng)
+    verdicts.append(
+      judge_beside_model(Secrets.deal(edit rng), Person.all[number % 6], wanted, asked)
+    )
   }
 
   for verdict in Verdict.all { expect verdicts.has(verdict) }

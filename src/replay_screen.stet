@@ -30,6 +30,7 @@ fn wording(verdict: Verdict) -> Wording {
     :fluke => Wording(:cards, "FLUKE", :cyan, "A false clue pointed the right way.")
     :misled => Wording(:cards, "MISLED", :red, "A false clue pointed the wrong way.")
     :hunch => Wording(:cards, "HUNCH", :cyan, "The cards only narrowed it to two doors.")
+    :heard => Wording(:crowd, "HEARD", :blue, "Someone's face-up cards pointed that way.")
     :followed => Wording(:crowd, "FOLLOWED", :yellow, "Other people's moves pointed that way.")
     :guessed => Wording(:neither, "GUESSED", :magenta, "Neither cards nor crowd pointed there.")
     :gave_up => Wording(:neither, "GAVE UP", :usual, "Neither cards nor crowd were against it.")
@@ -184,6 +185,7 @@ fn origin_story(story: Replay, door: Door) -> Text {
     :fluke => "fluke"
     :misled => "false clue"
     :hunch => "hunch"
+    :heard => "tip-off"
     :followed => "read of the street"
     :guessed => "wild guess"
     :gave_up | :waited => panic("a line begins with a join")

@@ -86,7 +86,7 @@ test "each step is replayed with the cards, odds and verdict that it had at the 
 
 table stated_heading(verdict: Verdict) -> Str {
   :knew or :fluke or :misled or :hunch => "Went by their own cards"
-  :followed                            => "Followed other people"
+  :heard or :followed                  => "Followed other people"
   :guessed or :gave_up or :waited      => "Neither"
 }
 
@@ -95,6 +95,7 @@ table stated_cause(verdict: Verdict) -> Str {
   :fluke    => "fluke"
   :misled   => "false clue"
   :hunch    => "hunch"
+  :heard    => "tip-off"
   :followed => "read of the street"
   else      => "wild guess"
 }

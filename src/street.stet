@@ -76,6 +76,19 @@ pub fn Street.crowd_for(self, person: Person) -> Odds {
   crowd
 }
 
+// What everyone else's face-up cards suggest by themselves. One that's face down says as little as
+// gossip.
+pub fn Street.heard_by(self, person: Person) -> Odds {
+  var heard = odds.even
+  for other in Person.all {
+    cards = @shown_by(other)
+    shown = Hand { first: cards.get(0) else :gossip, second: cards.get(1) else :gossip }
+    if other != person { heard = heard.times(Odds.from_hands([shown])) }
+  }
+
+  heard
+}
+
 // What all the moves and answers suggest to someone with no cards.
 pub fn Street.odds(self) -> Odds {
   claim every layout: Layout {

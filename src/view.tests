@@ -274,7 +274,8 @@ test "the replay shows whose false card started a crowd, and who followed it" {
   verdicts = sitting.type_in("\r")
   expect verdicts.contains("The line began with Ezra's false clue, and")
   expect verdicts.contains("MISLED     Ezra")
-    and verdicts.contains("FOLLOWED   You  joined C, round 1")
+    and verdicts.contains("FOLLOWED   Flo  joined C, round 1")
+    and verdicts.contains("HEARD      You  joined C, round 1")
 }
 
 test "someone whose false card picked the door had a fluke, even with a true card beside it" {
@@ -524,4 +525,75 @@ test "the town saves its question if the front person has nothing face down" {
   _ = curious.on_turn("w")
   expect curious.state.week.today.questions.map(question => question.asker()) == [:you]
   expect_all(curious.on_turn(""), ["Round 3", "Gus  asked Dot  cake at B 18% → 27%"])
+}
+
+test "a week of asking, from Monday's verdicts to running out of questions" {
+  var sitting = Sitting.new(50)
+  for keys in ["tdw", "tgw"] { _ = sitting.on_turn(keys) }
+  expect_all(sitting.type_in("     "), [
+    `Dot shows "gossip" and "gossip".`,
+    "Ivy  asked Dot  cake at A 74% → 68%",
+  ])
+  expect_all(sitting.on_turn("te"), [
+    `Ezra shows "nothing at B" and "cake at A".`,
+    "You  asked Ezra cake at A 48% → 69%",
+  ])
+  _ = sitting.play_day("ah")
+  verdicts = sitting.type_in("\r\r")
+  for (start, coins) in [
+    ("HEARD      Dot", "+12"),
+    ("KNEW       Ezra", "+10"),
+    ("FOLLOWED   Flo", "+7"),
+    ("FLUKE      Gus", "+2"),
+    ("KNEW       You", "+2"),
+    ("HEARD      Ivy  left C", "-1"),
+  ] {
+    expect verdicts.lines()
+      .any(row => row.trim().starts_with(start) and row.trim().ends_with(coins))
+  }
+
+  expect verdicts.lines()[2].contains(", and 1 followed.")
+
+  tuesday = sitting.type_in("\r")
+  expect tuesday.contains("Questions left: 3") and not tuesday.contains("■")
+  expect sitting.on_turn("tiw").contains("You  asked Ivy  cake at A 20% → 38%")
+  expect_all(sitting.on_turn("td"), [`Dot shows "cake at C".`, "You  asked Dot  nothing new"])
+  _ = sitting.type_in("w")
+  expect sitting.on_turn("tfw").contains("You  asked Flo  cake at C 51% → 64%")
+
+  _ = sitting.on_turn("t")
+  list = reading.Screen.of((edit frame) => draw_phase(edit frame, sitting.state))
+  expect list.at(17, 38) == "d Dot cake at C"
+  expect list.at(19, 38) == "f Flo cake at B nothing at A"
+  expect list.at(21, 38) == "i Ivy cake at A"
+  expect_all(sitting.type_in("e"), ["no questions left", "Questions left: 0"])
+  _ = sitting.play_day("w")
+  _ = sitting.type_in("\r\r\r")
+  for key in "defgi".chars {
+    expect_all(sitting.on_turn("t{key}"), ["Wednesday", "no questions left"])
+  }
+
+  for _ in 0..4 {
+    _ = sitting.play_day("wwww")
+    _ = sitting.type_in("\r\r\r")
+  }
+
+  expect sitting.type_in("n").contains("Questions left: 6")
+}
+
+test "the town's question is a step between two moves, and whoever acts on its answer heard" {
+  var sitting = Sitting.new(50)
+  _ = sitting.play_day("wwww")
+  expect sitting.type_in("\r" + " ".repeat(15)).contains("move 16 of 24")
+  question = sitting.type_in(" ")
+  expect_all(question, ["Ivy asked Ezra", "Ezra's cards in round 3", "cake at A 69% → 80%"])
+  expect question.count("✓ true") == 2
+  expect sitting.type_in(" ").contains("move 17 of 24") and sitting.type_in("\x1b[D") == question
+  expect_all(sitting.type_in("   "), [
+    "move 19 of 24",
+    "Dot moved to A",
+    "HEARD",
+    "Someone's face-up cards pointed that way.",
+  ])
+  expect sitting.type_in("\r").contains("Ivy  never joined")
 }
