@@ -6,6 +6,7 @@ import ./lines { round_count }
 import ./mind { second_card_round }
 import ./paint
 import ./people { Person, head_count }
+import ./questions { long_line, questions_per_week }
 import ./week { day_count }
 
 pub type Page = rules | town
@@ -43,6 +44,14 @@ fn rules() -> List<Section> {
         """,
     },
     Section {
+      heading: "Asking",
+      text: """
+        Before you move, press t to ask someone. Their cards so far turn
+        face up for everyone, all day. Nobody can refuse or lie, but a
+        card may be false. You get {questions_per_week} free questions a week, one a turn.
+        """,
+    },
+    Section {
       heading: "To win",
       text: "The doors open after {round_count} rounds. Have the most coins after {day_count} days.",
     },
@@ -56,7 +65,7 @@ fn town() -> List<Section> {
     Section {
       heading: "The town",
       text: """
-        They see only their own cards and everyone's moves. None bluffs.
+        They see only their own cards and what's public. None bluffs.
           Dot    is hasty, and will join a line with no clue at all
           Ezra   is patient, so when he joins early he has a reason
           Flo    is fickle, and gives up a place lightly
@@ -70,7 +79,7 @@ fn town() -> List<Section> {
       heading: "The odds",
       text: """
         Street odds are what someone with no cards could work out from
-        the moves, yours included. The street takes you to be sensible,
+        everyone's moves and answers. The street takes you to be sensible,
         so you can fool it. Your edge is what your cards add to it.
         """,
     },
@@ -80,6 +89,14 @@ fn town() -> List<Section> {
         A move that would have been made with any clue is no evidence.
         A long line may be five good clues, or one bad guess and four
         people who thought that somebody must know something.
+        """,
+    },
+    Section {
+      heading: "They ask",
+      text: """
+        Once a day, one who's outside the lines asks whoever heads a line
+        of {long_line} or more, even you. If your cards don't fit your moves, you're
+        caught bluffing. It's free, but the street forgets those moves.
         """,
     },
   ]
@@ -93,7 +110,7 @@ pub fn draw(edit frame: Frame, page: Page) {
 
   paint.title_bar(edit frame, "", title)
 
-  var row = 3
+  var row = 2
   for section in sections {
     frame.put(2, row, section.heading, Style { color: :yellow, bold: true })
     for line in section.text.lines() {

@@ -350,6 +350,8 @@ test "the rules give the numbers that the game is tested to deal and pay" {
     "in its line 6 coins",
     "Pay 1 coin to join",
     "after 4 rounds",
+    "press t to ask someone",
+    "6 free questions a week, one a turn.",
   ] {
     expect rules.contains(text)
   }
@@ -357,6 +359,7 @@ test "the rules give the numbers that the game is tested to deal and pay" {
   habits = sitting.type_in(" ")
   expect habits.contains("lucky door: Dot B, Ezra C, Flo A, Gus B, Ivy C.")
   expect habits.contains("You have no lucky door: any of your best moves is sensible.")
+  expect_all(habits, ["Once a day", "of 3 or more", "your moves, you're", "forgets those moves."])
 }
 
 test "the town waits while the player is asked about quitting" {
