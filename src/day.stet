@@ -64,11 +64,27 @@ pub type Day {
   pub readonly questions_left: Size,  // The player's, for the rest of the week.
 }
   claim @turns.size == @street.lines.turn
-  // While the player's moves are as good as any, the street doesn't rule out their real hand, or
-  // call a move of theirs a whim.
+  // While the player's moves are as good as any, the street doesn't rule out their real hand,
+  // call a move of theirs a whim, or catch them bluffing.
   claim if every turn in @turns { turn.suits(@secrets.hands[Int(Person.you)]) } {
-    @street.could_hold(:you, @secrets.hands[Int(Person.you)]) and every turn in @turns {
-      if turn.mover() is :you { turn.fit is not :no_hand }
+    @street.could_hold(:you, @secrets.hands[Int(Person.you)])
+      and every turn in @turns {
+        if turn.mover() is :you { turn.fit is not :no_hand }
+      }
+      and every question in @questions {
+        if question.answerer is :you { not question.is_caught_bluffing }
+      }
+  }
+  // A face-up card is really that person's, and has come to them.
+  claim every person: Person {
+    @secrets.hands[Int(person)].begins_with(@street.shown_by(person))
+      and (@turns.size >= 12 or @street.shown_by(person).size <= 1)
+  }
+  // The town asks at most once a day, and nobody asks twice on one turn.
+  claim @questions.count(question => question.asker() is not :you) <= 1
+  claim every later in 0..@questions.size {
+    @questions[later].lines.turn <= @turns.size and every earlier in 0..later {
+      @questions[earlier].lines.turn < @questions[later].lines.turn
     }
   }
 
@@ -137,6 +153,30 @@ spec fn Day.records(self, earlier: Day, move: Move) -> Bool {
     and identical(turn.lines_before, earlier.street.lines)
     and identical(turn.lines_after, @street.lines)
     and earlier.street.is_crowd_for(turn.crowd, earlier.street.lines.mover())
+    and earlier.street.is_heard_by(turn.heard, earlier.street.lines.mover())
+    and identical(@questions, earlier.questions)
+    and @questions_left == earlier.questions_left
+    and every person: Person { @street.shown_by(person) == earlier.street.shown_by(person) }
+}
+
+// Whether this is the `earlier` day with one more answer, which turned just this person's cards so
+// far face up, and changed no coin, place or turn.
+spec fn Day.records_answer(self, earlier: Day, answerer: Person) -> Bool {
+  hand = @secrets.hands[Int(answerer)]
+  cards = if @turns.size < 12 { [hand.first] } else { [hand.first, hand.second] }
+  @secrets == earlier.secrets
+    and identical(@turns, earlier.turns)
+    and identical(@street.lines, earlier.street.lines)
+    and @questions.size == earlier.questions.size + 1
+    and identical(@questions[..earlier.questions.size], earlier.questions[..])
+    and @questions.last() is some(question)
+    and question.answerer == answerer
+    and question.cards == cards
+    and identical(question.lines, @street.lines)
+    and every person: Person {
+      @street.shown_by(person)
+        == if person == answerer { cards } else { earlier.street.shown_by(person) }
+    }
 }
 
 pub fn Day.play_yours(edit self, move: Move) {
@@ -174,6 +214,8 @@ pub fn Day.refusal(self, answerer: Person) -> Refusal? {
 pub fn Day.ask_yours(edit self, answerer: Person) {
   require @is_your_turn() and answerer is not :you and @refusal(answerer) is none
 
+  claim @records_answer(old self, answerer) and @questions_left == old @questions_left - 1
+
   @questions_left -= 1
   @ask(answerer)
 }
@@ -196,10 +238,22 @@ pub fn Day.town_answerer(self) -> Person? {
 pub fn Day.advance_town(edit self) {
   require @is_towns_turn()
 
+  claim if (old self).town_answerer() is some(asked) {
+    @records_answer(old self, asked) and @questions_left == old @questions_left
+  } else {
+    @records(old self, (old @street).choice((old @secrets).hands[Int((old @street).lines.mover())]))
+  }
+
   if @town_answerer() is some(answerer) { @ask(answerer) } else { @play_townsperson() }
 }
 
 fn Day.ask(edit self, answerer: Person) {
+  require @fresh_question() is none
+  proved require @street.lines.mover() is :you
+    or every question in @questions { question.asker() is :you }
+
+  claim @records_answer(old self, answerer) and @questions_left == old @questions_left
+
   cards = cards_in(@secrets.hands[Int(answerer)], @street.lines.round())
   odds_before = @street.odds()
   is_caught_bluffing = @street.hear(answerer, cards)
@@ -213,12 +267,19 @@ fn Day.ask(edit self, answerer: Person) {
   })
 }
 
-// Whether this person can't tell the two days apart, by the public moves and the cards that have
-// come to them. The doors and everyone else's cards may differ.
-pub spec fn Day.looks_like(self, other: Day, person: Person) -> Bool {
-  (mine, theirs) = (@secrets.hands[Int(person)], other.secrets.hands[Int(person)])
+// Whether all that's public is the same on both days.
+spec fn Day.is_outwardly_like(self, other: Day) -> Bool {
   identical(@street, other.street)
     and identical(@turns, other.turns)
+    and identical(@questions, other.questions)
+    and @questions_left == other.questions_left
+}
+
+// Whether this person can't tell the two days apart, by what's public and the cards that have come
+// to them. The doors and everyone else's face-down cards may differ.
+pub spec fn Day.looks_like(self, other: Day, person: Person) -> Bool {
+  (mine, theirs) = (@secrets.hands[Int(person)], other.secrets.hands[Int(person)])
+  @is_outwardly_like(other)
     and mine.first == theirs.first
     and (@turns.size < 12 or mine.second == theirs.second)
 }
@@ -233,7 +294,7 @@ pub spec fn Day.opens_like(self, other: Day, count: Int) -> Bool {
 }
 
 // If two days look alike to the townsperson who's moving, all that's public is the same afterward.
-// Nothing calls this or the next: they're here to be proved.
+// Nothing calls this or the next three: they're here to be proved.
 pub fn nobody_peeks(edit one: Day, edit other: Day) -> ProofOnly<Bool> {
   require one.is_towns_turn()
   proved require one.looks_like(other, one.street.lines.mover())
@@ -248,19 +309,39 @@ pub fn nobody_peeks(edit one: Day, edit other: Day) -> ProofOnly<Bool> {
   other.play_townsperson()
   prove one.turns.last()?.move == other.turns.last()?.move
   prove identical(one.street, other.street)
-  proof_only(identical(one.street, other.street) and identical(one.turns, other.turns))
+  proof_only(one.is_outwardly_like(other))
 }
 
 // The same move by the player makes the same things public, whatever the doors and anyone's cards.
 pub fn only_your_move_shows(edit one: Day, edit other: Day, move: Move) -> ProofOnly<Bool> {
   require one.is_your_turn() and one.street.lines.allows(move)
-  proved require identical(one.street, other.street) and identical(one.turns, other.turns)
+  proved require one.is_outwardly_like(other)
 
   claim result
 
   one.play_yours(move)
   other.play_yours(move)
-  proof_only(identical(one.street, other.street) and identical(one.turns, other.turns))
+  proof_only(one.is_outwardly_like(other))
+}
+
+// An answer makes the same things public, whatever the doors, the asker's and everyone else's
+// cards, and a card that hasn't come.
+pub fn only_the_answer_shows(edit one: Day, edit other: Day, answerer: Person) -> ProofOnly<Bool> {
+  proved require one.looks_like(other, answerer)
+  proved require one.is_your_turn() or one.town_answerer() == some(answerer)
+
+  claim result
+
+  one.ask(answerer)
+  other.ask(answerer)
+  proof_only(one.is_outwardly_like(other))
+}
+
+pub proof fn asking_says_nothing(one: Day, other: Day) {
+  require one.is_outwardly_like(other)
+
+  claim one.town_answerer() == other.town_answerer()
+  claim every person: Person { one.refusal(person) == other.refusal(person) }
 }
 
 fn Day.play(edit self, move: Move) {

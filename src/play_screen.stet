@@ -218,8 +218,9 @@ fn shift(before: Odds, after: Odds, prize: Prize, door: Door) -> Int {
   (after.percent(prize, door) - before.percent(prize, door)).abs()
 }
 
-// While the lines form, the screen is the same whatever the doors, the townspeople's cards and a
-// card that hasn't come may be. Nothing calls this or the next: they're here to be proved.
+// While the lines form, the screen is the same whatever the doors, the townspeople's face-down
+// cards and a card that hasn't come may be. Nothing calls this or the next two: they're here to be
+// proved.
 pub fn queuing_keeps_secrets(blank: Frame, one: Week, other: Week, notice: Str) -> ProofOnly<Bool> {
   proved require one.looks_like(other)
 
@@ -228,6 +229,18 @@ pub fn queuing_keeps_secrets(blank: Frame, one: Week, other: Week, notice: Str) 
   var first = copy blank, second = copy blank
   draw_queuing(edit first, one, notice)
   draw_queuing(edit second, other, notice)
+  proof_only(identical(first, second))
+}
+
+// So is the list of people to ask.
+pub fn asking_keeps_secrets(blank: Frame, one: Week, other: Week) -> ProofOnly<Bool> {
+  proved require one.looks_like(other)
+
+  claim result
+
+  var first = copy blank, second = copy blank
+  draw_asking(edit first, one)
+  draw_asking(edit second, other)
   proof_only(identical(first, second))
 }
 

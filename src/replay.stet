@@ -52,7 +52,7 @@ fn judge_queuing(door: Door, hand: Hand, crowd: Odds, heard: Odds, layout: Layou
     layout.behind(door) is :cake and (hand.first.is_true(layout) or hand.second.is_true(layout))
   }
 
-  claim if result is :followed { 3 * crowd.weight(:cake, door) > crowd.total() }
+  claim if result is :followed | :heard { 3 * crowd.weight(:cake, door) > crowd.total() }
 
   own = Odds.from_hands([hand])
   if favors(own, door) {
@@ -72,7 +72,7 @@ fn judge_leaving(door: Door, hand: Hand, crowd: Odds, heard: Odds, layout: Layou
     layout.behind(door) is not :cake and (hand.first.is_true(layout) or hand.second.is_true(layout))
   }
 
-  claim if result is :followed { 3 * crowd.weight(:cake, door) < crowd.total() }
+  claim if result is :followed | :heard { 3 * crowd.weight(:cake, door) < crowd.total() }
 
   if is_likelier(odds.even, Odds.from_hands([hand]), door) {
     if layout.behind(door) is :cake { return :misled }
@@ -128,23 +128,46 @@ spec fn Replay.was_right(self, turn: Turn) -> Bool {
   turn.door() is some(door) and (@secrets.layout.behind(door) is :cake) != (turn.move is :leave)
 }
 
-// Whether the others' moves had put cake there above one in three, or for a leaver, below it.
-spec fn went_with_crowd(turn: Turn) -> Bool {
-  door = turn.door() else return false
+// The chance of cake behind this door, as a fraction.
+spec fn cake_share(told: Odds, door: Door) -> (Int, Int) {
   cake = Layout.all.sum(layout => if layout.behind(door) is :cake {
-    turn.crowd.weights[Int(layout)]
+    told.weights[Int(layout)]
   } else {
     0
   })
 
-  total = turn.crowd.weights.sum()
+  (cake, told.weights.sum())
+}
+
+// Whether these odds put cake at the mover's door above one in three, or for a leaver, below it.
+spec fn went_with(turn: Turn, told: Odds) -> Bool {
+  door = turn.door() else return false
+  (cake, total) = cake_share(told, door)
   if turn.move is :leave { 3 * cake < total } else { 3 * cake > total }
+}
+
+// Whether the others' moves pointed the mover's way, beyond what their face-up cards said.
+spec fn went_with_moves(turn: Turn) -> Bool {
+  door = turn.door() else return false
+  (cake, total) = cake_share(turn.crowd, door)
+  (heard_cake, heard_total) = cake_share(turn.heard, door)
+  if turn.move is :leave {
+    cake * heard_total < heard_cake * total
+  } else {
+    cake * heard_total > heard_cake * total
+  }
 }
 
 pub fn Replay.verdict(self, turn: Turn) -> Verdict {
   claim if result is :knew { @held_true_card(turn) and @was_right(turn) }
   claim if result is :knew and turn.move is not :leave { @true_cards_pick_door(turn) }
-  claim if result is :followed { went_with_crowd(turn) }
+  claim if result is :followed | :heard { went_with(turn, turn.crowd) }
+  claim if result is :heard { went_with(turn, turn.heard) }
+
+  // Answers alone never make someone a follower.
+  claim if result is :followed and turn.crowd.weights.sum() > 0 and turn.heard.weights.sum() > 0 {
+    went_with_moves(turn)
+  }
 
   door = turn.door() else return :waited
   if turn.move is :leave {
@@ -170,7 +193,11 @@ pub fn Replay.verdict_on(self, person: Person) -> Verdict {
   }
 
   claim if result is :followed {
-    any turn in @turns { turn.mover() == person and went_with_crowd(turn) }
+    any turn in @turns { turn.mover() == person and went_with(turn, turn.crowd) }
+  }
+
+  claim if result is :heard {
+    any turn in @turns { turn.mover() == person and went_with(turn, turn.heard) }
   }
 
   if @deciding_turn(person) is some(turn) { @verdict(turn) } else { :waited }

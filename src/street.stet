@@ -15,12 +15,17 @@ pub type Street { pub readonly lines: Lines, face_up: List<List<Card>>, possible
   claim @possible.size == head_count and @face_up.size == head_count
   // No run of moves, however odd, leaves the town without an explanation.
   claim every hands in @possible { hands.size > 0 }
+  // Each of those explanations has the cards that are face up.
+  claim every seat in 0..head_count {
+    every hand in @possible[seat] { hand.begins_with(@face_up[seat]) }
+  }
 
 // Which of the mover's possible hands a move fits. Only `some_hands` is evidence.
 pub type Fit = every_hand | some_hands | no_hand
 
 pub fn Street.new(opener: Person) -> Street {
   claim every hands in result.possible { hands == clues.all_hands }
+  claim every cards in result.face_up { cards.is_empty() }
 
   Street {
     lines: Lines.new(opener),
@@ -76,11 +81,37 @@ pub fn Street.crowd_for(self, person: Person) -> Odds {
   crowd
 }
 
+// The ways to draw the face-up cards of the first `seats` people, but for `ignored`. A face-down
+// card has the same 5 in every layout.
+spec fn Street.ways_to_show(self, layout: Layout, ignored: Person, seats: Int) -> Int {
+  if seats <= 0 or seats > head_count { return 1 }
+  earlier = @ways_to_show(layout, ignored, seats - 1)
+  if Person.all[seats - 1] == ignored { return earlier }
+  earlier * match @face_up[seats - 1] {
+    [] => 5 * 5
+    [first] => first.copies(layout) * 5
+    [first, second, ..] => first.copies(layout) * second.copies(layout)
+  }
+}
+
+// Whether these odds count everyone's face-up cards but this person's, and nothing else.
+pub spec fn Street.is_heard_by(self, heard: Odds, person: Person) -> Bool {
+  every layout: Layout {
+    heard.weights[Int(layout)] == @ways_to_show(layout, person, head_count)
+  }
+}
+
 // What everyone else's face-up cards suggest by themselves. One that's face down says as little as
 // gossip.
 pub fn Street.heard_by(self, person: Person) -> Odds {
+  claim @is_heard_by(result, person)
+
   var heard = odds.even
-  for other in Person.all {
+  for seat, other in Person.all {
+    invariant every layout: Layout {
+      heard.weights[Int(layout)] == @ways_to_show(layout, person, seat)
+    }
+
     cards = @shown_by(other)
     shown = Hand { first: cards.get(0) else :gossip, second: cards.get(1) else :gossip }
     if other != person { heard = heard.times(Odds.from_hands([shown])) }
@@ -114,7 +145,7 @@ spec fn Street.fits(self, move: Move, hand: Hand) -> Bool {
 pub fn Street.play(edit self, move: Move) -> Fit {
   require @lines.allows(move)
 
-  claim @lines.turn == old @lines.turn + 1
+  claim @lines.turn == old @lines.turn + 1 and @face_up == old @face_up
 
   // A move that fits every hand is no evidence, and nor is a whim.
   claim (result is :every_hand)
@@ -158,6 +189,33 @@ pub fn Street.play(edit self, move: Move) -> Fit {
 // hand that their moves left possible has those cards.
 pub fn Street.hear(edit self, person: Person, cards: [Card]) -> Bool {
   require cards.size <= 2
+
+  // No coin, place or turn changes, and nothing about anyone else.
+  claim identical(@lines, old @lines) and @shown_by(person) == cards
+  claim every other: Person {
+    if other != person {
+      @possible[Int(other)] == (old @possible)[Int(other)]
+        and @shown_by(other) == (old self).shown_by(other)
+    }
+  }
+
+  // Just the hands that match are kept, out of all of them if it was a bluff.
+  claim result == every hand in (old @possible)[Int(person)] { not hand.begins_with(cards) }
+  claim if result {
+    @possible[Int(person)] == clues.all_hands.filter(hand => hand.begins_with(cards))
+  } else {
+    @possible[Int(person)] == (old @possible)[Int(person)].filter(hand => hand.begins_with(cards))
+  }
+
+  // Cards that moves or an earlier answer had given away don't count again.
+  claim if every hand in (old @possible)[Int(person)] { hand.begins_with(cards) } {
+    @odds() == (old self).odds()
+  }
+
+  // Some hand matches, so even a bluffer is left with one.
+  spec example = Hand { first: cards.get(0) else :gossip, second: cards.get(1) else :gossip }
+  proof clues.every_hand_is_listed(example)
+  prove example.begins_with(cards)
 
   matching = @possible[Int(person)].filter(hand => hand.begins_with(cards))
   is_caught = matching.is_empty()

@@ -29,12 +29,17 @@ fn deal_day(seed: Int, number: Size, questions_left: Size) -> Day {
   // The day is played with what was dealt, and the deal has no say in who moves first.
   claim Secrets.deal.calls.size == 1
   claim last Secrets.deal(_) returned dealt and result.is_fresh(dealt, Person.all[(number + 1) % 6])
+  claim result.questions_left == questions_left
 
   var rng = random.stream(seed, number)
   Day.new(Secrets.deal(edit rng), Person.all[(number + 1) % head_count], questions_left)
 }
 
-pub fn Week.new(seed: Int) -> Week { Week { seed, today: deal_day(seed, 0, questions_per_week) } }
+pub fn Week.new(seed: Int) -> Week {
+  claim result.today.questions_left == 6
+
+  Week { seed, today: deal_day(seed, 0, questions_per_week) }
+}
 
 pub fn Week.is_over(self) -> Bool { @days_settled == day_count }
 
@@ -50,6 +55,7 @@ pub fn Week.settle(edit self) {
   require @today.is_over() and not @is_over()
 
   claim @days_settled == old @days_settled + 1 and (@is_over() or @today.turns.is_empty())
+  claim @today.questions_left == (old @today).questions_left
   claim (old @today).revealed() is some(secrets) and every seat in 0..head_count {
     @purses[seat]
       == (old @purses)[seat] + (old @today).street.lines.winnings(Person.all[seat], secrets.layout)
