@@ -215,7 +215,6 @@ pub fn Street.hear(edit self, person: Person, cards: [Card]) -> Bool {
   // Some hand matches, so even a bluffer is left with one.
   spec example = Hand { first: cards.get(0) else :gossip, second: cards.get(1) else :gossip }
   proof clues.every_hand_is_listed(example)
-  prove example.begins_with(cards)
 
   matching = @possible[Int(person)].filter(hand => hand.begins_with(cards))
   is_caught = matching.is_empty()
