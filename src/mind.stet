@@ -14,7 +14,7 @@ pub fn known_in(hand: Hand, round: Int) -> Hand {
   if round < second_card_round { Hand { first: hand.first, second: :gossip } } else { hand }
 }
 
-// The mover's odds with this hand, where `crowd` is what the other people's moves suggest.
+// The mover's odds with this hand, where `crowd` is what the others' moves and answers suggest.
 fn belief_of(lines: Lines, crowd: Odds, hand: Hand) -> Odds {
   crowd.times(Odds.from_hands([known_in(hand, lines.round())]))
 }
