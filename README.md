@@ -85,7 +85,7 @@ These are the ten rules in NOTES.md. The tests compare whole days with a model, 
 - Only tested: that your key asks the right person, and when the town asks and whom.
 
 **9. A face-up card counts once.**
-- Proved: everyone always has a possible hand, and all of their possible hands have their face-up cards. An answer keeps just the possible hands that match, or all hands that match if none of those did. Cards that every possible hand had already leave the street odds as they were.
+- Proved: everyone always has a possible hand, and all of their possible hands have their face-up cards. An answer keeps just the possible hands that match, or all hands that match if none of those did. If every possible hand matched already, the street odds stay as they were.
 - Only tested: that no hand is listed twice, and that with every card face up, the odds are exactly those of the twelve cards.
 
 **10. Questions are limited, and free.**
