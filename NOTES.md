@@ -1,22 +1,23 @@
 # Notes
 
 ## Open questions
-None.
+- **Should a question be sold to someone who might need the coin later?** The ticket sells one whenever the free ones are gone, but rule 5 says that I never run out of coins, and the worst week already takes all 60. For now rule 5 wins: a question isn't sold if the worst rest of the week could then take my purse below zero. After a bad start, that can refuse me with 48 coins in hand. Selling it anyway would need debt, a bigger purse, or refusing a later join or hold.
 
 ## Rules that must always hold
 1. **The deal is honest.** Every clue comes from the mix that I'm shown, for the doors as they really are.
 2. **Nobody peeks.** Townspeople go by their own cards and the public moves and answers. I see neither their face-down cards nor the doors until the doors open.
 3. **A move that any clue would have led to is no evidence.** It changes nobody's odds, however long the line gets. Other moves count for exactly what they give away.
 4. **Nobody jumps the queue.** A newcomer goes to the back, and a place that I pay to hold never gets worse.
-5. **The money is right.** I pay only for joining and holding, an earlier place never pays less than a later one, and I never run out of coins.
+5. **The money is right.** I pay only for joining, holding and bought questions, an earlier place never pays less than a later one, and I never run out of coins.
 6. **The replay is fair.** It says that someone knew only if they held a true clue, and that they knew to join or hold only if their true cards alone picked that door. It says that they followed only if other people's moves pointed that way, beyond what any face-up cards said, and that they heard only if other people's face-up cards did.
 7. **Sensible play isn't misread.** If each of my moves today was as good as any other for the cards that I had, the street never rules out my real hand, never calls my move a whim, and never catches me bluffing.
 8. **An answer is honest.** It shows just that person's real cards that have come, and nothing else secret.
 9. **A face-up card counts once.** The street never rules one out, and never counts one twice.
-10. **Questions are limited, and free.** I get six a week and one a turn, and the town gets one a day. Asking changes no coin, place or turn.
+10. **Questions are limited, and six are free.** I get one a turn, and the town gets one a day. My first six of the week are free, and each further one costs me exactly one coin, once. A refused one costs nothing, and nobody else ever pays. Asking changes no place or turn.
+11. **Paying buys only the answer.** A bought answer is just what a free one would have been. Paying tells the street nothing, and changes no place, turn or verdict.
 
 ## Other rules that a player would notice
-- Everyone starts with 60 coins, which covers the worst possible week. Equal purses share a rank, and can share the win.
+- Everyone starts with 60 coins, which covers the worst possible week of fees for moves and tax. Equal purses share a rank, and can share the win.
 - The order of turns is fixed within a day and shifts by one each day. The player is last on Monday and first on Saturday.
 - Everyone gets a card in round 1 and another in round 3.
 - Holding is paying each turn to stay in a line. It doesn't reserve a place in one line while you stand in another.
@@ -26,7 +27,8 @@ None.
 - Waiting and holding are read as evidence, like any other move. "Any clue" means any hand that the mover's earlier moves and answers still leave possible.
 - The log gives one figure for a move that's evidence: cake at the mover's door, or for a wait, cake wherever it moved most. If that stood still, it gives whichever of the street odds moved most, and says "very little" only if none did.
 - A question's figure is chosen as for a wait, and is "nothing new" if no percentage moved. "Caught bluffing" takes its place, in the log and in the replay. The log's six lines are shared by moves and questions.
-- A refused question closes the list too. If there are several reasons, the player is told the first of these: none left, already asked this turn, nothing face down.
+- A refused question closes the list too. If there are several reasons, the player is told the first of these: already asked this turn, nothing face down, no coin to spare.
+- The player can spare a coin if what's left would cover 1 for each of their moves still to come today, 6 for today's tax, and 10 for each later day. The price is shown whether or not they can spare it.
 - The list opens only on the player's turn. The keys ? and q work there as anywhere, and come back to it.
 - An answer stays on the street screen until the asker has moved.
 - The replay credits a join or a hold to the mover's cards if they favor that door over both others, even if the crowd agreed. If the cake was there, it's "knew" if the true cards that had come by then favor that door over both others by themselves, and otherwise a fluke. If the cards don't single out that door, it's "followed" if the others' moves and answers made cake there likelier than both chance and the cards did, or "heard" if their face-up cards alone did so too.
