@@ -133,7 +133,6 @@ fn App.try_asking(edit self, person: Person) {
   @phase = :queuing
   refusal = @week.today.refusal(person) else return @week.today.ask_yours(person)
   @notice = match refusal {
-    :none_left => "You have no questions left this week."
     :already_asked => "You've already asked this turn. Now make your move."
     :all_face_up => "{person.title}'s cards so far are all face up already."
   }

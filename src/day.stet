@@ -3,7 +3,7 @@
 import random { Rng }
 import ./clues { Card, Hand }
 import ./doors { Door, Layout }
-import ./lines { Lines, Move }
+import ./lines { Lines, Move, question_price }
 import ./mind
 import ./odds { Odds }
 import ./people { Person, head_count }
@@ -61,7 +61,7 @@ pub type Day {
   pub readonly street: Street,
   pub readonly turns: List<Turn> = [],
   pub readonly questions: List<Question> = [],
-  pub readonly questions_left: Size,  // The player's, for the rest of the week.
+  pub readonly questions_left: Size,  // The player's free ones, for the rest of the week.
 }
   claim @turns.size == @street.lines.turn
   // While the player's moves are as good as any, the street doesn't rule out their real hand,
@@ -206,7 +206,6 @@ pub fn Day.fresh_question(self) -> Question? {
 
 // Why the player can't ask this person on this turn, or none if they can.
 pub fn Day.refusal(self, answerer: Person) -> Refusal? {
-  if @questions_left == 0 { return :none_left }
   if @fresh_question() is not none { return :already_asked }
   if @street.has_face_down(answerer) { none } else { :all_face_up }
 }
@@ -216,8 +215,13 @@ pub fn Day.ask_yours(edit self, answerer: Person) {
 
   claim @records_answer(old self, answerer) and @questions_left == old @questions_left - 1
 
-  @questions_left -= 1
-  @ask(answerer)
+  if @questions_left > 0 {
+    @questions_left -= 1
+    @ask(answerer, fee: 0)
+  } else {
+    @street.pay_for_question()
+    @ask(answerer, fee: question_price)
+  }
 }
 
 // Whom the townsperson whose turn it is will ask before they move, if anyone. With the asker
@@ -244,10 +248,11 @@ pub fn Day.advance_town(edit self) {
     @records(old self, (old @street).choice((old @secrets).hands[Int((old @street).lines.mover())]))
   }
 
-  if @town_answerer() is some(answerer) { @ask(answerer) } else { @play_townsperson() }
+  if @town_answerer() is some(answerer) { @ask(answerer, fee: 0) } else { @play_townsperson() }
 }
 
-fn Day.ask(edit self, answerer: Person) {
+// `fee` is what the asker has just paid.
+fn Day.ask(edit self, answerer: Person, fee: Int) {
   require @fresh_question() is none
   proved require @street.lines.mover() is :you
     or every question in @questions { question.asker() is :you }
@@ -261,6 +266,7 @@ fn Day.ask(edit self, answerer: Person) {
     answerer,
     cards,
     is_caught_bluffing,
+    fee,
     lines: @street.lines,
     odds_before,
     odds_after: @street.odds(),
@@ -332,8 +338,8 @@ pub fn only_the_answer_shows(edit one: Day, edit other: Day, answerer: Person) -
 
   claim result
 
-  one.ask(answerer)
-  other.ask(answerer)
+  one.ask(answerer, fee: 0)
+  other.ask(answerer, fee: 0)
   proof_only(one.is_outwardly_like(other))
 }
 

@@ -1,6 +1,7 @@
 import ./doors { Door }
 import ./model { Town, reduced, stated_copies }
 import ./playing
+import ./replay
 
 fn many_deals(count: Size) -> List<Secrets> {
   var rng = random.new(1), deals = List<Secrets>()
@@ -59,7 +60,7 @@ test "whatever the player does, no townsperson's move is taken for a whim or a b
   expect today.questions.all(one => one.answerer is :you or not one.is_caught_bluffing)
 }
 
-test "a question needs one to be left, a fresh turn and a face-down card" (secrets: Secrets) {
+test "a question needs a fresh turn and a face-down card, even if it's bought" (secrets: Secrets) {
   var today = Day.new(secrets, :you, questions_left: 2)
   lines_before = today.street.lines
   today.ask_yours(:ivy)
@@ -75,7 +76,42 @@ test "a question needs one to be left, a fresh turn and a face-down card" (secre
   expect today.street.shown_by(:ivy) == [secrets.hands[5].first]
   today.ask_yours(:ivy)
   expect today.street.shown_by(:ivy) == [secrets.hands[5].first, secrets.hands[5].second]
-  expect today.refusal(:gus) == :none_left
+  expect today.questions_left == 0 and today.street.lines.fees_of(:you) == 0
+  expect today.refusal(:gus) == :already_asked
+
+  today.play_yours(:wait)
+  while today.is_towns_turn() { today.advance_town() }
+  expect today.refusal(:ivy) == :all_face_up
+}
+
+test "a day on which I buy my questions goes just as it would have if they were free" (
+  secrets: Secrets,
+  opener: Person,
+  wanted: [Move; 4],
+  asked: [Person?; 4],
+) {
+  var free = Day.new(secrets, opener), bought = Day.new(secrets, opener, questions_left: 0)
+  playing.play_out(edit free, wanted, asked)
+  playing.play_out(edit bought, wanted, asked)
+  expect answers_on(bought) == answers_on(free) and moves_on(bought) == moves_on(free)
+
+  (dear, cheap) = (bought.street.lines, free.street.lines)
+  for person in Person.all {
+    extra = if person is :you { 6 - free.questions_left } else { 0 }
+    expect dear.place_of(person) == cheap.place_of(person)
+    expect dear.winnings(person, secrets.layout) == cheap.winnings(person, secrets.layout) - extra
+  }
+}
+
+fn answers_on(today: Day) -> List<(Int, Person, List<Card>, Bool, Odds)> {
+  today.questions.map(
+    one => (one.lines.turn, one.answerer, one.cards, one.is_caught_bluffing, one.odds_after)
+  )
+}
+
+fn moves_on(today: Day) -> List<(Move, Fit, Odds, replay.Verdict)> {
+  story = replay.Replay.of(today) else panic("the day is over")
+  today.turns.map(turn => (turn.move, turn.fit, turn.odds_after, story.verdict(turn)))
 }
 
 test "the second card comes in the third round" (secrets: Secrets) {
@@ -121,15 +157,26 @@ fn answer_beside_model(today: Day, edit town: Town, answerer: Person) {
   expect question.asker() == town.mover() and question.answerer == answerer
   expect question.cards == model.cards_by(town.round(), hand)
   expect reduced(question.odds_before.weights) == town.weights()
+
+  paid_before = town.paid.sum()
   expect question.is_caught_bluffing == town.answer(answerer, hand)
+  expect question.fee == town.paid.sum() - paid_before
+  expect today.questions_left == town.free_questions
+  expect Person.all.map(person => today.street.lines.fees_of(person)) == town.paid[..]
   expect reduced(question.odds_after.weights) == town.weights()
   expect Person.all.all(person => today.street.shown_by(person) == town.face_up[Int(person)])
 }
 
 // Plays a day in both the game and the model, and compares them after every move and question.
-// `asked` is whom the player tries to ask in each round.
-fn play_beside_model(secrets: Secrets, opener: Person, ploys: [Ploy], asked: [Person?; 4]) -> Day {
-  var today = Day.new(secrets, opener), town = Town.new(opener)
+// `asked` is whom the player tries to ask in each round, and the first `free` of those are free.
+fn play_beside_model(
+  secrets: Secrets,
+  opener: Person,
+  ploys: [Ploy],
+  asked: [Person?; 4],
+  free: Size = 6,
+) -> Day {
+  var today = Day.new(secrets, opener, free), town = Town.new(opener, free)
   for _ in 0..24 {
     mover = town.mover()
     if mover is :you and asked[town.round() - 1] is some(answerer) and answerer is not :you {
@@ -178,8 +225,9 @@ test "a day's moves, odds and winnings are the model's" (
   opener: Person,
   ploys: [Ploy; 4],
   asked: [Person?; 4],
+  free: u8,
 ) {
-  _ = play_beside_model(secrets, opener, ploys, asked)
+  _ = play_beside_model(secrets, opener, ploys, asked, Int(free) % 7)
 }
 
 test "the model agrees on dealt days too, which have plenty of bluffs and whims" {
@@ -196,7 +244,7 @@ test "the model agrees on dealt days too, which have plenty of bluffs and whims"
     }
 
     asked = playing.random_questions(edit rng)
-    today = play_beside_model(secrets, Person.all[number % 6], ploys, asked)
+    today = play_beside_model(secrets, Person.all[number % 6], ploys, asked, number % 7)
     caught += today.questions.count(question => question.is_caught_bluffing)
     fits.append(today.turns.filter(turn => turn.mover() is :you).map(turn => turn.fit))
   }

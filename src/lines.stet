@@ -14,6 +14,9 @@ pub fn Move.fee(self) -> Int {
   if self is :join(_) | :hold { 1 } else { 0 }
 }
 
+// What the player pays for a question once their free ones are gone.
+pub const question_price = 1
+
 // A place in a line, which was taken on turn `since`.
 pub data Spot { door: Door, since: Int }
 
@@ -21,7 +24,8 @@ pub type Lines {
   pub readonly opener: Person,
   pub readonly turn: Size = 0,
   spots: [Spot?; head_count] = [none; head_count],
-  fees: [Int; head_count] = [0; head_count],
+  move_fees: [Int; head_count] = [0; head_count],
+  pub readonly question_fees: Size = 0,  // The player's, since nobody else buys one.
 }
   claim @turn <= turn_count
   claim every spot in @spots {
@@ -32,10 +36,10 @@ pub type Lines {
       if i != j and @spots[i] is some(one) and @spots[j] is some(other) { one.since != other.since }
     }
   }
-  // Nobody has paid more than a coin for each turn that they've had.
+  // Nobody's moves have cost more than a coin for each turn that they've had.
   claim every i in 0..head_count {
-    0 <= @fees[i]
-      and @fees[i] * head_count + (i - Int(@opener)).floor_mod(head_count) < @turn + head_count
+    0 <= @move_fees[i]
+      and @move_fees[i] * head_count + (i - Int(@opener)).floor_mod(head_count) < @turn + head_count
   }
 
 pub fn Lines.new(opener: Person) -> Lines {
@@ -58,7 +62,9 @@ pub fn Lines.mover(self) -> Person { @mover_on(@turn) }
 
 pub fn Lines.door_of(self, person: Person) -> Door? { @spots[Int(person)]?.door }
 
-pub fn Lines.fees_of(self, person: Person) -> Int { @fees[Int(person)] }
+pub fn Lines.fees_of(self, person: Person) -> Int {
+  @move_fees[Int(person)] + if person is :you { @question_fees } else { 0 }
+}
 
 pub fn Lines.length(self, door: Door) -> Int { @joined_before(door, @turn) }
 
@@ -141,9 +147,11 @@ pub fn Lines.play(edit self, move: Move) {
     :hold | :wait => {}
   }
 
-  @fees[seat] += move.fee()
+  @move_fees[seat] += move.fee()
   @turn += 1
 }
+
+pub fn Lines.pay_for_question(edit self) { @question_fees += question_price }
 
 pub proof fn no_place_is_shared(lines: Lines, one: Person, other: Person) {
   require one != other and lines.door_of(one) is not none

@@ -68,9 +68,12 @@ pub data Town {
   suspects: List<List<Hand>>,
   face_up: List<List<Card>> = [[], [], [], [], [], []],
   has_asked: Bool = false,
+  free_questions: Int,
 }
 
-pub fn Town.new(opener: Person) -> Town { Town { opener, suspects: List.filled(6, every_hand()) } }
+pub fn Town.new(opener: Person, free_questions: Int = 6) -> Town {
+  Town { opener, suspects: List.filled(6, every_hand()), free_questions }
+}
 
 pub fn Town.mover(self) -> Person { Person.all[(Int(@opener) + @turn) % 6] }
 
@@ -171,7 +174,14 @@ pub fn Town.answer(edit self, person: Person, hand: Hand) -> Bool {
   if is_caught { @suspects[Int(person)] = every_hand() }
   @suspects[Int(person)].retain(other => cards_by(round, other) == cards)
   @face_up[Int(person)] = cards
-  if @mover() is not :you { @has_asked = true }
+  if @mover() is not :you {
+    @has_asked = true
+  } else if @free_questions > 0 {
+    @free_questions -= 1
+  } else {
+    @paid[0] += 1
+  }
+
   is_caught
 }
 

@@ -51,16 +51,16 @@ test "all week, the screen has the model's odds, lines, coins and evidence, and 
   seed = each(0..4)
   var game = Week.new(seed), rng = random.new(seed), purses = [60; 6], questions_left = 6
   for number in 0..6 {
-    var dealer = random.stream(seed, number), town = Town.new(Person.all[(number + 1) % 6])
+    var dealer = random.stream(seed, number)
+    var town = Town.new(Person.all[(number + 1) % 6], questions_left)
     secrets = Secrets.deal(edit dealer)
     for _ in 0..24 {
       if town.mover() is :you
-          and questions_left > 0
           and Person.all.get(1 + rng.below(15)) is some(answerer)
           and town.has_face_down(answerer) {
         game.today.ask_yours(answerer)
-        questions_left -= 1
         expect_answer(game, edit town, answerer, secrets.hands[Int(answerer)])
+        questions_left = town.free_questions
       }
 
       if town.due_to_answer() is some(answerer) {

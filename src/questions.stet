@@ -4,7 +4,7 @@ import ./lines { Lines }
 import ./odds { Odds }
 import ./people { Person }
 
-// How many questions the player gets.
+// How many free questions the player gets.
 pub const questions_per_week = 6
 
 // The town asks about a line of at least this many people.
@@ -15,7 +15,8 @@ pub data Question {
   answerer: Person,
   cards: List<Card>,
   is_caught_bluffing: Bool,
-  lines: Lines,
+  fee: Int,
+  lines: Lines,  // With that fee paid.
   odds_before: Odds,
   odds_after: Odds,
 }
@@ -23,4 +24,4 @@ pub data Question {
 // People ask on their own turn, before they move.
 pub fn Question.asker(self) -> Person { @lines.mover() }
 
-pub type Refusal = none_left | already_asked | all_face_up
+pub type Refusal = already_asked | all_face_up

@@ -185,6 +185,8 @@ pub fn Street.play(edit self, move: Move) -> Fit {
   :some_hands
 }
 
+pub fn Street.pay_for_question(edit self) { @lines.pay_for_question() }
+
 // Turns these cards of this person's face up. Returns true if they're caught bluffing, since no
 // hand that their moves left possible has those cards.
 pub fn Street.hear(edit self, person: Person, cards: [Card]) -> Bool {

@@ -530,7 +530,7 @@ test "the town saves its question if the front person has nothing face down" {
   expect_all(curious.on_turn(""), ["Round 3", "Gus  asked Dot  cake at B 18% → 27%"])
 }
 
-test "a week of asking, from Monday's verdicts to running out of questions" {
+test "a week of asking, from Monday's verdicts to my last free question" {
   var sitting = Sitting.new(50)
   for keys in ["tdw", "tgw"] { _ = sitting.on_turn(keys) }
   expect_all(sitting.type_in("     "), [
@@ -569,19 +569,68 @@ test "a week of asking, from Monday's verdicts to running out of questions" {
   expect list.at(17, 38) == "d Dot cake at C"
   expect list.at(19, 38) == "f Flo cake at B nothing at A"
   expect list.at(21, 38) == "i Ivy cake at A"
-  expect_all(sitting.type_in("e"), ["no questions left", "Questions left: 0"])
-  _ = sitting.play_day("w")
-  _ = sitting.type_in("\r\r\r")
-  for key in "defgi".chars {
-    expect_all(sitting.on_turn("t{key}"), ["Wednesday", "no questions left"])
-  }
+}
 
-  for _ in 0..4 {
+// The coins beside the player's name, in the list of turns.
+fn Sitting.coins(self) -> Int {
+  screen = reading.Screen.of((edit frame) => draw_phase(edit frame, @state))
+  row = [2, 3, 4, 5, 6, 7].first_where(one => screen.at(one, 63, 67) == "You")
+    else panic("the player is listed")
+  screen.at(row, 76).to_int() else panic("a purse is a number")
+}
+
+test "a week of buying questions, once my six are gone" {
+  var sitting = Sitting.new(50)
+  for keys in ["tdw", "tgw", "tea"] { _ = sitting.on_turn(keys) }
+  expect sitting.play_day("h").contains("With 2 in fees")
+  _ = sitting.type_in("\r\r\r")
+  expect sitting.coins() == 62
+
+  // Tuesday.
+  for keys in ["tiw", "tdw", "tf"] { _ = sitting.on_turn(keys) }
+  expect sitting.coins() == 62
+  _ = sitting.type_in("w")
+  _ = sitting.on_turn("t")
+  _ = sitting.type_in("\x1b")
+  expect sitting.coins() == 62
+  expect_all(sitting.type_in("te"), [
+    `Ezra shows "nothing at A" and "gossip".`,
+    "You  asked Ezra cake at B 18% → 24%",
+    "> You            61",
+    "Your last turn",
+  ])
+  expect sitting.play_day("w").contains("With 1 in fees, that's -1 today.")
+  verdicts = sitting.type_in("\r\r").lines().map(row => "{row.trim()}")
+  expect verdicts.any(row => row.starts_with("WAITED     You") and row.ends_with(" -1"))
+  expect verdicts.any(row => row.contains(" Ezra ") and row.ends_with("+14"))
+  _ = sitting.type_in("\r")
+
+  // Wednesday.
+  expect_all(sitting.on_turn("td"), [`Dot shows "cake at A".`, "asked Dot  cake at A 20% → 43%"])
+  expect sitting.coins() == 60
+  expect sitting.type_in("te").contains("already asked this turn") and sitting.coins() == 60
+  expect sitting.type_in("a").contains("You  joined A") and sitting.coins() == 59
+  expect sitting.on_turn("").contains("Ivy  asked you") and sitting.coins() == 59
+  expect sitting.type_in("td").contains("are all face up") and sitting.coins() == 59
+  expect sitting.type_in("te").contains("asked Ezra cake at A 65% → 85%") and sitting.coins() == 58
+  expect sitting.play_day("hhh").contains("With 6 in fees, that's +10 today.")
+  _ = sitting.type_in("\r\r\r")
+
+  for _ in 0..3 {
     _ = sitting.play_day("wwww")
     _ = sitting.type_in("\r\r\r")
   }
 
+  expect_all(sitting.type_in(""), [
+    "Ivy   89 coins",
+    "Dot   87 coins",
+    "Gus   87 coins",
+    "Ezra  86 coins",
+    "Flo   78 coins",
+    "You   71 coins",
+  ])
   expect sitting.type_in("n").contains("Questions left: 6")
+  expect sitting.on_turn("td").contains("Questions left: 5") and sitting.coins() == 60
 }
 
 test "the town's question is a step between two moves, and whoever acts on its answer heard" {

@@ -33,7 +33,7 @@ test "equal purses share a rank" {
   expect Person.all.map(person => week.rank(person)) == [3, 1, 3, 6, 1, 5]
 }
 
-test "unused questions carry to the next day, and cards that were face up don't" {
+test "unused free questions carry to the next day, and cards that were face up don't" {
   var week = Week.new(1), left = List<Int>()
   while not week.is_over() {
     expect Person.all.all(person => week.today.street.shown_by(person).is_empty())
@@ -43,5 +43,5 @@ test "unused questions carry to the next day, and cards that were face up don't"
   }
 
   // Dot can't be asked twice, and on Monday the town has asked her first.
-  expect left == [6, 5, 3, 1, 0, 0] and week.purses[0] == 60
+  expect left == [6, 5, 3, 1, 0, 0] and week.purses[0] == 55
 }
