@@ -37,7 +37,7 @@ pub fn App.tick(edit self) {
   if @phase is :opening(count) {
     @phase = :opening(count + 1)
   } else {
-    @week.today.advance_town()
+    @week.advance_town()
     @after_move()
   }
 }
@@ -111,7 +111,7 @@ table move_for(key: Key) -> Move? {
 
 fn App.try_move(edit self, move: Move) {
   if @week.today.street.lines.allows(move) {
-    @week.today.play_yours(move)
+    @week.play_yours(move)
     @after_move()
   } else if @week.today.street.lines.door_of(:you) is some(door) {
     @notice = "You're in line {door.letter}. To stay in it, press h and pay to hold your place."
@@ -131,7 +131,7 @@ table answerer_for(key: Key) -> Person? {
 
 fn App.try_asking(edit self, person: Person) {
   @phase = :queuing
-  refusal = @week.today.refusal(person) else return @week.today.ask_yours(person)
+  refusal = @week.today.refusal(person) else return @week.ask_yours(person)
   @notice = match refusal {
     :already_asked => "You've already asked this turn. Now make your move."
     :all_face_up => "{person.title}'s cards so far are all face up already."

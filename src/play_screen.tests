@@ -58,13 +58,13 @@ test "all week, the screen has the model's odds, lines, coins and evidence, and 
       if town.mover() is :you
           and Person.all.get(1 + rng.below(15)) is some(answerer)
           and town.has_face_down(answerer) {
-        game.today.ask_yours(answerer)
+        game.ask_yours(answerer)
         expect_answer(game, edit town, answerer, secrets.hands[Int(answerer)])
         questions_left = town.free_questions
       }
 
       if town.due_to_answer() is some(answerer) {
-        game.today.advance_town()
+        game.advance_town()
         expect_answer(game, edit town, answerer, secrets.hands[Int(answerer)])
       }
 
@@ -74,7 +74,7 @@ test "all week, the screen has the model's odds, lines, coins and evidence, and 
         town.choice(secrets.hands[Int(town.mover())])
       }
 
-      if town.mover() is :you { game.today.play_yours(move) } else { game.today.advance_town() }
+      if town.mover() is :you { game.play_yours(move) } else { game.advance_town() }
       before = town
       fit = town.play(move)
 

@@ -6,6 +6,7 @@ import ./lines { Lines, Move, all_moves }
 import ./mind
 import ./odds { Odds }
 import ./people { Person }
+import ./week { Week }
 
 // The player makes each round's wanted move if it's allowed, and otherwise stays as they are.
 // First they ask that round's question, if there is one and it isn't refused.
@@ -21,9 +22,32 @@ pub fn play_out(edit today: Day, wanted: [Move; 4], asked: [Person?; 4] = [none;
       today.ask_yours(person)
     }
 
-    move = [wanted[now.round()], :hold, :wait].first_where(option => now.allows(option))
-    today.play_yours(move else panic("no move is allowed"))
+    today.play_yours(allowed_move(now, wanted))
   }
+}
+
+// The same, for a day of a week.
+pub fn play_today(edit game: Week, wanted: [Move; 4], asked: [Person?; 4] = [none; 4]) {
+  while not game.today.is_over() {
+    if game.today.is_towns_turn() {
+      game.advance_town()
+      continue
+    }
+
+    now = game.today.street.lines
+    if asked[now.round()] is some(person)
+        and person is not :you
+        and game.today.refusal(person) is none {
+      game.ask_yours(person)
+    }
+
+    game.play_yours(allowed_move(now, wanted))
+  }
+}
+
+fn allowed_move(now: Lines, wanted: [Move; 4]) -> Move {
+  [wanted[now.round()], :hold, :wait].first_where(option => now.allows(option))
+    else panic("no move is allowed")
 }
 
 // Whom to ask in each round, which is nobody about half of the time.

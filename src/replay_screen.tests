@@ -14,7 +14,7 @@ fn finished_day(seed: Int) -> Week {
     if number > 0 { game.settle() }
     var wanted = [Move.wait; 4]
     for edit move in wanted { move = moves[rng.below(moves.size)] }
-    playing.play_out(edit game.today, wanted, playing.random_questions(edit rng))
+    playing.play_today(edit game, wanted, playing.random_questions(edit rng))
   }
 
   game

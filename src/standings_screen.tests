@@ -4,7 +4,7 @@ import ./reading { Screen, signed }
 test "the standings list each purse, richest first, and name just the winners" {
   var game = Week.new(each(0..6))
   while not game.is_over() {
-    playing.play_out(edit game.today, [:wait, :join(:b), :hold, :hold])
+    playing.play_today(edit game, [:wait, :join(:b), :hold, :hold])
     game.settle()
   }
 

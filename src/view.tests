@@ -146,8 +146,8 @@ test "the screen shows nothing of the doors, or of a card that hasn't come" (
 ) {
   var changed = day.Secrets { ..secrets, layout }, one = Sitting.new(1), other = Sitting.new(1)
   for edit hand in changed.hands { hand.second = second }
-  one.state.week.today = day.Day.new(secrets, :dot)
-  other.state.week.today = day.Day.new(changed, :dot)
+  one.state.week = week.Week.starting_with(1, day.Day.new(secrets, :dot))
+  other.state.week = week.Week.starting_with(1, day.Day.new(changed, :dot))
   for key in "      a      ".chars { expect one.type_in("{key}") == other.type_in("{key}") }
 }
 
@@ -163,7 +163,7 @@ table key_for(move: Move) -> Char {
 // A game whose first day has these secrets, after these keys.
 fn sitting_after(seed: Int, secrets: day.Secrets, opener: Person, keys: Str) -> Sitting {
   var sitting = Sitting.new(seed)
-  sitting.state.week.today = day.Day.new(secrets, opener)
+  sitting.state.week = week.Week.starting_with(seed, day.Day.new(secrets, opener))
   for key in keys.chars { sitting.state.press(:char(key)) }
   sitting
 }
@@ -263,7 +263,8 @@ test "a week ends in the standings, and another can begin" {
 test "the replay shows whose false card started a crowd, and who followed it" {
   var hands = [clues.Hand { first: :gossip, second: :gossip }; 6], sitting = Sitting.new(1)
   hands[2].first = :sign(:cake, :c)
-  sitting.state.week.today = day.Day.new(day.Secrets { layout: :cake_nothing_tax, hands }, :ezra)
+  sitting.state.week =
+    week.Week.starting_with(1, day.Day.new(day.Secrets { layout: :cake_nothing_tax, hands }, :ezra))
   expect sitting.play_day("chhh").contains("and owe 6. With 4 in fees, that's -10 today.")
 
   first = sitting.type_in("\r")

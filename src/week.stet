@@ -1,7 +1,7 @@
 // A whole game: six days, so that everyone moves first once, and a purse for each person.
 import random
 import ./day { Day, Secrets }
-import ./lines { worst_loss }
+import ./lines { Move, worst_loss }
 import ./people { Person, head_count }
 import ./questions { questions_per_week }
 
@@ -15,7 +15,7 @@ pub const starting_purse = 60
 // `purses` leaves out today's fees and winnings until `settle` adds them.
 pub type Week {
   pub readonly seed: Int,
-  pub today: Day,
+  pub readonly today: Day,
   pub readonly days_settled: Size = 0,
   pub readonly purses: [Int; head_count] = [starting_purse; head_count],
 }
@@ -38,7 +38,14 @@ fn deal_day(seed: Int, number: Size, questions_left: Size) -> Day {
 pub fn Week.new(seed: Int) -> Week {
   claim result.today.questions_left == 6
 
-  Week { seed, today: deal_day(seed, 0, questions_per_week) }
+  Week.starting_with(seed, deal_day(seed, 0, questions_per_week))
+}
+
+// The seed deals the days after Monday.
+pub fn Week.starting_with(seed: Int, take monday: Day) -> Week {
+  require monday.turns.is_empty() and monday.street.lines.question_fees == 0
+
+  Week { seed, today: monday }
 }
 
 pub fn Week.is_over(self) -> Bool { @days_settled == day_count }
@@ -49,6 +56,12 @@ pub spec fn Week.looks_like(self, other: Week) -> Bool {
     and @purses == other.purses
     and @today.looks_like(other.today, :you)
 }
+
+pub fn Week.play_yours(edit self, move: Move) { @today.play_yours(move) }
+
+pub fn Week.ask_yours(edit self, answerer: Person) { @today.ask_yours(answerer) }
+
+pub fn Week.advance_town(edit self) { @today.advance_town() }
 
 // Pays everyone for today, and starts the next day if there is one.
 pub fn Week.settle(edit self) {

@@ -8,7 +8,7 @@ test "everyone opens once, and a seed deals the same days however they're played
   var week = Week.new(seed), openers = List<Person>()
   while not week.is_over() {
     openers.push(week.today.street.lines.opener)
-    playing.play_out(edit week.today, wanted)
+    playing.play_today(edit week, wanted)
 
     var rng = random.stream(seed, week.days_settled)
     expect week.today.revealed() == Secrets.deal(edit rng)
@@ -21,7 +21,7 @@ test "everyone opens once, and a seed deals the same days however they're played
 test "someone who never queues keeps their purse" {
   var week = Week.new(3)
   while not week.is_over() {
-    playing.play_out(edit week.today, [:wait; 4])
+    playing.play_today(edit week, [:wait; 4])
     week.settle()
   }
 
@@ -38,7 +38,7 @@ test "unused free questions carry to the next day, and cards that were face up d
   while not week.is_over() {
     expect Person.all.all(person => week.today.street.shown_by(person).is_empty())
     left.push(week.today.questions_left)
-    playing.play_out(edit week.today, [:wait; 4], [:dot, :dot, none, :ivy])
+    playing.play_today(edit week, [:wait; 4], [:dot, :dot, none, :ivy])
     week.settle()
   }
 
