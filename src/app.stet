@@ -131,10 +131,11 @@ table answerer_for(key: Key) -> Person? {
 
 fn App.try_asking(edit self, person: Person) {
   @phase = :queuing
-  refusal = @week.today.refusal(person) else return @week.ask_yours(person)
+  refusal = @week.refusal(person) else return @week.ask_yours(person)
   @notice = match refusal {
     :already_asked => "You've already asked this turn. Now make your move."
     :all_face_up => "{person.title}'s cards so far are all face up already."
+    :no_coin_to_spare => "You can't spare a coin: this week's fees and tax could take all you have."
   }
 }
 

@@ -204,7 +204,8 @@ pub fn Day.fresh_question(self) -> Question? {
   if latest.lines.turn == @turns.size { latest } else { none }
 }
 
-// Why the player can't ask this person on this turn, or none if they can.
+// Why the player can't ask this person on this turn, or none if they can. The week has the
+// last word, since it holds the purse.
 pub fn Day.refusal(self, answerer: Person) -> Refusal? {
   if @fresh_question() is not none { return :already_asked }
   if @street.has_face_down(answerer) { none } else { :all_face_up }

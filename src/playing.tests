@@ -35,9 +35,7 @@ pub fn play_today(edit game: Week, wanted: [Move; 4], asked: [Person?; 4] = [non
     }
 
     now = game.today.street.lines
-    if asked[now.round()] is some(person)
-        and person is not :you
-        and game.today.refusal(person) is none {
+    if asked[now.round()] is some(person) and person is not :you and game.refusal(person) is none {
       game.ask_yours(person)
     }
 

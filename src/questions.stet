@@ -24,4 +24,4 @@ pub data Question {
 // People ask on their own turn, before they move.
 pub fn Question.asker(self) -> Person { @lines.mover() }
 
-pub type Refusal = already_asked | all_face_up
+pub type Refusal = already_asked | all_face_up | no_coin_to_spare

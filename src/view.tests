@@ -634,6 +634,25 @@ test "a week of buying questions, once my six are gone" {
   expect sitting.on_turn("td").contains("Questions left: 5") and sitting.coins() == 60
 }
 
+test "a question isn't sold if the rest of the week could take that coin, until I've saved one" {
+  var sitting = Sitting.new(50)
+  for keys in ["tdc", "teh", "tfh", "tgh"] { _ = sitting.on_turn(keys) }
+  expect sitting.play_day("").contains("and owe 6. With 4 in fees, that's -10 today.")
+  _ = sitting.type_in("\r\r\r")
+  for keys in ["tda", "teh"] { _ = sitting.on_turn(keys) }
+
+  // Two more holds, today's tax and four more days like Monday would come to 48.
+  refused = sitting.on_turn("tf")
+  expect refused.contains(
+    "You can't spare a coin: this week's fees and tax could take all you have."
+  )
+  expect not refused.contains("You  asked Flo") and sitting.coins() == 48
+
+  _ = sitting.type_in("l")
+  expect sitting.on_turn("tf").contains("You  asked Flo") and sitting.coins() == 47
+  expect sitting.type_in("tg").contains("already asked this turn")
+}
+
 test "the town's question is a step between two moves, and whoever acts on its answer heard" {
   var sitting = Sitting.new(50)
   _ = sitting.play_day("wwww")

@@ -1,9 +1,10 @@
 // A whole game: six days, so that everyone moves first once, and a purse for each person.
 import random
 import ./day { Day, Secrets }
-import ./lines { Move, worst_loss }
+import ./doors { tax_bill }
+import ./lines { Move, question_price, round_count, worst_loss }
 import ./people { Person, head_count }
-import ./questions { questions_per_week }
+import ./questions { Refusal, questions_per_week }
 
 pub const day_names: List<Text> = [
   "Monday", "Tuesday", "Wednesday", "Thursday", "Friday", "Saturday",
@@ -59,7 +60,30 @@ pub spec fn Week.looks_like(self, other: Week) -> Bool {
 
 pub fn Week.play_yours(edit self, move: Move) { @today.play_yours(move) }
 
-pub fn Week.ask_yours(edit self, answerer: Person) { @today.ask_yours(answerer) }
+// On the player's turn, what they'd end the week with if they paid for every move from this one on,
+// and for the tax office every day.
+fn Week.worst_ending(self) -> Int {
+  queues = @today.street.lines
+  rest_of_today = round_count - queues.round() + tax_bill
+  later_days = worst_loss * (day_count - @days_settled - 1)
+  @purses[Int(Person.you)] - queues.fees_of(:you) - rest_of_today - later_days
+}
+
+// Why the player can't ask this person on this turn, or none if they can.
+pub fn Week.refusal(self, answerer: Person) -> Refusal? {
+  if @today.refusal(answerer) is some(reason) { return reason }
+  if @today.questions_left == 0 and @worst_ending() < question_price {
+    :no_coin_to_spare
+  } else {
+    none
+  }
+}
+
+pub fn Week.ask_yours(edit self, answerer: Person) {
+  require @refusal(answerer) is none
+
+  @today.ask_yours(answerer)
+}
 
 pub fn Week.advance_town(edit self) { @today.advance_town() }
 

@@ -1,3 +1,4 @@
+import ./doors
 import ./lines { Move }
 import ./playing
 
@@ -44,4 +45,38 @@ test "unused free questions carry to the next day, and cards that were face up d
 
   // Dot can't be asked twice, and on Monday the town has asked her first.
   expect left == [6, 5, 3, 1, 0, 0] and week.purses[0] == 55
+}
+
+// Plays the worst that a day can be, but for waiting out its first `waits` rounds, and tries to ask
+// on every turn.
+fn squander(edit week: Week, waits: Int) {
+  var rng = random.stream(week.seed, week.days_settled)
+  layout = Secrets.deal(edit rng).layout
+  tax = doors.Door.all.first_where(door => layout.behind(door) is :tax) else panic("no tax office")
+  while not week.today.is_over() {
+    if week.today.is_towns_turn() {
+      week.advance_town()
+      continue
+    }
+
+    if Person.all[1..].first_where(person => week.refusal(person) is none) is some(person) {
+      week.ask_yours(person)
+    }
+
+    round = week.today.street.lines.round()
+    week.play_yours(if round < waits { :wait } else if round == waits { :join(tax) } else { :hold })
+  }
+}
+
+test "in the worst of weeks I'm sold every question that I can spare a coin for, and no more" {
+  (seed, waits, thrifty_day) = (each(0..2), each(0..4), each(0..5))
+  var week = Week.new(seed), asked = 0
+  for number in 0..6 {
+    squander(edit week, if number == thrifty_day { waits } else { 0 })
+    asked += week.today.questions.count(question => question.asker() is :you)
+    week.settle()
+  }
+
+  // Each wait saved a coin, and each of those bought a question.
+  expect asked == 6 + waits and week.purses[0] == 0
 }
