@@ -35,6 +35,8 @@ pub fn name(edit frame: Frame, column: Int, row: Int, person: Person) {
 
 pub const ordinals: List<Text> = ["1st", "2nd", "3rd", "4th", "5th", "6th"]
 
+pub fn price(coins: Int) -> Text { coins.with_noun("coin", "coins") }
+
 pub fn signed(coins: Int) -> Text {
   if coins > 0 { "+{coins}" } else { "{coins}" }
 }

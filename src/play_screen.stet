@@ -3,7 +3,7 @@ import extra/tui { Frame }
 import ./card_art
 import ./day { Step, Turn }
 import ./doors { Door, Prize, payout }
-import ./lines { Lines, round_count }
+import ./lines { Lines, question_price, round_count }
 import ./mind
 import ./odds { Odds }
 import ./paint { dim, plain }
@@ -46,7 +46,8 @@ fn round_title(queues: Lines) -> Text { "Round {queues.round() + 1} of {round_co
 pub fn draw_asking(edit frame: Frame, game: Week) {
   draw_day(edit frame, game, round_title(game.today.street.lines), [])
   draw_face_up(edit frame, game.today.street)
-  paint.status(edit frame, "Ask whom what this line is for? Everyone will see their cards.")
+  cost = if game.today.questions_left > 0 { "" } else { " It costs {paint.price(question_price)}." }
+  paint.status(edit frame, "Ask whom what this line is for?{cost} Everyone will see their cards.")
   paint.keys(edit frame, [("d e f g i", "ask that person"), ("Esc t", "close the list")])
 }
 
@@ -132,7 +133,15 @@ fn draw_day(edit frame: Frame, game: Week, stage: Str, opened: [Prize]) {
   }
 
   if not today.questions.is_empty() { frame.put(47, 14, "{scene.face_up_mark} card face up", dim) }
-  frame.put(63, 14, "Questions left: {today.questions_left}", plain)
+  frame.put(63, 14, allowance(today.questions_left), plain)
+}
+
+fn allowance(questions_left: Size) -> Text {
+  if questions_left > 0 {
+    "Questions left: {questions_left}"
+  } else {
+    "Questions: {paint.price(question_price)}"
+  }
 }
 
 fn answer(question: Question) -> Text {

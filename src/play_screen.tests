@@ -87,7 +87,14 @@ test "all week, the screen has the model's odds, lines, coins and evidence, and 
       screen.expect_street(town, purses)
       screen.expect_cards(model.cards_by(town.round(), secrets.hands[0]))
       screen.expect_marks(town)
-      expect screen.at(14, 0, 47) == "" and screen.at(14, 63) == "Questions left: {questions_left}"
+      expect screen.at(14, 0, 47) == ""
+      expect screen.at(14, 63)
+        == if questions_left == 0 {
+          "Questions: 1 coin"
+        } else {
+          "Questions left: {questions_left}"
+        }
+
       expect_lesson(screen.at(last_log_row(game), 54), before, town, fit)
       if town.turn == 24 {
         expect screen.at(22) == stated_outcome(town, secrets.layout)

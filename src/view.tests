@@ -588,12 +588,12 @@ test "a week of buying questions, once my six are gone" {
   expect sitting.coins() == 62
 
   // Tuesday.
-  for keys in ["tiw", "tdw", "tf"] { _ = sitting.on_turn(keys) }
-  expect sitting.coins() == 62
+  for keys in ["tiw", "tdw"] { _ = sitting.on_turn(keys) }
+  expect_all(sitting.on_turn("t"), ["Questions left: 1", "line is for? Everyone will see"])
+  expect sitting.type_in("f").contains("Questions: 1 coin") and sitting.coins() == 62
   _ = sitting.type_in("w")
-  _ = sitting.on_turn("t")
-  _ = sitting.type_in("\x1b")
-  expect sitting.coins() == 62
+  expect sitting.on_turn("t").contains("is for? It costs 1 coin. Everyone will see their cards.")
+  expect sitting.type_in("\x1b").contains("Your last turn") and sitting.coins() == 62
   expect_all(sitting.type_in("te"), [
     `Ezra shows "nothing at A" and "gossip".`,
     "You  asked Ezra cake at B 18% → 24%",

@@ -42,8 +42,17 @@ fn main() {
 
     // If the town has already asked Dot, Ezra answers in her place.
     terminal.add("tdte".bytes)
-    wait_for(terminal, edit screen, "Questions left: {5 - number}")
-    terminal.add("      a      h      h      h         \r\r".bytes)
+    if number < 5 {
+      wait_for(terminal, edit screen, "Questions left: {5 - number}")
+      terminal.add("      a      h      h      h         ".bytes)
+    } else {
+      // The town asks only one person, so Flo or Gus can still be asked, for a coin.
+      wait_for(terminal, edit screen, "Questions: 1 coin")
+      terminal.add("w       tftgw       w       w         ".bytes)
+      wait_for(terminal, edit screen, "With 1 in fees, that's -1 today.")
+    }
+
+    terminal.add("\r\r".bytes)
     wait_for(terminal, edit screen, "Who knew?")
     terminal.add("\r".bytes)
   }
