@@ -68,6 +68,7 @@ pub fn draw_step(edit frame: Frame, game: Week, step: Size) {
       scene.draw_roster(edit frame, question.lines, game.purses, question.asker())
       draw_cards(edit frame, story, question.answerer, question.lines.round())
       draw_event(edit frame, question.asker(), asking(question), answer_lesson(question))
+      if question.fee > 0 { frame.put(68, 16, "paid {paint.price(question.fee)}", plain) }
       frame.put(38, 17, "These cards were shown to everyone.", plain)
     }
   }

@@ -14,7 +14,15 @@ fn finished_day(seed: Int) -> Week {
     if number > 0 { game.settle() }
     var wanted = [Move.wait; 4]
     for edit move in wanted { move = moves[rng.below(moves.size)] }
-    playing.play_today(edit game, wanted, playing.random_questions(edit rng))
+
+    // This leaves few free questions for the second day.
+    is_curious = number == 0 and seed % 2 == 1
+    asked = playing.random_questions(edit rng)
+    playing.play_today(
+      edit game,
+      wanted,
+      if is_curious { [:ezra, :flo, :gus, :ivy] } else { asked },
+    )
   }
 
   game
@@ -40,7 +48,8 @@ test "each step is replayed with the cards, odds and verdict that it had at the 
   game = finished_day(each(0..12))
   story = replay_of(game)
   layout = story.secrets.layout
-  var town = Town.new(story.ending.opener), step = 0
+  free_today = game.today.questions.count(one => one.asker() is :you and one.fee == 0)
+  var town = Town.new(story.ending.opener, free_today + game.today.questions_left), step = 0
   for turn in story.turns {
     if game.today.questions.first_where(one => one.lines.turn == town.turn) is some(question) {
       asked = Screen.of((edit frame) => draw_step(edit frame, game, step))
@@ -48,7 +57,8 @@ test "each step is replayed with the cards, odds and verdict that it had at the 
       hand = story.secrets.hands[Int(question.answerer)]
       whom = if question.answerer is :you { "you" } else { question.answerer.title }
       expect asked.at(0, 54) == "Replay, a question"
-      expect asked.at(16, 38) == "{town.mover().title} asked {whom}"
+      paid = if town.mover() is :you and town.free_questions == 0 { " paid 1 coin" } else { "" }
+      expect asked.at(16, 38) == "{town.mover().title} asked {whom}{paid}"
       expect_stamped(asked, model.cards_by(town.round(), hand), layout)
 
       unasked = town

@@ -580,11 +580,24 @@ fn Sitting.coins(self) -> Int {
   screen.at(row, 76).to_int() else panic("a purse is a number")
 }
 
+// Each step of the day's replay, with the player's coins there. It's the same going back.
+fn Sitting.replay_steps(edit self) -> List<(Text, Int)> {
+  var steps = List<(Text, Int)>(), screen = @type_in("\r")
+  while not screen.contains("Who knew?") {
+    steps.push((screen, @coins()))
+    screen = @type_in(" ")
+  }
+
+  for step in reverse steps { expect @type_in("\x1b[D") == step.0 }
+  steps
+}
+
 test "a week of buying questions, once my six are gone" {
   var sitting = Sitting.new(50)
   for keys in ["tdw", "tgw", "tea"] { _ = sitting.on_turn(keys) }
   expect sitting.play_day("h").contains("With 2 in fees")
-  _ = sitting.type_in("\r\r\r")
+  expect not sitting.replay_steps().any(step => step.0.contains("paid"))
+  _ = sitting.type_in("\r\r")
   expect sitting.coins() == 62
 
   // Tuesday.
@@ -615,7 +628,16 @@ test "a week of buying questions, once my six are gone" {
   expect sitting.type_in("td").contains("are all face up") and sitting.coins() == 59
   expect sitting.type_in("te").contains("asked Ezra cake at A 65% → 85%") and sitting.coins() == 58
   expect sitting.play_day("hhh").contains("With 6 in fees, that's +10 today.")
-  _ = sitting.type_in("\r\r\r")
+
+  steps = sitting.replay_steps()
+  for at, (text, coins) in [("move 3 of", 61), ("You asked Dot", 60), ("move 4 of", 59)] {
+    expect steps[2 + at].0.contains(text) and steps[2 + at].1 == coins
+  }
+
+  paid = steps.map(step => step.0).filter(screen => screen.contains("paid 1 coin"))
+  expect paid.size == 2 and paid[0].contains("You asked Dot") and paid[1].contains("You asked Ezra")
+  expect steps.any(step => step.0.contains("Ivy asked you"))
+  _ = sitting.type_in("\r\r")
 
   for _ in 0..3 {
     _ = sitting.play_day("wwww")
