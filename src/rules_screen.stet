@@ -2,7 +2,7 @@
 import extra/tui { Frame, Run, Style }
 import ./clues { false_copies, gossip_copies, mix_size, true_copies }
 import ./doors { payout, tax_bill }
-import ./lines { round_count }
+import ./lines { question_price, round_count }
 import ./mind { second_card_round }
 import ./paint
 import ./people { Person, head_count }
@@ -49,6 +49,7 @@ fn rules() -> List<Section> {
         Before you move, press t to ask someone. Their cards so far turn
         face up for everyone, all day. Nobody can refuse or lie, but a
         card may be false. You get {questions_per_week} free questions a week, one a turn.
+        More cost {paint.price(question_price)} each, unless you could be in debt by Sunday.
         """,
     },
     Section {

@@ -353,6 +353,8 @@ test "the rules give the numbers that the game is tested to deal and pay" {
     "after 4 rounds",
     "press t to ask someone",
     "6 free questions a week, one a turn.",
+    "More cost 1 coin each, unless you could be in debt by Sunday.",
+    "Have the most coins after 6 days.",
   ] {
     expect rules.contains(text)
   }
