@@ -80,6 +80,9 @@ pub type Day {
     @secrets.hands[Int(person)].begins_with(@street.shown_by(person))
       and (@turns.size >= 12 or @street.shown_by(person).size <= 1)
   }
+  // Each question's fee is paid once, and the town's question has none.
+  claim @street.lines.question_fees == @questions.sum(question => question.fee)
+  claim every question in @questions { question.asker() is :you or question.fee == 0 }
   // The town asks at most once a day, and nobody asks twice on one turn.
   claim @questions.count(question => question.asker() is not :you) <= 1
   claim every later in 0..@questions.size {
@@ -156,22 +159,24 @@ spec fn Day.records(self, earlier: Day, move: Move) -> Bool {
     and earlier.street.is_heard_by(turn.heard, earlier.street.lines.mover())
     and identical(@questions, earlier.questions)
     and @questions_left == earlier.questions_left
+    and @street.lines.most_you_can_lose() <= earlier.street.lines.most_you_can_lose()
     and every person: Person { @street.shown_by(person) == earlier.street.shown_by(person) }
 }
 
 // Whether this is the `earlier` day with one more answer, which turned just this person's cards so
-// far face up, and changed no coin, place or turn.
-spec fn Day.records_answer(self, earlier: Day, answerer: Person) -> Bool {
+// far face up, cost the player this fee, and changed no other coin, place or turn.
+pub spec fn Day.records_answer(self, earlier: Day, answerer: Person, fee: Int) -> Bool {
   hand = @secrets.hands[Int(answerer)]
   cards = if @turns.size < 12 { [hand.first] } else { [hand.first, hand.second] }
   @secrets == earlier.secrets
     and identical(@turns, earlier.turns)
-    and identical(@street.lines, earlier.street.lines)
+    and @street.lines.is_after_paying(earlier.street.lines, fee)
     and @questions.size == earlier.questions.size + 1
     and identical(@questions[..earlier.questions.size], earlier.questions[..])
     and @questions.last() is some(question)
     and question.answerer == answerer
     and question.cards == cards
+    and question.fee == fee
     and identical(question.lines, @street.lines)
     and every person: Person {
       @street.shown_by(person)
@@ -214,15 +219,16 @@ pub fn Day.refusal(self, answerer: Person) -> Refusal? {
 pub fn Day.ask_yours(edit self, answerer: Person) {
   require @is_your_turn() and answerer is not :you and @refusal(answerer) is none
 
-  claim @records_answer(old self, answerer) and @questions_left == old @questions_left - 1
-
-  if @questions_left > 0 {
-    @questions_left -= 1
-    @ask(answerer, fee: 0)
+  // The free ones go first.
+  claim if old @questions_left > 0 {
+    @records_answer(old self, answerer, 0) and @questions_left == old @questions_left - 1
   } else {
-    @street.pay_for_question()
-    @ask(answerer, fee: question_price)
+    @records_answer(old self, answerer, 1) and @questions_left == 0
   }
+
+  is_bought = @questions_left == 0
+  if not is_bought { @questions_left -= 1 }
+  @ask(answerer, is_bought)
 }
 
 // Whom the townsperson whose turn it is will ask before they move, if anyone. With the asker
@@ -244,22 +250,27 @@ pub fn Day.advance_town(edit self) {
   require @is_towns_turn()
 
   claim if (old self).town_answerer() is some(asked) {
-    @records_answer(old self, asked) and @questions_left == old @questions_left
+    @records_answer(old self, asked, 0) and @questions_left == old @questions_left
   } else {
     @records(old self, (old @street).choice((old @secrets).hands[Int((old @street).lines.mover())]))
   }
 
-  if @town_answerer() is some(answerer) { @ask(answerer, fee: 0) } else { @play_townsperson() }
+  if @town_answerer() is some(answerer) {
+    @ask(answerer, is_bought: false)
+  } else {
+    @play_townsperson()
+  }
 }
 
-// `fee` is what the asker has just paid.
-fn Day.ask(edit self, answerer: Person, fee: Int) {
+fn Day.ask(edit self, answerer: Person, is_bought: Bool) {
   require @fresh_question() is none
   proved require @street.lines.mover() is :you
-    or every question in @questions { question.asker() is :you }
+    or (not is_bought and every question in @questions { question.asker() is :you })
 
-  claim @records_answer(old self, answerer) and @questions_left == old @questions_left
+  claim @records_answer(old self, answerer, if is_bought { 1 } else { 0 })
+  claim @questions_left == old @questions_left
 
+  if is_bought { @street.pay_for_question() }
   cards = cards_in(@secrets.hands[Int(answerer)], @street.lines.round())
   odds_before = @street.odds()
   is_caught_bluffing = @street.hear(answerer, cards)
@@ -267,7 +278,7 @@ fn Day.ask(edit self, answerer: Person, fee: Int) {
     answerer,
     cards,
     is_caught_bluffing,
-    fee,
+    fee: if is_bought { question_price } else { 0 },
     lines: @street.lines,
     odds_before,
     odds_after: @street.odds(),
@@ -339,8 +350,9 @@ pub fn only_the_answer_shows(edit one: Day, edit other: Day, answerer: Person) -
 
   claim result
 
-  one.ask(answerer, fee: 0)
-  other.ask(answerer, fee: 0)
+  is_bought = one.is_your_turn() and one.questions_left == 0
+  one.ask(answerer, is_bought)
+  other.ask(answerer, is_bought)
   proof_only(one.is_outwardly_like(other))
 }
 

@@ -98,6 +98,8 @@ pub fn Lines.play(edit self, move: Move) {
   require @allows(move)
 
   claim @turn == old @turn + 1 and @opener == old @opener
+  claim @question_fees == old @question_fees
+    and @most_you_can_lose() <= (old self).most_you_can_lose()
 
   // Only the mover pays or moves, and they pay one coin if they end the turn in a line.
   claim every person: Person {
@@ -151,7 +153,26 @@ pub fn Lines.play(edit self, move: Move) {
   @turn += 1
 }
 
-pub fn Lines.pay_for_question(edit self) { @question_fees += question_price }
+// Whether the turn, the places and what moves have cost are the same in both.
+pub spec fn Lines.is_like(self, other: Lines) -> Bool {
+  @opener == other.opener
+    and @turn == other.turn
+    and @spots == other.spots
+    and @move_fees == other.move_fees
+}
+
+// Whether these are the `earlier` lines, but that the player has paid this much for a question.
+pub spec fn Lines.is_after_paying(self, earlier: Lines, fee: Int) -> Bool {
+  @is_like(earlier) and @question_fees == earlier.question_fees + fee and every person: Person {
+    @fees_of(person) == earlier.fees_of(person) + if person is :you { fee } else { 0 }
+  }
+}
+
+pub fn Lines.pay_for_question(edit self) {
+  claim @is_after_paying(old self, 1)
+
+  @question_fees += question_price
+}
 
 pub proof fn no_place_is_shared(lines: Lines, one: Person, other: Person) {
   require one != other and lines.door_of(one) is not none
@@ -168,11 +189,19 @@ pub proof fn places_start_at_the_door(lines: Lines, person: Person) {
   }
 }
 
+// The most that a day's moves and tax can cost.
 pub const worst_loss = round_count + tax_bill
+
+// The player's fees so far, a coin for each move that they still have, and the tax.
+pub spec fn Lines.most_you_can_lose(self) -> Int {
+  has_moved_this_round = (6 - Int(@opener)) % 6 < @turn % 6
+  moves_left = 4 - @turn / 6 - if has_moved_this_round { 1 } else { 0 }
+  @fees_of(:you) + moves_left + 6
+}
 
 // What this person gains on the day, after their fees, if the doors open now.
 pub fn Lines.winnings(self, person: Person, layout: Layout) -> Int {
-  claim result >= -worst_loss
+  claim result >= -worst_loss - if person is :you { @question_fees } else { 0 }
   claim if @door_of(person) is some(door) and @place_of(person) is some(place) {
     result == payout(layout.behind(door), place) - @fees_of(person)
   } else {

@@ -146,6 +146,8 @@ pub fn Street.play(edit self, move: Move) -> Fit {
   require @lines.allows(move)
 
   claim @lines.turn == old @lines.turn + 1 and @face_up == old @face_up
+  claim @lines.question_fees == old @lines.question_fees
+    and @lines.most_you_can_lose() <= (old @lines).most_you_can_lose()
 
   // A move that fits every hand is no evidence, and nor is a whim.
   claim (result is :every_hand)
@@ -185,7 +187,12 @@ pub fn Street.play(edit self, move: Move) -> Fit {
   :some_hands
 }
 
-pub fn Street.pay_for_question(edit self) { @lines.pay_for_question() }
+pub fn Street.pay_for_question(edit self) {
+  claim @lines.is_after_paying(old @lines, 1)
+  claim identical(@face_up, old @face_up) and identical(@possible, old @possible)
+
+  @lines.pay_for_question()
+}
 
 // Turns these cards of this person's face up. Returns true if they're caught bluffing, since no
 // hand that their moves left possible has those cards.

@@ -23,6 +23,11 @@ pub type Week {
   claim @days_settled <= day_count
   // Everyone can afford the worst that the days to come could do to them.
   claim every purse in @purses { purse >= worst_loss * (day_count - @days_settled) }
+  // That goes for the player's questions too, however many they've bought today.
+  claim if @days_settled < day_count {
+    @purses[Int(Person.you)] - @today.street.lines.most_you_can_lose()
+      >= worst_loss * (day_count - @days_settled - 1)
+  }
 
 // Each day has its own random stream, so how one is played can't change the next one's deal. The
 // player moves last on Monday, and sees how it's done.
@@ -71,6 +76,13 @@ fn Week.worst_ending(self) -> Int {
 
 // Why the player can't ask this person on this turn, or none if they can.
 pub fn Week.refusal(self, answerer: Person) -> Refusal? {
+  // The purse stands in the way only of a question that's bought, and could end the week in debt.
+  claim if @today.is_your_turn() and @today.refusal(answerer) is none {
+    (result is not none)
+      == (@today.questions_left == 0
+        and @purses[0] - 1 - @today.street.lines.most_you_can_lose() - 10 * (5 - @days_settled) < 0)
+  }
+
   if @today.refusal(answerer) is some(reason) { return reason }
   if @today.questions_left == 0 and @worst_ending() < question_price {
     :no_coin_to_spare
@@ -81,6 +93,14 @@ pub fn Week.refusal(self, answerer: Person) -> Refusal? {
 
 pub fn Week.ask_yours(edit self, answerer: Person) {
   require @refusal(answerer) is none
+
+  // The coin is one of today's fees, and isn't taken from the purse as well.
+  claim @today.records_answer(
+    old @today,
+    answerer,
+    if (old @today).questions_left > 0 { 0 } else { 1 },
+  )
+  claim @purses == old @purses
 
   @today.ask_yours(answerer)
 }
@@ -106,6 +126,11 @@ pub fn Week.settle(edit self) {
   if @days_settled < day_count {
     @today = deal_day(@seed, @days_settled, @today.questions_left)
   }
+}
+
+pub proof fn nobody_runs_out(game: Week, person: Person) {
+  claim game.purses[Int(person)] >= 0
+  claim game.is_over() or game.purses[Int(person)] >= game.today.street.lines.fees_of(person)
 }
 
 // 1 is the richest, and equal purses share a rank.
