@@ -312,7 +312,7 @@ pub spec fn Day.opens_like(self, other: Day, count: Int) -> Bool {
 }
 
 // If two days look alike to the townsperson who's moving, all that's public is the same afterward.
-// Nothing calls this or the next three: they're here to be proved.
+// Nothing calls this or the next four: they're here to be proved.
 pub fn nobody_peeks(edit one: Day, edit other: Day) -> ProofOnly<Bool> {
   require one.is_towns_turn()
   proved require one.looks_like(other, one.street.lines.mover())
@@ -354,6 +354,29 @@ pub fn only_the_answer_shows(edit one: Day, edit other: Day, answerer: Person) -
   one.ask(answerer, is_bought)
   other.ask(answerer, is_bought)
   proof_only(one.is_outwardly_like(other))
+}
+
+// A bought answer is just what a free one would have been, and leaves the street knowing the same.
+pub fn paying_buys_only_the_answer(
+  edit free: Day,
+  edit bought: Day,
+  answerer: Person,
+) -> ProofOnly<Bool> {
+  proved require free.secrets == bought.secrets and free.street.is_like(bought.street)
+
+  claim result
+
+  free.ask_yours(answerer)
+  bought.ask_yours(answerer)
+  proof_only(
+    free.street.is_like(bought.street)
+      and free.questions.last() is some(one)
+      and bought.questions.last() is some(other)
+      and one.cards == other.cards
+      and one.is_caught_bluffing == other.is_caught_bluffing
+      and one.odds_before == other.odds_before
+      and one.odds_after == other.odds_after
+  )
 }
 
 pub proof fn asking_says_nothing(one: Day, other: Day) {

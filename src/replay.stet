@@ -220,3 +220,15 @@ pub fn Replay.origin(self, door: Door) -> Origin? {
 
   Origin { founder: start.mover(), verdict: @verdict(start), followers }
 }
+
+pub proof fn question_fees_change_no_verdict(
+  story: Replay,
+  turn: Turn,
+  before: Lines,
+  after: Lines,
+) {
+  require before.is_like(turn.lines_before) and after.is_like(turn.lines_after)
+
+  claim story.verdict(Turn { ..turn, lines_before: before, lines_after: after })
+    == story.verdict(turn)
+}

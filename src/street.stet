@@ -187,9 +187,15 @@ pub fn Street.play(edit self, move: Move) -> Fit {
   :some_hands
 }
 
+// Whether the two differ only in what the player has paid for questions.
+pub spec fn Street.is_like(self, other: Street) -> Bool {
+  @lines.is_like(other.lines)
+    and identical(@face_up, other.face_up)
+    and identical(@possible, other.possible)
+}
+
 pub fn Street.pay_for_question(edit self) {
-  claim @lines.is_after_paying(old @lines, 1)
-  claim identical(@face_up, old @face_up) and identical(@possible, old @possible)
+  claim @lines.is_after_paying(old @lines, 1) and @is_like(old self)
 
   @lines.pay_for_question()
 }
@@ -235,4 +241,28 @@ pub fn Street.hear(edit self, person: Person, cards: [Card]) -> Bool {
 
   @face_up[Int(person)] = cards
   is_caught
+}
+
+// What was paid for questions changes no odds, no townsperson's choice, and no hand that a move
+// fits.
+pub proof fn paying_tells_nothing(
+  one: Street,
+  other: Street,
+  person: Person,
+  hand: Hand,
+  move: Move,
+) {
+  require one.is_like(other)
+
+  claim one.odds() == other.odds()
+  claim one.crowd_for(person) == other.crowd_for(person)
+  claim one.heard_by(person) == other.heard_by(person)
+  claim if not one.lines.is_over() and one.lines.mover() is not :you {
+    one.choice(hand) == other.choice(hand)
+  }
+
+  claim if one.lines.allows(move) {
+    mind.fits(move, one.lines, one.crowd_for(person), hand)
+      == mind.fits(move, other.lines, other.crowd_for(person), hand)
+  }
 }
