@@ -32,7 +32,7 @@ Everyone gets a card such as "cake at B" in round 1, and another in round 3. Eac
 | h | Hold your place, for 1 coin |
 | l | Leave your line |
 | w | Wait outside the lines |
-| t | On your turn, list everyone's face-up cards. Then d, e, f, g or i asks that person, and Escape or t closes the list |
+| t | On your turn, list everyone's face-up cards. Then d, e, f, g or i asks that person, for 1 coin once your free questions are gone. Escape or t closes the list |
 | Space | Hurry a townsperson, or step through the replay (as do ← and →) |
 | Enter | Go on to the next screen |
 | ? | Show the rules, and the townspeople's habits |
@@ -43,14 +43,16 @@ The *street odds* beside each door are what someone with no cards could work out
 ### Asking
 You get six free questions a week, and may ask one on each turn, before you move. Unused ones carry to the next day, but not the next week. An answer turns all of that person's cards so far face up, for everyone, for the rest of the day. Nobody can refuse or lie, but a card may still be false, and a second card still comes face down. A ■ beside someone's head marks each card that they have face up.
 
-The town shares one question a day. It's used by the first townsperson to start a turn outside the lines while a line of three or more is headed by someone with a face-down card. They ask that person, even if it's you.
+Once the free ones are gone, each further question costs 1 coin, which counts as one of that day's fees. One that's refused costs nothing. You can't buy a question if the worst rest of the week could then leave you in debt: you must keep 1 coin for each of today's moves still to come, 6 for today's tax, and 10 for each later day.
+
+The town shares one free question a day. It's used by the first townsperson to start a turn outside the lines while a line of three or more is headed by someone with a face-down card. They ask that person, even if it's you.
 
 The street keeps just the answerer's possible hands that match the cards shown, and reads nothing into who asked. If none of your possible hands matches, you're *caught bluffing*. That costs no coin or place, but the street forgets what your earlier moves that day told it.
 
-In the replay, each question is its own step. Someone who'd have FOLLOWED is judged HEARD if other people's face-up cards alone pointed their way.
+In the replay, each question is its own step, and a bought one says "paid 1 coin". Someone who'd have FOLLOWED is judged HEARD if other people's face-up cards alone pointed their way.
 
 ## What's proved, and what's only tested
-These are the ten rules in NOTES.md. The tests compare whole days with a model, src/model.tests, which has its own mix, payouts, temperaments and odds, and whose player asks, bluffs and acts on whims.
+These are the eleven rules in NOTES.md. The tests compare whole days with a model, src/model.tests, which has its own mix, payouts, temperaments and odds, and whose player asks, bluffs and acts on whims.
 
 **1. The deal is honest.**
 - Proved: the doors come from a roll over all six layouts, and each card from a roll over the 20 cards of the mix for those doors. The mix has the stated number of copies of each card. A new day has just what was dealt, and no move or question changes the doors or the hands.
@@ -69,7 +71,7 @@ These are the ten rules in NOTES.md. The tests compare whole days with a model, 
 - Only tested: whose turn it is, and that the move chosen, by a key or by a townsperson, is the one that reaches the lines.
 
 **5. The money is right.**
-- Proved: joining or holding costs the mover one coin, other moves are free, and nobody else pays. The doors pay the amounts above, and an earlier place never pays less. A day's winnings are the payout less the fees. Settling a day changes each purse by just those, and no purse can fall below zero.
+- Proved: joining or holding costs the mover one coin, other moves are free, and nobody else pays for a move. The doors pay the amounts above, and an earlier place never pays less. A day's winnings are the payout less the fees. Settling a day changes each purse by just those, and no purse can fall below zero, during a day or after it, however many questions you buy.
 - Only tested: that each day is settled once, and the ranks.
 
 **6. The replay is fair.**
@@ -88,9 +90,13 @@ These are the ten rules in NOTES.md. The tests compare whole days with a model, 
 - Proved: everyone always has a possible hand, and all of their possible hands have their face-up cards. An answer keeps just the possible hands that match, or all hands that match if none of those did. If every possible hand matched already, the street odds stay as they were.
 - Only tested: that no hand is listed twice, and that with every card face up, the odds are exactly those of the twelve cards.
 
-**10. Questions are limited, and free.**
-- Proved: a week starts with six of yours, each that you ask uses one, and moves, the town's questions and a new day leave the count alone. The town asks at most once a day, and no turn has two questions. Asking changes no fee, place or turn.
-- Only tested: that you're refused just when you should be, and told why.
+**10. Questions are limited, and six are free.**
+- Proved: a week starts with six free ones, and moves, the town's questions and a new day leave the count alone. While any are left, each that you ask uses one and costs nothing. After that, each adds exactly one coin to your fees, and is recorded with that fee. The town's question costs nothing. The town asks at most once a day, and no turn has two questions. Asking changes no place or turn, and nobody else's fees. A question that's otherwise allowed is refused just when it would be bought and could leave you in debt.
+- Only tested: that you're otherwise refused just when you should be, that you're told why, and that a refusal or a closed list costs nothing.
+
+**11. Paying buys only the answer.**
+- Proved: bought or free, an answer shows the same cards, and leaves the street with the same odds and possible hands. What you've paid for questions changes no odds, no townsperson's choice, no hand that a move fits, and no move's verdict.
+- Only tested: that a whole day goes the same way with bought questions as with free ones, but for your coins.
 
 The keys, and what the screens say, are only tested. Their odds, cards, coins and verdicts are read back and compared, and test/run.stet plays a whole week in the built program.
 
