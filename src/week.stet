@@ -133,6 +133,12 @@ pub proof fn nobody_runs_out(game: Week, person: Person) {
   claim game.is_over() or game.purses[Int(person)] >= game.today.street.lines.fees_of(person)
 }
 
+pub proof fn a_refusal_says_nothing(one: Week, other: Week, answerer: Person) {
+  require one.looks_like(other)
+
+  claim one.refusal(answerer) == other.refusal(answerer)
+}
+
 // 1 is the richest, and equal purses share a rank.
 pub fn Week.rank(self, person: Person) -> Int {
   1 + @purses.count(purse => purse > @purses[Int(person)])
