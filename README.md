@@ -52,55 +52,58 @@ The street keeps just the answerer's possible hands that match the cards shown, 
 In the replay, each question is its own step, and a bought one says "paid 1 coin". Someone who'd have FOLLOWED is judged HEARD if other people's face-up cards alone pointed their way.
 
 ## What's proved, and what's only tested
-These are the eleven rules in NOTES.md. The tests compare whole days with a model, src/model.tests, which has its own mix, payouts, temperaments and odds, and whose player asks, bluffs and acts on whims.
+These are the eleven rules in NOTES.md. Some gaps apply to all of them:
+- The proofs cover single steps, such as a deal, a move, an answer or a payout. The code that joins the steps is only tested: whose turn it is, which moves are legal, that the chosen move is the one that the lines and the odds get, and that the week passes each move and question on to the day and changes nothing else.
+- The keys, and the words and numbers on the screens, are only tested.
+- It isn't proved that the game never crashes. It checks as it runs that each move or question is allowed, that no sum overflows, and that only a finished day is opened or replayed.
+
+The tests compare whole days and their screens with a separate model of the rules, src/model.tests, whose player asks, bluffs and acts on whims. test/run.stet plays a whole week in the built program.
 
 **1. The deal is honest.**
-- Proved: the doors come from a roll over all six layouts, and each card from a roll over the 20 cards of the mix for those doors. The mix has the stated number of copies of each card. A new day has just what was dealt, and no move or question changes the doors or the hands.
-- Only tested: which card each roll picks, for every roll and layout, and that each day of the week gets its own deal. That the rolls are fair and independent is sampled, for the layouts, for each seat and between seats.
+- Proved: the doors come from a roll over all six layouts, and each card from a roll over the stated mix of 20 for those doors. A day starts with just what was dealt, and no move or question changes the doors or the hands.
+- Only tested: which card each roll picks, that the rolls are fair and independent, and that each day gets its own deal.
 
 **2. Nobody peeks.**
-- Proved: a townsperson's move, and all that it makes public, depends only on what was public and the cards that have come to them. What your own move makes public doesn't depend on the doors or on anyone's cards. "Your cards" are just those that have come to you. A day's `revealed` gives out the doors and hands only after the last move. The street is drawn the same whatever the shut doors, the townspeople's face-down cards and a card that hasn't come may be, while the lines form, with the t list open, and as the doors open.
-- Only tested: the code around that drawing, which picks the screen and opens a door at each beat. So is that the third door stays shut when two are open, since by then it can be worked out.
+- Proved: a townsperson's move, and all that it makes public, depends only on what's public and the cards that have come to them. Your own move makes the same things public whatever the doors and the cards are. The street screen, with or without the t list, gives away nothing about a shut door, a townsperson's face-down card or a card that hasn't come. The replay gets the doors and hands only after the last move.
+- Only tested: that the right screen is shown, and that the doors open one at a time.
 
 **3. A move that any clue would have led to is no evidence.**
-- Proved: a move that fits every hand that the mover could still hold, or none, changes nobody's odds. Any other rules out exactly the hands that it doesn't fit. A townsperson's move fits if they'd have chosen it, and yours if no legal move was worth more. The odds are those of Bayes' rule for the hands that are left, each counted in full, and a person's own moves and answers are left out of what the crowd tells them. The log finds a change to report whenever any of the nine percentages changed.
-- Only tested: what a move is worth, which one a townsperson chooses, that the log gets these odds, which change it reports, and the rounding to percentages. Over 600 days, the street is right as often as it expects to be.
+- Proved: a move that fits every hand that the mover could still hold, or none of them, changes nobody's odds. Any other move rules out exactly the hands that it doesn't fit. A townsperson's move fits a hand if they'd have chosen it, and yours if no legal move was worth more. The odds follow Bayes' rule for the hands that are left, each counted in full. What the crowd tells a person leaves out their own moves and answers. The log finds a figure for a move if any of the nine percentages changed.
+- Only tested: what a move is worth, which one a townsperson chooses, turning the odds into percentages, and which figure the log gives. Over 600 days, the street is right as often as it expects to be.
 
 **4. Nobody jumps the queue.**
 - Proved: a newcomer goes to the back, nobody who stays in a line is pushed back or overtaken, no place is shared, and a line has no gaps.
-- Only tested: whose turn it is, and that the move chosen, by a key or by a townsperson, is the one that reaches the lines.
 
 **5. The money is right.**
-- Proved: joining or holding costs the mover one coin, other moves are free, and nobody else pays for a move. The doors pay the amounts above, and an earlier place never pays less. A day's winnings are the payout less the fees. Settling a day changes each purse by just those, and no purse can fall below zero, during a day or after it, however many questions you buy.
-- Only tested: that each day is settled once, and the ranks.
+- Proved: joining or holding adds one coin to the mover's fees, and to nobody else's. Other moves are free. The doors pay the amounts above, and an earlier place never pays less. Settling a day changes each purse by that person's payout less their fees. No purse ever falls below zero.
+- Only tested: that each day is settled once, that no other coin enters or leaves a purse, and the ranks.
 
 **6. The replay is fair.**
-- Proved: each move is recorded with the odds from the other people's moves and answers, and those from their face-up cards alone. A move or a person is judged "knew" only if they had a true card by then and the move was right, "followed" only if the first of those odds pointed that way, and "heard" only if the second did. A move is "followed" only if the others' moves took the odds further that way than their face-up cards had. A join or a hold is "knew" only if the true cards that had come by then leave the cake no other door.
-- Only tested: that those odds never weigh zero in all, which the comparison of the two assumes, which door a recorded move is about, when each verdict is given, which move a person is judged by, and who began a line.
+- Proved, of each move:
+  - It's "knew" only if the mover had a true card by then, and the move was right. For a join or a hold, their true cards must also leave the cake no other door.
+  - It's "heard" only if other people's face-up cards alone pointed that way.
+  - It's "followed" only if other people's moves and answers pointed that way, and further than their face-up cards alone did. That last part assumes that some layout is still possible.
+- Only tested: that assumption, that a move gets a verdict whenever it earns it, the other verdicts, which door a move is judged on, which move a person is judged by, and who began a line.
 
 **7. Sensible play isn't misread.**
-- Proved: a day starts with every hand possible. While each of your moves is worth as much as any other legal one for the cards that had come to you, your real hand stays possible, no move of yours is recorded as a whim, and no answer of yours as a bluff.
-- Only tested: what the town supposes that a move is worth to you, which the claim takes from the code, and the log's words.
+- Proved: while each of your moves is sensible for the cards that you had, the street keeps your real hand possible, calls no move of yours a whim, and never catches you bluffing.
+- "Sensible" means best by the town's measure, and that measure is only tested. It's your average winnings if you then stayed put, but staying out of the lines counts as 0.2 coins for each round still to come. So a move that wins only a little on average can still be called a whim or a bluff.
 
 **8. An answer is honest.**
-- Proved: an answer turns exactly that person's real cards that have come face up, and nobody else's. No move turns a card up or down. All that an answer makes public is the same whatever the doors, anyone else's face-down cards and a card that hasn't come may be. Whom the town asks, and whether you're refused, depend only on what's public.
-- Only tested: that your key asks the right person, and when the town asks and whom.
+- Proved: an answer turns that person's real cards so far face up, and gives away nothing else. No move turns a card up or down. Whom the town asks depends only on what's public, and whether you're refused only on what you can see.
+- Only tested: when the town asks, and whom.
 
 **9. A face-up card counts once.**
-- Proved: everyone always has a possible hand, and all of their possible hands have their face-up cards. An answer keeps just the possible hands that match, or all hands that match if none of those did. If every possible hand matched already, the street odds stay as they were.
+- Proved: everyone always has a possible hand, and all of their possible hands have their face-up cards. An answer keeps just the possible hands that match it, or after a bluff, all hands that match it. If every possible hand matched already, the street odds don't change.
 - Only tested: that no hand is listed twice, and that with every card face up, the odds are exactly those of the twelve cards.
 
 **10. Questions are limited, and six are free.**
-- Proved: a week starts with six free ones, and moves, the town's questions and a new day leave the count alone. While any are left, each that you ask uses one and costs nothing. After that, each adds exactly one coin to your fees, and is recorded with that fee. The town's question costs nothing. The town asks at most once a day, and no turn has two questions. Asking changes no place or turn, and nobody else's fees. A question that's otherwise allowed is refused just when it would be bought and could leave you in debt.
-- Only tested: that you're otherwise refused just when you should be, that you're told why, and that a refusal or a closed list costs nothing.
+- Proved: a week starts with six free ones, and only your own questions use them up, one each. After that, each question adds exactly one coin to your fees. Nobody else pays, and asking changes no place or turn. The town asks at most once a day, for free, and no turn has two questions. You're refused for want of a coin just when buying the question could leave you in debt.
+- Only tested: the other reasons for refusing you, and that a refusal or a closed list costs nothing.
 
 **11. Paying buys only the answer.**
-- Proved: bought or free, an answer shows the same cards, and leaves the street with the same odds and possible hands. What you've paid for questions changes no odds, no townsperson's choice, no hand that a move fits, and no move's verdict.
-- Only tested: that a whole day goes the same way with bought questions as with free ones, but for your coins.
-
-The keys, and what the screens say, are only tested. Their odds, cards, coins and verdicts are read back and compared, and test/run.stet plays a whole week in the built program.
-
-The proofs cover calls that return. That a move or a question is allowed, that the odds' arithmetic doesn't overflow, and that only a finished day is opened or replayed, are checked at run time.
+- Proved: bought or free, an answer shows the same cards, and leaves the street with the same odds and possible hands. What you've paid for questions changes no odds, no townsperson's move, no hand that a move fits, and no move's verdict.
+- Only tested: that the rest of the day, such as whom the town asks, goes the same way with bought questions as with free ones.
 
 ## The code
 In src/, from the rules outward: `doors`, `clues`, `people`, `lines` and `questions` are the pieces. `odds`, `mind` and `street` are the reasoning. `day`, `week` and `replay` run the game, `app` handles keys, and `view` draws it through the other modules.
