@@ -53,3 +53,25 @@ test "a seed deals the same day each time, and without one each run has a new de
   expect first_day_drawn(["--seed", "5"]) != first_day_drawn(["--seed", "6"])
   expect first_day_drawn([]) != first_day_drawn([])
 }
+
+// Runs the game on the terminal from this state, with a pause between these bursts of keys, and
+// then presses Ctrl-C.
+fn type_apart(edit state: App, bursts: [Str]) -> ui.Ending {
+  for at, keys in bursts { Stdin.after(100ms * (at + 1), keys) }
+  Stdin.after(100ms * (bursts.size + 1), "\x03")
+  run_on_screen(edit state)
+}
+
+test "Alt with a letter makes no move and asks nobody, but Escape and then a letter does" {
+  run_as_written()
+  var state = App.new(50)
+  _ = type_apart(edit state, ["\r      ", "\x1bb", "\x1b1"])
+  expect state.week.today.is_your_turn() and state.week.today.street.lines.fees_of(:you) == 0
+
+  _ = type_apart(edit state, ["t", "\x1bb", "\x1bd"])
+  expect state.phase is :asking and state.week.today.questions_left == 6
+
+  _ = type_apart(edit state, ["\x1b", "b"])
+  queues = state.week.today.street.lines
+  expect queues.door_of(:you) == some(:b) and queues.fees_of(:you) == 1
+}
