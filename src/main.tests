@@ -2,6 +2,7 @@
 import sockets { FakeSignals }
 import system { FakeEnv, FakeLog, FakeStdin, FakeStdout }
 import unix { FakeTerminal }
+import ./playing
 
 with Env = FakeEnv.new(),
   Log = FakeLog.new(),
@@ -74,4 +75,25 @@ test "Alt with a letter makes no move and asks nobody, but Escape and then a let
   _ = type_apart(edit state, ["\x1b", "b"])
   queues = state.week.today.street.lines
   expect queues.door_of(:you) == some(:b) and queues.fees_of(:you) == 1
+}
+
+// What terminals send for each key with Alt. Escape is left out, since with Alt it's the same two
+// bytes as Escape pressed twice.
+fn keys_with_alt() -> List<Text> {
+  typed = List.filled_by(128, code => "{Char(u8(code))}").filter(key => key != "\x1b")
+  arrows = ["A", "B", "C", "D"].flat_map(end => ["[1;3{end}", "\x1b[{end}", "\x1bO{end}"])
+  (typed + arrows).map(key => "\x1b{key}")
+}
+
+test "no key with Alt changes anything, on any screen" {
+  run_as_written()
+  set_time_limit(120s)
+  Terminal.columns = each(80, 79)
+  screens = playing.one_of_each_screen()
+  before = screens[each(0..screens.size)]
+  for key in keys_with_alt() {
+    var state = copy before
+    expect type_apart(edit state, [key]) is :interrupted and Stdin.scheduled.is_empty()
+    expect state == before
+  }
 }

@@ -6,6 +6,7 @@ import ./doors
 import ./lines { Move }
 import ./model { Town }
 import ./people { Person }
+import ./playing
 import ./reading
 import ./week
 
@@ -396,16 +397,6 @@ test "with Caps Lock on, q still quits in a window that's too small" {
   expect sitting.session.has_quit()
 }
 
-fn one_of_each_screen() -> List<App> {
-  var sitting = Sitting.new(1), states = List<App>()
-  for keys in ["?", "\r", "q", "n      ", "t", "d", "a      ", "h      h      h   ", "\r", "\r"] {
-    _ = sitting.type_in(keys)
-    states.push(sitting.state)
-  }
-
-  states + [App { ..sitting.state, phase: :standings }]
-}
-
 // What's on the screen after these keys, and whether they ended the game.
 fn response(state: App, size: (Int, Int), keys: Str) -> (Text, Bool) {
   var sitting = Sitting { state, session: ui.Session.new(size) }
@@ -415,7 +406,7 @@ fn response(state: App, size: (Int, Int), keys: Str) -> (Text, Bool) {
 
 test "Caps Lock changes nothing, on any screen" {
   size = each((80, 24), (79, 24), (80, 23))
-  for state in one_of_each_screen() {
+  for state in playing.one_of_each_screen() {
     for letter in "abcdefghijklmnopqrstuvwxyz".chars {
       expect response(state, size, "{letter}") == response(state, size, "{letter}".upper_ascii())
     }
