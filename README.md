@@ -38,6 +38,11 @@ Everyone gets a card such as "cake at B" in round 1, and another in round 3. Eac
 | ? | Show the rules, and the townspeople's habits |
 | q, then y | Quit |
 
+A key pressed with Alt does nothing. A terminal sends Alt and the arrows as Escape and then more keys, which sets three limits:
+- An arrow or an Alt key that reaches the game in slow pieces, as on a poor connection, can't be told from typing. So it can join a line.
+- A key that comes within 50 ms of Escape is taken for that key with Alt.
+- Alt with Escape can't be told from Escape pressed twice.
+
 The *street odds* beside each door are what someone with no cards could work out from the moves and answers so far, yours included. You have no lucky door, so your move fits any hand for which no other move was better. The street doesn't try to guess how often you'd take each of several equally good moves: a hand that fits counts in full, even if it had a tie.
 
 ### Asking
@@ -52,7 +57,7 @@ The street keeps just the answerer's possible hands that match the cards shown, 
 In the replay, each question is its own step, and a bought one says "paid 1 coin". Someone who'd have FOLLOWED is judged HEARD if other people's face-up cards alone pointed their way.
 
 ## What's proved, and what's only tested
-These are the eleven rules in NOTES.md. Some gaps apply to all of them:
+These are the rules in NOTES.md. Some gaps apply to all of them:
 - The proofs cover single steps, such as a deal, a move, an answer or a payout. The code that joins the steps is only tested: whose turn it is, which moves are legal, that the chosen move is the one that the lines and the odds get, and that the week passes each move and question on to the day and changes nothing else.
 - The keys, and the words and numbers on the screens, are only tested.
 - It isn't proved that the game never crashes. It checks as it runs that each move or question is allowed, that no sum overflows, and that only a finished day is opened or replayed.
@@ -104,6 +109,9 @@ The tests compare whole days and their screens with a separate model of the rule
 **11. Paying buys only the answer.**
 - Proved: bought or free, an answer shows the same cards, and leaves the street with the same odds and possible hands. What you've paid for questions changes no odds, no townsperson's move, no hand that a move fits, and no move's verdict.
 - Only tested: that the rest of the day, such as whom the town asks, goes the same way with bought questions as with free ones.
+
+**12. Alt does nothing.**
+- Only tested: every ASCII key but Escape, and the arrows, on each kind of screen.
 
 ## The code
 In src/, from the rules outward: `doors`, `clues`, `people`, `lines` and `questions` are the pieces. `odds`, `mind` and `street` are the reasoning. `day`, `week` and `replay` run the game, `app` handles keys, and `view` draws it through the other modules.

@@ -23,7 +23,7 @@ fn Sitting.screen(edit self) -> Frame {
 
 // Returns the text on the screen after these keys are typed.
 fn Sitting.type_in(edit self, keys: Str) -> Text {
-  @session.send_keys(keys, uses_alt: false)
+  @session.send_keys(keys)
   @screen().text()
 }
 
