@@ -684,3 +684,15 @@ test "the town's question is a step between two moves, and whoever acts on its a
   ])
   expect sitting.type_in("\r").contains("Ivy  never joined")
 }
+
+test "holding Enter stops at the replay's first move, and s skips to who knew" {
+  var sitting = Sitting.new(50)
+  _ = sitting.play_day("wwww")
+  first = sitting.type_in("\r".repeat(10))
+  expect_all(first, ["Monday", "move 1 of 24", "s skip to who knew"])
+  expect not first.contains("Enter")
+  expect sitting.type_in("s").contains("Who knew?") and sitting.type_in("r") == first
+  expect sitting.type_in("s").contains("Who knew?")
+  expect sitting.type_in("\x1b[D\r").contains("move 24 of 24")
+  expect sitting.type_in(" ").contains("Who knew?") and sitting.type_in("\r").contains("Tuesday")
+}
