@@ -34,6 +34,9 @@ pub fn App.is_running(self) -> Bool {
 pub fn App.tick(edit self) {
   require @is_running()
 
+  // Time alone never starts or passes a replay.
+  claim @phase is :queuing | :opening(_)
+
   if @phase is :opening(count) {
     @phase = :opening(count + 1)
   } else {
@@ -47,6 +50,12 @@ fn App.after_move(edit self) {
 }
 
 pub fn App.press(edit self, key: Key) {
+  // Short of the verdicts, all that Enter can do to the game is start the replay.
+  claim if key is :enter and old @phase is not :verdicts {
+    identical(@week, old @week)
+      and (@phase == old @phase or (old @phase is :opening(_) and @phase is :replay(0)))
+  }
+
   @notice.clear()
   if @is_asking_to_quit {
     @has_quit = key is :char('y')
