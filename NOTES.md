@@ -16,6 +16,7 @@
 10. **Questions are limited, and six are free.** I get one a turn, and the town gets one a day. My first six of the week are free, and each further one costs me exactly one coin, once. A refused one costs nothing, and nobody else ever pays. Asking changes no place or turn.
 11. **Paying buys only the answer.** A bought answer is just what a free one would have been. Paying tells the street nothing, and changes no place, turn or verdict.
 12. **Alt does nothing.** No key pressed with Alt changes anything, on any screen, within the terminal's limits that README.md gives.
+13. **Enter never skips a replay.** It starts one, but does nothing inside it, so Enter alone never takes me past one.
 
 ## Other rules that a player would notice
 - Everyone starts with 60 coins, which covers the worst possible week of fees for moves and tax. Equal purses share a rank, and can share the win.

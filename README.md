@@ -34,7 +34,8 @@ Everyone gets a card such as "cake at B" in round 1, and another in round 3. Eac
 | w | Wait outside the lines |
 | t | On your turn, list everyone's face-up cards. Then d, e, f, g or i asks that person, for 1 coin once your free questions are gone. Escape or t closes the list |
 | Space | Hurry a townsperson, or step through the replay (as do ← and →) |
-| Enter | Go on to the next screen |
+| s | In the replay, skip to "Who knew?" |
+| Enter | Go on to the next screen. It starts the replay, but does nothing inside it |
 | ? | Show the rules, and the townspeople's habits |
 | q, then y | Quit |
 
@@ -59,7 +60,7 @@ In the replay, each question is its own step, and a bought one says "paid 1 coin
 ## What's proved, and what's only tested
 These are the rules in NOTES.md. Some gaps apply to all of them:
 - The proofs cover single steps, such as a deal, a move, an answer or a payout. The code that joins the steps is only tested: whose turn it is, which moves are legal, that the chosen move is the one that the lines and the odds get, and that the week passes each move and question on to the day and changes nothing else.
-- The keys, and the words and numbers on the screens, are only tested.
+- The keys, but for rule 13, and the words and numbers on the screens, are only tested.
 - It isn't proved that the game never crashes. It checks as it runs that each move or question is allowed, that no sum overflows, and that only a finished day is opened or replayed.
 
 The tests compare whole days and their screens with a separate model of the rules, src/model.tests, whose player asks, bluffs and acts on whims. test/run.stet plays a whole week in the built program.
@@ -112,6 +113,9 @@ The tests compare whole days and their screens with a separate model of the rule
 
 **12. Alt does nothing.**
 - Only tested: every ASCII key but Escape, and the arrows, on each kind of screen.
+
+**13. Enter never skips a replay.**
+- Proved: anywhere but at "Who knew?", Enter changes nothing in the week, and takes you nowhere but from the doors to the replay's first step. The clock never starts or passes a replay.
 
 ## The code
 In src/, from the rules outward: `doors`, `clues`, `people`, `lines` and `questions` are the pieces. `odds`, `mind` and `street` are the reasoning. `day`, `week` and `replay` run the game, `app` handles keys, and `view` draws it through the other modules.

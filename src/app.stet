@@ -102,7 +102,7 @@ fn App.press_in_phase(edit self, key: Key) {
 fn replay_after(key: Key, step: Size, step_count: Size) -> Phase {
   match key {
     :right | :char(' ') if step + 1 < step_count => :replay(step + 1)
-    :right | :char(' ') | :enter => :verdicts
+    :right | :char(' ') | :char('s') => :verdicts
     :left if step > 0 => :replay(step - 1)
     else => :replay(step)
   }

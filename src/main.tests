@@ -42,7 +42,7 @@ test "it says so if there's no terminal" {
 fn first_day_drawn(arguments: List<Text>) -> Text {
   Env.arguments = arguments
   Stdout.out.clear()
-  Stdin.after(1s, "\r      w      w      w      w   \r\r")
+  Stdin.after(1s, "\r      w      w      w      w   \rs")
   Stdin.after(2s, "qy")
   expect main() == 0 and Stdout.out.contains("knew?")
   Stdout.out.utf8_lossy()

@@ -73,7 +73,7 @@ pub fn draw_step(edit frame: Frame, game: Week, step: Size) {
     }
   }
 
-  paint.keys(edit frame, [("Space →", "next step"), ("←", "back"), ("Enter", "skip to who knew")])
+  paint.keys(edit frame, [("Space →", "next step"), ("←", "back"), ("s", "skip to who knew")])
 }
 
 fn draw_street(edit frame: Frame, story: Replay, queues: Lines, street_odds: Odds) {

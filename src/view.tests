@@ -75,7 +75,7 @@ test "a line can be joined by its letter or its number" {
 test "the log says when a move is no evidence" {
   var sitting = Sitting.new(5)
   expect sitting.play_day("wbhh").contains("Ivy  held at B  no evidence: any clue fits")
-  expect sitting.type_in("\r\r\x1b[D").contains("Street learned  no evidence: any clue fits")
+  expect sitting.type_in("\rs\x1b[D").contains("Street learned  no evidence: any clue fits")
 }
 
 test "a move that changes the odds only at other doors isn't called very little" {
@@ -92,7 +92,7 @@ fn sitting_on(seed: Int, day_name: Str) -> Sitting {
   var sitting = Sitting.new(seed)
   while not sitting.type_in("").contains(day_name) {
     _ = sitting.play_day("wwww")
-    _ = sitting.type_in("\r\r\r")
+    _ = sitting.type_in("\rs\r")
   }
 
   sitting
@@ -253,7 +253,7 @@ test "a week ends in the standings, and another can begin" {
   var sitting = Sitting.new(1)
   for name in week.day_names {
     expect sitting.play_day("wwww").contains(name)
-    expect sitting.type_in("\r\r").contains("Who knew?")
+    expect sitting.type_in("\rs").contains("Who knew?")
     _ = sitting.type_in("\r")
   }
 
@@ -273,7 +273,7 @@ test "the replay shows whose false card started a crowd, and who followed it" {
     text => first.contains(text)
   )
 
-  verdicts = sitting.type_in("\r")
+  verdicts = sitting.type_in("s")
   expect verdicts.contains("The line began with Ezra's false clue, and")
   expect verdicts.contains("MISLED     Ezra")
     and verdicts.contains("FOLLOWED   Flo  joined C, round 1")
@@ -288,7 +288,7 @@ test "someone whose false card picked the door had a fluke, even with a true car
     expect move.contains(text)
   }
 
-  verdicts = sitting.type_in("\r")
+  verdicts = sitting.type_in("s")
   expect verdicts.contains("FLUKE      Gus  moved to A, round 3  ✗ tax at B      ✓ tax at C")
   expect verdicts.contains("KNEW       Ezra joined A, round 3    ✓ nothing at B  ✓ cake at A")
 }
@@ -300,7 +300,7 @@ test "someone whose true cards picked the door knew, even with a false card besi
   )
   var sitting = Sitting.new(seed)
   _ = sitting.play_day("wwww")
-  expect sitting.type_in("\r\r").contains(row)
+  expect sitting.type_in("\rs").contains(row)
 }
 
 test "any day's replay can be stepped through, forward and back" (seed: u8, keys: [u8; 4]) {
@@ -328,7 +328,7 @@ test "any day's replay can be stepped through, forward and back" (seed: u8, keys
   expect sitting.type_in("\x1b[C ").contains("Who knew?")
   for title in reverse titles { expect sitting.type_in("\x1b[D").contains(title) }
   expect sitting.type_in(" ").contains("move 2 of 24")
-  expect sitting.type_in("\rr").contains("move 1 of 24")
+  expect sitting.type_in("sr").contains("move 1 of 24")
 }
 
 test "the rules state the mix, and the town waits while they're read" {
@@ -415,7 +415,7 @@ test "Caps Lock changes nothing, on any screen" {
 
 test "mashing keys gets through a whole week" (seed: Int) {
   var state = App.new(seed), rng = random.new(seed)
-  keys: List<tui.Key> = "abchlwrnq?tdefgi      ".char_list().map(char => tui.Key.char(char))
+  keys: List<tui.Key> = "abchlwrsnq?tdefgi      ".char_list().map(char => tui.Key.char(char))
     + [:enter, :escape, :left, :right]
   while state.week.seed == seed {
     state.press(keys[rng.below(keys.size)])
@@ -536,7 +536,7 @@ test "a week of asking, from Monday's verdicts to my last free question" {
     "You  asked Ezra cake at A 48% → 69%",
   ])
   _ = sitting.play_day("ah")
-  verdicts = sitting.type_in("\r\r")
+  verdicts = sitting.type_in("\rs")
   for (start, coins) in [
     ("HEARD      Dot", "+12"),
     ("KNEW       Ezra", "+10"),
@@ -590,7 +590,7 @@ test "a week of buying questions, once my six are gone" {
   for keys in ["tdw", "tgw", "tea"] { _ = sitting.on_turn(keys) }
   expect sitting.play_day("h").contains("With 2 in fees")
   expect not sitting.replay_steps().any(step => step.0.contains("paid"))
-  _ = sitting.type_in("\r\r")
+  _ = sitting.type_in("s\r")
   expect sitting.coins() == 62
 
   // Tuesday.
@@ -607,7 +607,7 @@ test "a week of buying questions, once my six are gone" {
     "Your last turn",
   ])
   expect sitting.play_day("w").contains("With 1 in fees, that's -1 today.")
-  verdicts = sitting.type_in("\r\r").lines().map(row => "{row.trim()}")
+  verdicts = sitting.type_in("\rs").lines().map(row => "{row.trim()}")
   expect verdicts.any(row => row.starts_with("WAITED     You") and row.ends_with(" -1"))
   expect verdicts.any(row => row.contains(" Ezra ") and row.ends_with("+14"))
   _ = sitting.type_in("\r")
@@ -630,11 +630,11 @@ test "a week of buying questions, once my six are gone" {
   paid = steps.map(step => step.0).filter(screen => screen.contains("paid 1 coin"))
   expect paid.size == 2 and paid[0].contains("You asked Dot") and paid[1].contains("You asked Ezra")
   expect steps.any(step => step.0.contains("Ivy asked you"))
-  _ = sitting.type_in("\r\r")
+  _ = sitting.type_in("s\r")
 
   for _ in 0..3 {
     _ = sitting.play_day("wwww")
-    _ = sitting.type_in("\r\r\r")
+    _ = sitting.type_in("\rs\r")
   }
 
   expect_all(sitting.type_in(""), [
@@ -653,7 +653,7 @@ test "a question isn't sold if the rest of the week could take that coin, until 
   var sitting = Sitting.new(50)
   for keys in ["tdc", "teh", "tfh", "tgh"] { _ = sitting.on_turn(keys) }
   expect sitting.play_day("").contains("and owe 6. With 4 in fees, that's -10 today.")
-  _ = sitting.type_in("\r\r\r")
+  _ = sitting.type_in("\rs\r")
   for keys in ["tda", "teh"] { _ = sitting.on_turn(keys) }
 
   // Two more holds, today's tax and four more days like Monday would come to 48.
@@ -682,7 +682,7 @@ test "the town's question is a step between two moves, and whoever acts on its a
     "HEARD",
     "Someone's face-up cards pointed that way.",
   ])
-  expect sitting.type_in("\r").contains("Ivy  never joined")
+  expect sitting.type_in("s").contains("Ivy  never joined")
 }
 
 test "holding Enter stops at the replay's first move, and s skips to who knew" {

@@ -52,7 +52,7 @@ fn main() {
       wait_for(terminal, edit screen, "With 1 in fees, that's -1 today.")
     }
 
-    terminal.add("\r\r".bytes)
+    terminal.add("\rs".bytes)
     wait_for(terminal, edit screen, "Who knew?")
     terminal.add("\r".bytes)
   }
