@@ -696,3 +696,42 @@ test "holding Enter stops at the replay's first move, and s skips to who knew" {
   expect sitting.type_in("\x1b[D\r").contains("move 24 of 24")
   expect sitting.type_in(" ").contains("Who knew?") and sitting.type_in("\r").contains("Tuesday")
 }
+
+// The words of all the rules pages, as one line.
+fn Sitting.read_rules(edit self) -> Text {
+  first = @type_in("?")
+  var pages = copy first, page = @type_in(" ")
+  while page != first {
+    pages.add(page)
+    page = @type_in(" ")
+  }
+
+  _ = @type_in("\r")
+  pages.words().list().join(" ")
+}
+
+test "the rules say why the join with the best average winnings can be a whim" {
+  var sitting = Sitting.new(165)
+  expect_all(sitting.on_turn("a"), ["CAKE AT A", "You  joined A   no evidence: just a whim"])
+  rules = sitting.read_rules()
+  expect not rules.contains("any of your best moves is sensible")
+  expect_all(rules, [
+    "A sensible move has the best average winnings if you then stay put",
+    "staying out of the lines counts as 0.2 coins for each round still to come.",
+    "A move that fits no hand that you could still hold is a whim.",
+  ])
+}
+
+test "the rules say why a whim doesn't get me caught, and what does" {
+  var sitting = Sitting.new(228)
+  _ = sitting.on_turn("tgw")
+  expect sitting.on_turn("a").contains("You  joined A   no evidence: just a whim")
+  asked = sitting.on_turn("")
+  expect asked.contains("Ivy  asked you") and not asked.contains("caught bluffing")
+  rules = sitting.read_rules()
+  expect not rules.contains("If your cards don't fit your moves")
+  expect_all(rules, [
+    "It's no evidence, and by itself never gets you caught.",
+    "your cards match none of the hands that the street still thinks you could hold.",
+  ])
+}
