@@ -69,6 +69,7 @@ pub data Town {
   face_up: List<List<Card>> = [[], [], [], [], [], []],
   has_asked: Bool = false,
   free_questions: Int,
+  your_patience: Int = tastes(:you).0,
 }
 
 pub fn Town.new(opener: Person, free_questions: Int = 6) -> Town {
@@ -105,7 +106,8 @@ pub fn Town.options(self) -> List<Move> {
 
 // How the mover would feel, in tenths of a coin, if they then stayed put and this were the layout.
 fn Town.feeling(self, move: Move, layout: Layout) -> Int {
-  (patience, loyalty, dread, _) = tastes(@mover())
+  (usual_patience, loyalty, dread, _) = tastes(@mover())
+  patience = if @mover() is :you { @your_patience } else { usual_patience }
   rounds_to_come = 4 - @round()
   door = match move {
     :join(joined) => joined

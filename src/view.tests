@@ -735,3 +735,42 @@ test "the rules say why a whim doesn't get me caught, and what does" {
     "your cards match none of the hands that the street still thinks you could hold.",
   ])
 }
+
+// What a reader of the rules takes a round outside the lines to be worth, in tenths of a coin.
+fn stated_patience() -> Int {
+  var sitting = Sitting.new(1)
+  rules = sitting.read_rules()
+  (_, some(rest)) = rules.cut_text("staying out of the lines counts as ") else return 0
+  coins = rest.cut(' ').0.to_float() else panic("the rules give a number")
+  (10.0 * coins).round().to_int() else panic("the number is small")
+}
+
+test "a reader of the rules can tell which of their moves are whims, and when they're caught" {
+  set_time_limit(120s)
+  your_patience = stated_patience()
+  var rng = random.new(5), caught = 0, uncaught_after_whim = 0
+  for number in 0..200 {
+    (secrets, opener) = (day.Secrets.deal(edit rng), Person.all[number % 6])
+    var wanted = [Move.wait; 4], today = day.Day.new(secrets, opener)
+    for edit move in wanted { move = lines.all_moves[rng.below(6)] }
+    playing.play_out(edit today, wanted)
+
+    var reader = Town { ..Town.new(opener), your_patience }, had_whim = false
+    for step in today.steps() {
+      match step {
+        :move(turn) => {
+          expect turn.fit == reader.play(turn.move)
+          if turn.fit is :no_hand { had_whim = true }
+        }
+        :question(asked) => {
+          is_caught = reader.answer(asked.answerer, secrets.hands[Int(asked.answerer)])
+          expect asked.is_caught_bluffing == is_caught
+          if is_caught { caught += 1 }
+          if asked.answerer is :you and had_whim and not is_caught { uncaught_after_whim += 1 }
+        }
+      }
+    }
+  }
+
+  expect caught > 0 and uncaught_after_whim > 0
+}
