@@ -24,7 +24,7 @@
 - Everyone gets a card in round 1 and another in round 3.
 - Holding is paying each turn to stay in a line. It doesn't reserve a place in one line while you stand in another.
 - A townsperson takes the move with the best average result if they then stayed put, adjusted by their public temperament. They never bluff or roll dice. Between equally good doors they take their lucky one, or else the next after it.
-- The town takes the player to be sensible: it supposes that they play for the best average winnings, with a little patience. So a bluff works. A move that fits no hand that they could still hold is a whim, and no evidence.
+- The town takes the player to be sensible, by the measure in README.md, so a bluff works. The rules pages give that measure, and say what a whim is and when the player is caught.
 - The player has no lucky door. Their move, of whatever kind, fits a hand if no other legal move would have been worth more with it. The street keeps just the hands that fit, and each counts in full, tie or no tie.
 - Waiting and holding are read as evidence, like any other move. "Any clue" means any hand that the mover's earlier moves and answers still leave possible.
 - The log gives one figure for a move that's evidence: cake at the mover's door, or for a wait, cake wherever it moved most. If that stood still, it gives whichever of the street odds moved most, and says "very little" only if none did.

@@ -36,7 +36,7 @@ Everyone gets a card such as "cake at B" in round 1, and another in round 3. Eac
 | Space | Hurry a townsperson, or step through the replay (as do ← and →) |
 | s | In the replay, skip to "Who knew?" |
 | Enter | Go on to the next screen. It starts the replay, but does nothing inside it |
-| ? | Show the rules, and the townspeople's habits |
+| ? | Show the rules, the townspeople's habits and how you're judged. Space, → and ← turn the pages |
 | q, then y | Quit |
 
 A key pressed with Alt does nothing. A terminal sends Alt and the arrows as Escape and then more keys, which sets three limits:
@@ -44,7 +44,7 @@ A key pressed with Alt does nothing. A terminal sends Alt and the arrows as Esca
 - A key that comes within 50 ms of Escape is taken for that key with Alt.
 - Alt with Escape can't be told from Escape pressed twice.
 
-The *street odds* beside each door are what someone with no cards could work out from the moves and answers so far, yours included. You have no lucky door, so your move fits any hand for which no other move was better. The street doesn't try to guess how often you'd take each of several equally good moves: a hand that fits counts in full, even if it had a tie.
+The *street odds* beside each door are what someone with no cards could work out from the moves and answers so far, yours included. Your move fits any hand for which it's *sensible*: it has the best average winnings if you then stay put, where staying out of the lines counts as 0.2 coins for each round still to come. You have no lucky door, and the street doesn't try to guess how often you'd take each of several equally good moves: a hand that fits counts in full, even if it had a tie. A move that fits no hand that you could still hold is a *whim*. It's no evidence, and by itself never gets you caught.
 
 ### Asking
 You get six free questions a week, and may ask one on each turn, before you move. Unused ones carry to the next day, but not the next week. An answer turns all of that person's cards so far face up, for everyone, for the rest of the day. Nobody can refuse or lie, but a card may still be false, and a second card still comes face down. A ■ beside someone's head marks each card that they have face up.
@@ -93,7 +93,7 @@ The tests compare whole days and their screens with a separate model of the rule
 
 **7. Sensible play isn't misread.**
 - Proved: while each of your moves is sensible for the cards that you had, the street keeps your real hand possible, calls no move of yours a whim, and never catches you bluffing.
-- "Sensible" means best by the town's measure, and that measure is only tested. It's your average winnings if you then stayed put, but staying out of the lines counts as 0.2 coins for each round still to come. So a move that wins only a little on average can still be called a whim or a bluff.
+- Only tested: that the town's measure of "sensible" is the one given above and on the rules pages. By that measure, a move that wins only a little on average can still be called a whim or a bluff.
 
 **8. An answer is honest.**
 - Proved: an answer turns that person's real cards so far face up, and gives away nothing else. No move turns a card up or down. Whom the town asks depends only on what's public, and whether you're refused only on what you can see.

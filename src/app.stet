@@ -76,7 +76,8 @@ pub fn App.press(edit self, key: Key) {
 fn help_after(key: Key, page: Page) -> Page? {
   match key {
     :enter | :escape | :char('?') => none
-    :char(' ') | :left | :right => if page is :rules { Page.town } else { Page.rules }
+    :char(' ') | :right => page.turned(1)
+    :left => page.turned(-1)
     else => page
   }
 }

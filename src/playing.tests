@@ -78,7 +78,7 @@ pub fn sensible_day(secrets: Secrets, opener: Person) -> Day {
 pub fn one_of_each_screen() -> List<App> {
   var state = App.new(1), states: List<App> = [state]
   for keys in [
-    " ", "\r", "q", "n      ", "h", "t", "d", "a      ", "h      h      h", "   ", "\r", " ",
+    " ", " ", "\r", "q", "n      ", "h", "t", "d", "a      ", "h      h      h", "   ", "\r", " ",
   ] {
     for char in keys.chars {
       state.press(if char == '\r' { :enter } else { :char(char) })

@@ -9,7 +9,16 @@ import ./people { Person, head_count }
 import ./questions { long_line, questions_per_week }
 import ./week { day_count }
 
-pub type Page = rules | town
+pub table Page | title: Str {
+  rules        | "How to play"
+  town         | "How to read the town"
+  judging      | "How you're judged"
+}
+
+// The page that's this many further on. The first comes again after the last.
+pub fn Page.turned(self, steps: Int) -> Page {
+  Page.all[(Int(self) + steps).floor_mod(Page.all.size)]
+}
 
 data Section { heading: Text, text: Text }
 
@@ -73,7 +82,7 @@ fn town() -> List<Section> {
           Gus    is stubborn, and holds on when he shouldn't
           Ivy    is tax-shy, and hates even a small risk of it
         Ties go to a lucky door: {lucky_doors}.
-        You have no lucky door: any of your best moves is sensible.
+        You have no lucky door.
         """,
     },
     Section {
@@ -96,23 +105,62 @@ fn town() -> List<Section> {
       heading: "They ask",
       text: """
         Once a day, one who's outside the lines asks whoever heads a line
-        of {long_line} or more, even you. If your cards don't fit your moves, you're
-        caught bluffing. It's free, but the street forgets those moves.
+        of {long_line} or more, even you.
         """,
     },
   ]
 }
 
-pub fn draw(edit frame: Frame, page: Page) {
-  (title, sections, other) = match page {
-    :rules => ("How to play", rules(), "how to read the town")
-    :town => ("How to read the town", town(), "how to play")
-  }
+fn judging() -> List<Section> {
+  patience = F64(Person.you.patience) / 10.0
+  [
+    Section {
+      heading: "Sensible",
+      text: """
+        A sensible move has the best average winnings if you then stay
+        put, where staying out of the lines counts as {patience} coins for each
+        round still to come. If several moves tie, each is sensible.
+        """,
+    },
+    Section {
+      heading: "Your hand",
+      text: """
+        The street keeps track of the hands that you could still hold.
+        A move fits a hand if it would be sensible with those cards.
+        If your move fits some of the hands, the rest are ruled out.
+        """,
+    },
+    Section {
+      heading: "A whim",
+      text: """
+        A move that fits no hand that you could still hold is a whim.
+        It's no evidence, and by itself never gets you caught.
+        """,
+    },
+    Section {
+      heading: "Caught",
+      text: """
+        When the town asks you, you're caught bluffing if your cards
+        match none of the hands that the street still thinks you could
+        hold. It's free, but the street forgets your earlier moves.
+        """,
+    },
+  ]
+}
 
-  paint.title_bar(edit frame, "", title)
+fn sections_on(page: Page) -> List<Section> {
+  match page {
+    :rules => rules()
+    :town => town()
+    :judging => judging()
+  }
+}
+
+pub fn draw(edit frame: Frame, page: Page) {
+  paint.title_bar(edit frame, "", page.title)
 
   var row = 2
-  for section in sections {
+  for section in sections_on(page) {
     frame.put(2, row, section.heading, Style { color: :yellow, bold: true })
     for line in section.text.lines() {
       frame.put(13, row, line, paint.plain)
@@ -122,5 +170,5 @@ pub fn draw(edit frame: Frame, page: Page) {
     row += 1
   }
 
-  paint.keys(edit frame, [("Enter", "play"), ("Space", other)])
+  paint.keys(edit frame, [("Enter", "play"), ("Space", page.turned(1).title.lower_ascii())])
 }

@@ -362,8 +362,19 @@ test "the rules give the numbers that the game is tested to deal and pay" {
 
   habits = sitting.type_in(" ")
   expect habits.contains("lucky door: Dot B, Ezra C, Flo A, Gus B, Ivy C.")
-  expect habits.contains("You have no lucky door: any of your best moves is sensible.")
-  expect_all(habits, ["Once a day", "of 3 or more", "your moves, you're", "forgets those moves."])
+  expect habits.contains("You have no lucky door.")
+  expect_all(habits, ["Once a day", "of 3 or more, even you."])
+  expect_all(sitting.type_in(" "), ["each is sensible.", "forgets your earlier moves."])
+}
+
+test "Space and the right arrow go round the rules pages, and the left arrow goes back" {
+  var sitting = Sitting.new(1)
+  pages = [sitting.type_in("?"), sitting.type_in(" "), sitting.type_in(" ")]
+  expect_all(pages[0], ["How to play", "Space how to read the town"])
+  expect_all(pages[1], ["How to read the town", "Space how you're judged"])
+  expect_all(pages[2], ["How you're judged", "Space how to play"])
+  for page in pages { expect sitting.type_in("\x1b[C") == page }
+  for at in [1, 0, 2] { expect sitting.type_in("\x1b[D") == pages[at] }
 }
 
 test "the town waits while the player is asked about quitting" {
@@ -748,14 +759,24 @@ fn stated_patience() -> Int {
 test "a reader of the rules can tell which of their moves are whims, and when they're caught" {
   set_time_limit(120s)
   your_patience = stated_patience()
-  var rng = random.new(5), caught = 0, uncaught_after_whim = 0
+  var rng = random.new(5), days = List<day.Day>()
   for number in 0..200 {
-    (secrets, opener) = (day.Secrets.deal(edit rng), Person.all[number % 6])
-    var wanted = [Move.wait; 4], today = day.Day.new(secrets, opener)
+    var today = day.Day.new(day.Secrets.deal(edit rng), Person.all[number % 6])
+    var wanted = [Move.wait; 4]
     for edit move in wanted { move = lines.all_moves[rng.below(6)] }
     playing.play_out(edit today, wanted)
+    days.push(today)
+  }
 
-    var reader = Town { ..Town.new(opener), your_patience }, had_whim = false
+  // A whim draws no crowd, so on none of those days is the player asked after one and believed.
+  var rare = week.Week.new(228).today
+  playing.play_out(edit rare, [:wait, :join(:a), :hold, :hold], [:gus, none, none, none])
+  days.push(rare)
+
+  var caught = 0, uncaught_after_whim = 0
+  for today in days {
+    secrets = today.revealed() else panic("the day is over")
+    var reader = Town { ..Town.new(today.street.lines.opener), your_patience }, had_whim = false
     for step in today.steps() {
       match step {
         :move(turn) => {
