@@ -795,3 +795,44 @@ test "a reader of the rules can tell which of their moves are whims, and when th
 
   expect caught > 0 and uncaught_after_whim > 0
 }
+
+// A game at Monday's open doors, with the player having only waited.
+fn after_waiting(seed: Int) -> Sitting {
+  var sitting = Sitting.new(seed)
+  _ = sitting.play_day("wwww")
+  sitting
+}
+
+// Starts the replay, and steps on to this move.
+fn Sitting.replay_to(edit self, move: Int) -> reading.Screen {
+  var text = @type_in("\r")
+  for _ in @state.week.today.steps() {
+    if not text.contains("move {move} of 24") { text = @type_in(" ") }
+  }
+
+  reading.Screen.of((edit frame) => draw_phase(edit frame, @state))
+}
+
+test "someone followed only if the step's figures show a lead" {
+  (seed, move, verdict, own, others) = each(
+    (14, 7, "Dot moved to C GUESSED", " 33%", " 33%"),
+    (39, 8, "Ezra joined A HUNCH", " 40%", " 40%"),
+    (83, 17, "Ivy left C GAVE UP", " 43%", " 33%"),
+    (80, 7, "Dot held at B FOLLOWED", " 33%", " 34%"),
+  )
+  var sitting = after_waiting(seed)
+  step = sitting.replay_to(move)
+  expect step.at(19, 38).ends_with(own) and step.at(20, 38).ends_with(others)
+  expect step.at(16, 38) == verdict
+}
+
+test "someone who had no lead isn't listed or counted as a follower" {
+  var guess = after_waiting(14), hunch = after_waiting(39)
+  verdicts = guess.type_in("\rs")
+  expect verdicts.lines()[4].contains("The line began with Dot's wild guess, and 3 followed.")
+  expect verdicts.cut_text("Neither").1 is some(rest) and rest.contains("GUESSED    Dot")
+
+  verdicts_on_hunch = hunch.type_in("\rs")
+  expect verdicts_on_hunch.lines()[2].contains("The line began with Dot's hunch, and 1 followed.")
+  expect verdicts_on_hunch.contains("HUNCH      Ezra")
+}
