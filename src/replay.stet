@@ -164,6 +164,16 @@ pub fn Replay.verdict(self, turn: Turn) -> Verdict {
   claim if result is :followed | :heard { went_with(turn, turn.crowd) }
   claim if result is :heard { went_with(turn, turn.heard) }
 
+  // The lead is there to see, in the two percentages that the step shows.
+  claim if result is :followed | :heard and turn.door() is some(door) {
+    others = turn.crowd.percent(:cake, door)
+    if turn.move is :leave {
+      others < 33
+    } else {
+      others > 33 and others > @own_odds(turn).percent(:cake, door)
+    }
+  }
+
   // Answers alone never make someone a follower.
   claim if result is :followed and turn.crowd.weights.sum() > 0 and turn.heard.weights.sum() > 0 {
     went_with_moves(turn)

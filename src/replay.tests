@@ -101,6 +101,9 @@ fn chance_by_cards(cards: [Card], door: Door) -> (Int, Int) {
 
 fn is_above(one: (Int, Int), other: (Int, Int)) -> Bool { one.0 * other.1 > other.0 * one.1 }
 
+// The chance to the nearest whole percent, as a step shows it.
+fn shown(share: (Int, Int)) -> Int { (1000 * share.0 / share.1 + 5) / 10 }
+
 fn singles_out(cards: [Card], door: Door) -> Bool {
   Door.all.count(other => is_above(chance_by_cards(cards, door), chance_by_cards(cards, other)))
     == 2
@@ -123,8 +126,8 @@ fn stated_verdict(town: Town, move: Move, secrets: Secrets) -> Verdict {
   is_cake = secrets.layout.behind(door) is :cake
   if move is :leave {
     if not is_above((1, 3), own) {
-      if is_above((1, 3), crowd) and is_above((1, 3), heard) { return :heard }
-      return if is_above((1, 3), crowd) { :followed } else { :gave_up }
+      if shown(crowd) < 33 and is_above((1, 3), heard) { return :heard }
+      return if shown(crowd) < 33 { :followed } else { :gave_up }
     }
 
     if is_cake { return :misled }
@@ -137,8 +140,9 @@ fn stated_verdict(town: Town, move: Move, secrets: Secrets) -> Verdict {
     return if singles_out(true_cards, door) { :knew } else { :fluke }
   }
 
-  if [crowd, heard].all(told => is_above(told, (1, 3)) and is_above(told, own)) { return :heard }
-  if is_above(crowd, (1, 3)) and is_above(crowd, own) { return :followed }
+  has_lead = shown(crowd) > 33 and shown(crowd) > shown(own)
+  if has_lead and is_above(heard, (1, 3)) and is_above(heard, own) { return :heard }
+  if has_lead { return :followed }
   if is_above(own, (1, 3)) { :hunch } else { :guessed }
 }
 
