@@ -9,7 +9,7 @@
 3. **A move that any clue would have led to is no evidence.** It changes nobody's odds, however long the line gets. Other moves count for exactly what they give away.
 4. **Nobody jumps the queue.** A newcomer goes to the back, and a place that I pay to hold never gets worse.
 5. **The money is right.** I pay only for joining, holding and bought questions, an earlier place never pays less than a later one, and I never run out of coins.
-6. **The replay is fair.** It says that someone knew only if they held a true clue, and that they knew to join or hold only if their true cards alone picked that door. It says that they followed only if other people's moves pointed that way, beyond what any face-up cards said, and that they heard only if other people's face-up cards did.
+6. **The replay is fair.** It says that someone knew only if they held a true clue, and that they knew to join or hold only if their true cards alone picked that door. It says that they followed only if other people's moves pointed that way, beyond what any face-up cards said, and that they heard only if other people's face-up cards did. Whenever a step says either, its figures show the lead.
 7. **Sensible play isn't misread.** If each of my moves today was as good as any other for the cards that I had, the street never rules out my real hand, never calls my move a whim, and never catches me bluffing.
 8. **An answer is honest.** It shows just that person's real cards that have come, and nothing else secret.
 9. **A face-up card counts once.** The street never rules one out, and never counts one twice.
@@ -33,8 +33,8 @@
 - The player can spare a coin if what's left would cover 1 for each of their moves still to come today, 6 for today's tax, and 10 for each later day. The price is shown whether or not they can spare it.
 - The list opens only on the player's turn. The keys ? and q work there as anywhere, and come back to it.
 - An answer stays on the street screen until the asker has moved.
-- The replay credits a join or a hold to the mover's cards if they favor that door over both others, even if the crowd agreed. If the cake was there, it's "knew" if the true cards that had come by then favor that door over both others by themselves, and otherwise a fluke. If the cards don't single out that door, it's "followed" if the others' moves and answers made cake there likelier than both chance and the cards did, or "heard" if their face-up cards alone did so too.
-- A leave is credited to the mover's cards if they made cake there less likely than chance, and is "knew" only if a true card warned of that by itself. Otherwise it's "followed" if the others' moves and answers made cake there less likely than chance, or "heard" if their face-up cards alone did so too.
+- The replay credits a join or a hold to the mover's cards if they favor that door over both others, even if the crowd agreed. If the cake was there, it's "knew" if the true cards that had come by then favor that door over both others by themselves, and otherwise a fluke. If the cards don't single out that door, it's "followed" if the step's figure for the others' moves and answers is above both 33% and the figure for the cards, even if the line was empty. It's "heard" if their face-up cards alone also made cake there likelier than both chance and the cards did, by however little. Without that lead it's a hunch if the cards made cake there likelier than chance, and otherwise a guess.
+- A leave is credited to the mover's cards if they made cake there less likely than chance, and is "knew" only if a true card warned of that by itself. Otherwise it's "followed" if the step's figure for the others' moves and answers is below 33%, or "heard" if their face-up cards alone also made cake there less likely than chance, by however little. Without that lead, they gave up.
 - Someone who heard is listed under "Followed other people", but isn't one of a line's followers. A line that they began is put down to their "tip-off".
 - A person's verdict for the day is that of their last join or leave, by the cards that they had then.
 - A shut door shows cake's payouts, so their heading says "if it's cake" until all three doors are open.

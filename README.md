@@ -55,7 +55,7 @@ The town shares one free question a day. It's used by the first townsperson to s
 
 The street keeps just the answerer's possible hands that match the cards shown, and reads nothing into who asked. If none of your possible hands matches, you're *caught bluffing*. That costs no coin or place, but the street forgets what your earlier moves that day told it.
 
-In the replay, each question is its own step, and a bought one says "paid 1 coin". Someone who'd have FOLLOWED is judged HEARD if other people's face-up cards alone pointed their way.
+In the replay, each question is its own step, and a bought one says "paid 1 coin". FOLLOWED needs a lead in the whole percentages that the step shows: for a join or a hold, the others' figure is above both 33% and the mover's own, and for a leave it's below 33%. Someone who'd have FOLLOWED is judged HEARD if other people's face-up cards alone pointed their way.
 
 ## What's proved, and what's only tested
 These are the rules in NOTES.md. Some gaps apply to all of them:
@@ -89,6 +89,7 @@ The tests compare whole days and their screens with a separate model of the rule
   - It's "knew" only if the mover had a true card by then, and the move was right. For a join or a hold, their true cards must also leave the cake no other door.
   - It's "heard" only if other people's face-up cards alone pointed that way.
   - It's "followed" only if other people's moves and answers pointed that way, and further than their face-up cards alone did. That last part assumes that some layout is still possible.
+  - It's "followed" or "heard" only if the lead is there in whole percentages. Putting those figures on the step is only tested.
 - Only tested: that assumption, that a move gets a verdict whenever it earns it, the other verdicts, which door a move is judged on, which move a person is judged by, and who began a line.
 
 **7. Sensible play isn't misread.**

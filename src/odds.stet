@@ -41,9 +41,21 @@ pub fn Odds.weight(self, prize: Prize, door: Door) -> Int {
   Layout.all.sum(layout => if layout.behind(door) == prize { @weights[Int(layout)] } else { 0 })
 }
 
-// This is rounded, so it's for showing and not for deciding.
+// This is rounded, so it's for what the screens say, and not for choosing or reading a move.
 pub fn Odds.percent(self, prize: Prize, door: Door) -> Int {
+  require @total() > 0
+
   (200 * @weight(prize, door) + @total()) / (2 * @total())
+}
+
+// Rounding to a percentage can hide a lead, but never makes one.
+pub proof fn rounding_makes_no_lead(part: Int, total: Int, other_part: Int, other_total: Int) {
+  claim if total > 0
+      and other_total > 0
+      and (200 * part + total) / (2 * total)
+        > (200 * other_part + other_total) / (2 * other_total) {
+    part * other_total > other_part * total
+  }
 }
 
 test "one sign is right three times in five, and gossip says nothing" {

@@ -25,9 +25,19 @@ fn is_likelier(one: Odds, other: Odds, door: Door) -> Bool {
   one.weight(:cake, door) * other.total() > other.weight(:cake, door) * one.total()
 }
 
-// Whether what other people gave away makes cake likelier than both chance and one's own cards do.
-fn draws_toward(others: Odds, own: Odds, door: Door) -> Bool {
-  is_likelier(others, odds.even, door) and is_likelier(others, own, door)
+// The same, by enough to show in the replay's whole percentages.
+fn is_visibly_likelier(one: Odds, other: Odds, door: Door) -> Bool {
+  claim if result {
+    one.weight(:cake, door) * other.total() > other.weight(:cake, door) * one.total()
+  }
+
+  proof odds.rounding_makes_no_lead(
+    one.weight(:cake, door),
+    one.total(),
+    other.weight(:cake, door),
+    other.total(),
+  )
+  one.percent(:cake, door) > other.percent(:cake, door)
 }
 
 // Whether this card is true, and by itself says that there's no cake behind this door.
@@ -53,6 +63,9 @@ fn judge_queuing(door: Door, hand: Hand, crowd: Odds, heard: Odds, layout: Layou
   }
 
   claim if result is :followed | :heard { 3 * crowd.weight(:cake, door) > crowd.total() }
+  claim if result is :followed | :heard {
+    crowd.percent(:cake, door) > max(33, Odds.from_hands([hand]).percent(:cake, door))
+  }
 
   own = Odds.from_hands([hand])
   if favors(own, door) {
@@ -60,8 +73,9 @@ fn judge_queuing(door: Door, hand: Hand, crowd: Odds, heard: Odds, layout: Layou
     return if favors(Odds.from_hands([true_part(hand, layout)]), door) { :knew } else { :fluke }
   }
 
-  if draws_toward(crowd, own, door) {
-    return if draws_toward(heard, own, door) { :heard } else { :followed }
+  if is_visibly_likelier(crowd, odds.even, door) and is_visibly_likelier(crowd, own, door) {
+    has_heard = is_likelier(heard, odds.even, door) and is_likelier(heard, own, door)
+    return if has_heard { :heard } else { :followed }
   }
 
   if is_likelier(own, odds.even, door) { :hunch } else { :guessed }
@@ -73,6 +87,7 @@ fn judge_leaving(door: Door, hand: Hand, crowd: Odds, heard: Odds, layout: Layou
   }
 
   claim if result is :followed | :heard { 3 * crowd.weight(:cake, door) < crowd.total() }
+  claim if result is :followed | :heard { crowd.percent(:cake, door) < 33 }
 
   if is_likelier(odds.even, Odds.from_hands([hand]), door) {
     if layout.behind(door) is :cake { return :misled }
@@ -80,7 +95,7 @@ fn judge_leaving(door: Door, hand: Hand, crowd: Odds, heard: Odds, layout: Layou
     return if was_warned { :knew } else { :fluke }
   }
 
-  if not is_likelier(odds.even, crowd, door) { return :gave_up }
+  if not is_visibly_likelier(odds.even, crowd, door) { return :gave_up }
   if is_likelier(odds.even, heard, door) { :heard } else { :followed }
 }
 
