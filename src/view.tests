@@ -836,3 +836,19 @@ test "someone who had no lead isn't listed or counted as a follower" {
   expect verdicts_on_hunch.lines()[2].contains("The line began with Dot's hunch, and 1 followed.")
   expect verdicts_on_hunch.contains("HUNCH      Ezra")
 }
+
+test "a crowd isn't put down to someone who had gone before any of it came" {
+  var sitting = after_waiting(12)
+  verdicts = sitting.type_in("\rs")
+  expect verdicts.lines()[3].trim().ends_with("The line began with Dot's hunch.")
+  expect_all(verdicts, ["FOLLOWED   Flo", "FOLLOWED   Ivy"])
+
+  // Dot joined C before Flo left it.
+  expect verdicts.lines()[4].contains("The line began with Flo's hunch, and 1 followed.")
+}
+
+test "once one follower has joined the founder, those who came after she left count too" {
+  var sitting = after_waiting(63)
+  verdicts = sitting.type_in("\rs")
+  expect verdicts.lines()[4].contains("The line began with Dot's hunch, and 2 followed.")
+}
