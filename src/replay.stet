@@ -233,6 +233,17 @@ pub data Origin { founder: Person, verdict: Verdict, followers: Int }
 
 // The founder may have moved on since. It's none if the line ended the day empty.
 pub fn Replay.origin(self, door: Door) -> Origin? {
+  // Nobody is said to have drawn a crowd unless one of its followers last joined with them there.
+  claim if result is some(origin) and origin.followers > 0 {
+    any person: Person {
+      person != origin.founder
+        and @ending.door_of(person) == some(door)
+        and @verdict_on(person) is :followed
+        and @deciding_turn(person) is some(turn)
+        and turn.lines_before.door_of(origin.founder) == some(door)
+    }
+  }
+
   if @ending.length(door) == 0 { return none }
   start = @turns.last_where(
     turn => turn.move == :join(door) and turn.lines_before.length(door) == 0

@@ -167,7 +167,7 @@ fn judge_beside_model(
   replay = Replay.of(today) else panic("the day is over")
 
   var town = Town.new(opener), verdicts = List<Verdict>(), last_word = [Verdict.waited; 6]
-  var founders = Map<Door, (Person, Verdict)>()
+  var founders = Map<Door, (Person, Verdict)>(), joined_behind = Map<Person, List<Person>>()
   for turn in replay.turns {
     if today.questions.first_where(one => one.lines.turn == town.turn) is some(question) {
       _ = town.answer(question.answerer, secrets.hands[Int(question.answerer)])
@@ -178,6 +178,7 @@ fn judge_beside_model(
     expect replay.verdict(turn) == verdict
     verdicts.push(verdict)
     if turn.move is :join(_) | :leave { last_word[Int(mover)] = verdict }
+    if turn.move is :join(door) { joined_behind[mover] = town.queues[Int(door)] }
     if turn.move is :join(door) and not Person.all.any(person => town.door_of(person) == door) {
       founders[door] = (mover, verdict)
     }
@@ -189,7 +190,9 @@ fn judge_beside_model(
   for door in Door.all {
     members = Person.all.filter(person => town.door_of(person) == door)
     if not members.is_empty() and founders.get(door) is some((founder, verdict)) {
-      followers = members.count(person => person != founder and last_word[Int(person)] is :followed)
+      crowd = members.filter(person => person != founder and last_word[Int(person)] is :followed)
+      was_there = crowd.any(person => joined_behind[person].has(founder))
+      followers = if was_there { crowd.size } else { 0 }
       expect replay.origin(door) == Origin { founder, verdict, followers }
     } else {
       expect replay.origin(door) is none
