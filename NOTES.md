@@ -36,6 +36,7 @@
 - The replay credits a join or a hold to the mover's cards if they favor that door over both others, even if the crowd agreed. If the cake was there, it's "knew" if the true cards that had come by then favor that door over both others by themselves, and otherwise a fluke. If the cards don't single out that door, it's "followed" if the step's figure for the others' moves and answers is above both 33% and the figure for the cards, even if the line was empty. It's "heard" if their face-up cards alone also made cake there likelier than both chance and the cards did, by however little. Without that lead it's a hunch if the cards made cake there likelier than chance, and otherwise a guess.
 - A leave is credited to the mover's cards if they made cake there less likely than chance, and is "knew" only if a true card warned of that by itself. Otherwise it's "followed" if the step's figure for the others' moves and answers is below 33%, or "heard" if their face-up cards alone also made cake there less likely than chance, by however little. Without that lead, they gave up.
 - Someone who heard is listed under "Followed other people", but isn't one of a line's followers. A line that they began is put down to their "tip-off".
+- A line's followers are the others who end the day in it as FOLLOWED. "and N followed" is left off unless the founder stood in that line when at least one of them last joined it. If so, they all count.
 - A person's verdict for the day is that of their last join or leave, by the cards that they had then.
 - A shut door shows cake's payouts, so their heading says "if it's cake" until all three doors are open.
 - The game pauses while the rules or the question about quitting are up, or the window is under 80 by 24. In a window that small, q quits without asking.

@@ -90,7 +90,8 @@ The tests compare whole days and their screens with a separate model of the rule
   - It's "heard" only if other people's face-up cards alone pointed that way.
   - It's "followed" only if other people's moves and answers pointed that way, and further than their face-up cards alone did. That last part assumes that some layout is still possible.
   - It's "followed" or "heard" only if the lead is there in whole percentages. Putting those figures on the step is only tested.
-- Only tested: that assumption, that a move gets a verdict whenever it earns it, the other verdicts, which door a move is judged on, which move a person is judged by, and who began a line.
+- Proved, of each line: its founder is given followers only if they stood in it when one of those followers made the move that they're judged by.
+- Only tested: that some layout is still possible, that a move gets a verdict whenever it earns it, the other verdicts, which door a move is judged on, which move a person is judged by, who began a line, and how many followers they're given.
 
 **7. Sensible play isn't misread.**
 - Proved: while each of your moves is sensible for the cards that you had, the street keeps your real hand possible, calls no move of yours a whim, and never catches you bluffing.

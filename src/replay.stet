@@ -228,7 +228,8 @@ pub fn Replay.verdict_on(self, person: Person) -> Verdict {
   if @deciding_turn(person) is some(turn) { @verdict(turn) } else { :waited }
 }
 
-// Who began a line and why, and how many others ended the day in it as followers.
+// Who began a line and why, and how many others ended the day in it as followers. That's 0 if
+// the founder wasn't in the line when any of them last joined it.
 pub data Origin { founder: Person, verdict: Verdict, followers: Int }
 
 // The founder may have moved on since. It's none if the line ended the day empty.
@@ -248,13 +249,16 @@ pub fn Replay.origin(self, door: Door) -> Origin? {
   start = @turns.last_where(
     turn => turn.move == :join(door) and turn.lines_before.length(door) == 0
   ) else panic("someone was first into every line")
-  followers = Person.all.count(person => {
-    person != start.mover()
-      and @ending.door_of(person) == some(door)
-      and @verdict_on(person) is :followed
+  founder = start.mover()
+  crowd = Person.all.filter(person => {
+    person != founder and @ending.door_of(person) == some(door) and @verdict_on(person) is :followed
   })
 
-  Origin { founder: start.mover(), verdict: @verdict(start), followers }
+  was_there = crowd.any(person => {
+    @deciding_turn(person) is some(turn) and turn.lines_before.door_of(founder) == some(door)
+  })
+
+  Origin { founder, verdict: @verdict(start), followers: if was_there { crowd.size } else { 0 } }
 }
 
 pub proof fn question_fees_change_no_verdict(
