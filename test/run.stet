@@ -35,7 +35,7 @@ fn main() {
 
   // Six spaces are always enough to reach the player's turn, where more do nothing.
   for number in 0..6 {
-    terminal.add("      t".bytes)
+    terminal.add("      t\x1bb".bytes)  // Alt-b does nothing.
     wait_for(terminal, edit screen, "Face-up cards")
     terminal.add("\x1b".bytes)
     wait_for(terminal, edit screen, "Your turn.")
@@ -52,7 +52,10 @@ fn main() {
       wait_for(terminal, edit screen, "With 1 in fees, that's -1 today.")
     }
 
-    terminal.add("\rs".bytes)
+    // A held Enter stops at the replay's first step, which on Saturday is the player's question.
+    terminal.add("\r".repeat(10).bytes)
+    wait_for(terminal, edit screen, if number < 5 { "move 1 of 24" } else { "You asked Dot" })
+    terminal.add("s".bytes)
     wait_for(terminal, edit screen, "Who knew?")
     terminal.add("\r".bytes)
   }
