@@ -1,8 +1,5 @@
 # Notes
 
-## Open questions
-- **Should a question be sold to someone who might need the coin later?** The ticket sells one whenever the free ones are gone, but rule 5 says that I never run out of coins, and the worst week already takes all 60. For now rule 5 wins: a question isn't sold if the worst rest of the week could then take my purse below zero. After a bad start, that can refuse me with 48 coins in hand. Selling it anyway would need debt, a bigger purse, or refusing a later join or hold.
-
 ## Rules that must always hold
 1. **The deal is honest.** Every clue comes from the mix that I'm shown, for the doors as they really are.
 2. **Nobody peeks.** Townspeople go by their own cards and the public moves and answers. I see neither their face-down cards nor the doors until the doors open.
@@ -30,7 +27,7 @@
 - The log gives one figure for a move that's evidence: cake at the mover's door, or for a wait, cake wherever it moved most. If that stood still, it gives whichever of the street odds moved most, and says "very little" only if none did.
 - A question's figure is chosen as for a wait, and is "nothing new" if no percentage moved. "Caught bluffing" takes its place, in the log and in the replay. The log's six lines are shared by moves and questions.
 - A refused question closes the list too. If there are several reasons, the player is told the first of these: already asked this turn, nothing face down, no coin to spare.
-- The player can spare a coin if what's left would cover 1 for each of their moves still to come today, 6 for today's tax, and 10 for each later day. The price is shown whether or not they can spare it.
+- There's no debt: a question is refused for want of a coin just when the worst rest of the week could end below zero. So the player can spare a coin if what's left would cover 1 for each of their moves still to come today, 6 for today's tax, and 10 for each later day. The price is shown whether or not they can spare it.
 - The list opens only on the player's turn. The keys ? and q work there as anywhere, and come back to it.
 - An answer stays on the street screen until the asker has moved.
 - The replay credits a join or a hold to the mover's cards if they favor that door over both others, even if the crowd agreed. If the cake was there, it's "knew" if the true cards that had come by then favor that door over both others by themselves, and otherwise a fluke. If the cards don't single out that door, it's "followed" if the step's figure for the others' moves and answers is above both 33% and the figure for the cards, even if the line was empty. It's "heard" if their face-up cards alone also made cake there likelier than both chance and the cards did, by however little. Without that lead it's a hunch if the cards made cake there likelier than chance, and otherwise a guess.
