@@ -63,9 +63,6 @@ fn judge_queuing(door: Door, hand: Hand, crowd: Odds, heard: Odds, layout: Layou
   }
 
   claim if result is :followed | :heard { 3 * crowd.weight(:cake, door) > crowd.total() }
-  claim if result is :followed | :heard {
-    crowd.percent(:cake, door) > max(33, Odds.from_hands([hand]).percent(:cake, door))
-  }
 
   own = Odds.from_hands([hand])
   if favors(own, door) {
@@ -87,7 +84,6 @@ fn judge_leaving(door: Door, hand: Hand, crowd: Odds, heard: Odds, layout: Layou
   }
 
   claim if result is :followed | :heard { 3 * crowd.weight(:cake, door) < crowd.total() }
-  claim if result is :followed | :heard { crowd.percent(:cake, door) < 33 }
 
   if is_likelier(odds.even, Odds.from_hands([hand]), door) {
     if layout.behind(door) is :cake { return :misled }
