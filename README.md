@@ -39,7 +39,7 @@ Everyone gets a card such as "cake at B" in round 1, and another in round 3. Eac
 | ? | Show the rules, the townspeople's habits and how you're judged. Space, → and ← turn the pages |
 | q, then y | Quit |
 
-A key pressed with Alt does nothing. A terminal sends Alt and the arrows as Escape and then more keys, which sets three limits:
+A key pressed with Alt does nothing. A terminal sends such a key, or an arrow, as Escape and then more keys, which sets three limits:
 - An arrow or an Alt key that reaches the game in slow pieces, as on a poor connection, can't be told from typing. So it can join a line.
 - A key that comes within 50 ms of Escape is taken for that key with Alt.
 - Alt with Escape can't be told from Escape pressed twice.
@@ -117,7 +117,8 @@ The tests compare whole days and their screens with a separate model of the rule
 - Only tested: every ASCII key but Escape, and the arrows, on each kind of screen.
 
 **13. Enter never skips a replay.**
-- Proved: anywhere but at "Who knew?", Enter changes nothing in the week, and takes you nowhere but from the doors to the replay's first step. The clock never starts or passes a replay.
+- Proved: anywhere but at "Who knew?", Enter changes nothing in the week, and the only place that it moves the game on is from the doors to the replay's first step. The clock never starts or passes a replay.
+- Only tested: that Enter does start the replay, and that s skips it.
 
 ## The code
 In src/, from the rules outward: `doors`, `clues`, `people`, `lines` and `questions` are the pieces. `odds`, `mind` and `street` are the reasoning. `day`, `week` and `replay` run the game, `app` handles keys, and `view` draws it through the other modules.
