@@ -11,6 +11,10 @@ pub type Screen { rows: List<List<Char>> }
 pub fn Screen.of(draw: fn(edit Frame)) -> Screen {
   var frame = Frame.new((80, 24))
   draw(edit frame)
+  Screen.from_frame(frame)
+}
+
+pub fn Screen.from_frame(frame: Frame) -> Screen {
   Screen { rows: frame.text().lines().map(line => line.pad_end(80).char_list()) }
 }
 

@@ -1,4 +1,3 @@
-// A Session runs the view with no terminal.
 import random
 import ./clues
 import ./day
@@ -8,35 +7,8 @@ import ./model { Town }
 import ./people { Person }
 import ./playing
 import ./reading
+import ./sitting { Sitting, expect_all }
 import ./week
-
-type Sitting { state: App, session: ui.Session }
-
-fn Sitting.new(seed: Int) -> Sitting {
-  Sitting { state: App { ..App.new(seed), help: none }, session: ui.Session.new((80, 24)) }
-}
-
-fn Sitting.screen(edit self) -> Frame {
-  edit state = @state
-  @session.render((edit provider) => with ui.View = edit provider { show(edit state) })
-}
-
-// Returns the text on the screen after these keys are typed.
-fn Sitting.type_in(edit self, keys: Str) -> Text {
-  @session.send_keys(keys)
-  @screen().text()
-}
-
-// Hurries everything along, with one key for each of the player's turns, until the doors are open.
-fn Sitting.play_day(edit self, keys: Str) -> Text {
-  for key in keys.chars {
-    while @state.is_running() { _ = @type_in(" ") }
-    _ = @type_in("{key}")
-  }
-
-  while @state.is_running() { _ = @type_in(" ") }
-  @type_in("")
-}
 
 test "townspeople move by themselves, and then wait for the player" {
   var sitting = Sitting.new(1)
@@ -87,20 +59,9 @@ test "a move that changes the odds only at other doors isn't called very little"
   expect after[21].contains("You  left C     tax at B 15% → 36%")
 }
 
-// A game on the morning of this day, with the player having waited through those before it.
-fn sitting_on(seed: Int, day_name: Str) -> Sitting {
-  var sitting = Sitting.new(seed)
-  while not sitting.type_in("").contains(day_name) {
-    _ = sitting.play_day("wwww")
-    _ = sitting.type_in("\rs\r")
-  }
-
-  sitting
-}
-
 test "doors that are alike to the player are read alike" {
   joined = each(doors.Door.all)
-  var sitting = sitting_on(1, "Saturday")
+  var sitting = Sitting.on_morning_of("Saturday", seed: 1)
   screen = sitting.type_in(joined.name)
   expect screen.contains("You  joined {joined.letter}   cake at {joined.letter} 33% → 47%")
   for at, door in doors.Door.all {
@@ -109,7 +70,7 @@ test "doors that are alike to the player are read alike" {
 }
 
 test "a leave isn't called a whim because of how an earlier tie was broken" {
-  var sitting = sitting_on(1, "Saturday")
+  var sitting = Sitting.on_morning_of("Saturday", seed: 1)
   expect sitting.type_in("c      l").contains("You  left C     cake at C 29% → 26%")
 }
 
@@ -120,7 +81,7 @@ test "a join that's as good as any isn't called a whim" {
 }
 
 test "the town's question can make a whim of a sensible move, and the other way around" {
-  var late = sitting_on(24, "Wednesday"), early = Sitting.new(1)
+  var late = Sitting.on_morning_of("Wednesday", seed: 24), early = Sitting.new(1)
   for _ in 0..3 { _ = late.on_turn("w") }
   expect late.on_turn("c").contains("You  joined C   no evidence: just a whim")
   expect early.on_turn("a").contains("You  joined A   cake at A 19% → 42%")
@@ -145,10 +106,9 @@ test "the screen shows nothing of the doors, or of a card that hasn't come" (
   layout: doors.Layout,
   second: clues.Card,
 ) {
-  var changed = day.Secrets { ..secrets, layout }, one = Sitting.new(1), other = Sitting.new(1)
+  var changed = day.Secrets { ..secrets, layout }
   for edit hand in changed.hands { hand.second = second }
-  one.state.week = week.Week.starting_with(1, day.Day.new(secrets, :dot))
-  other.state.week = week.Week.starting_with(1, day.Day.new(changed, :dot))
+  var one = Sitting.dealt(secrets, :dot), other = Sitting.dealt(changed, :dot)
   for key in "      a      ".chars { expect one.type_in("{key}") == other.type_in("{key}") }
 }
 
@@ -159,14 +119,6 @@ table key_for(move: Move) -> Char {
   :hold     => 'h'
   :leave    => 'l'
   :wait     => 'w'
-}
-
-// A game whose first day has these secrets, after these keys.
-fn sitting_after(seed: Int, secrets: day.Secrets, opener: Person, keys: Str) -> Sitting {
-  var sitting = Sitting.new(seed)
-  sitting.state.week = week.Week.starting_with(seed, day.Day.new(secrets, opener))
-  for key in keys.chars { sitting.state.press(:char(key)) }
-  sitting
 }
 
 // Other doors, and other cards that would have led to the same moves and answers.
@@ -187,10 +139,15 @@ test "no character or color on the screen depends on a secret, until a door open
   var rng = random.new(number), town = Town.new(opener), keys = ""
   secrets = day.Secrets.deal(edit rng)
   loop {
-    var one = sitting_after(1, secrets, opener, keys)
-    var other = sitting_after(2, twin_of(secrets, town, edit rng), opener, keys)
+    var one = Sitting.dealt(secrets, opener)
+    var other = Sitting.dealt(twin_of(secrets, town, edit rng), opener, seed: 2)
+    for key in keys.chars {
+      one.state.press(:char(key))
+      other.state.press(:char(key))
+    }
+
     expect one.state.week.today.turns.size == town.turn
-    expect one.screen().runs() == other.screen().runs()
+    expect one.frame().runs() == other.frame().runs()
     if town.turn == 24 { break }
 
     if town.due_to_answer() is some(person) {
@@ -200,7 +157,7 @@ test "no character or color on the screen depends on a secret, until a door open
     }
 
     if town.mover() is :you {
-      expect one.type_in("t") == other.type_in("t") and one.screen().runs() == other.screen().runs()
+      expect one.type_in("t") == other.type_in("t") and one.frame().runs() == other.frame().runs()
       if Person.all.get(1 + rng.below(10)) is some(person)
           and one.state.week.today.refusal(person) is none {
         keys.add("t{person.name.first_bytes(1)}")
@@ -229,7 +186,8 @@ table door_top(prize: doors.Prize) -> Str {
 test "the doors open one at a time, a beat apart, and the result comes last" {
   layout = each(doors.Layout.all)
   secrets = day.Secrets { layout, hands: [clues.Hand { first: :gossip, second: :gossip }; 6] }
-  var sitting = sitting_after(1, secrets, :dot, "      a      h      h      h")
+  var sitting = Sitting.dealt(secrets, :dot)
+  for key in ["a", "h", "h", "h"] { _ = sitting.on_turn(key) }
   for open_count in 0..=3 {
     // Enter can't skip to the replay while a door is shut.
     screen = sitting.type_in(if open_count < 3 { "\r" } else { "" })
@@ -262,10 +220,9 @@ test "a week ends in the standings, and another can begin" {
 }
 
 test "the replay shows whose false card started a crowd, and who followed it" {
-  var hands = [clues.Hand { first: :gossip, second: :gossip }; 6], sitting = Sitting.new(1)
+  var hands = [clues.Hand { first: :gossip, second: :gossip }; 6]
   hands[2].first = :sign(:cake, :c)
-  sitting.state.week =
-    week.Week.starting_with(1, day.Day.new(day.Secrets { layout: :cake_nothing_tax, hands }, :ezra))
+  var sitting = Sitting.dealt(day.Secrets { layout: :cake_nothing_tax, hands }, :ezra)
   expect sitting.play_day("chhh").contains("and owe 6. With 4 in fees, that's -10 today.")
 
   first = sitting.type_in("\r")
@@ -281,8 +238,7 @@ test "the replay shows whose false card started a crowd, and who followed it" {
 }
 
 test "someone whose false card picked the door had a fluke, even with a true card beside it" {
-  var sitting = Sitting.new(50)
-  _ = sitting.play_day("wwww")
+  var sitting = Sitting.at_open_doors(50)
   move = sitting.type_in("\r" + " ".repeat(15))
   for text in ["move 16 of 24", "Gus moved to A", "FLUKE", "A false clue pointed the right way."] {
     expect move.contains(text)
@@ -298,8 +254,7 @@ test "someone whose true cards picked the door knew, even with a false card besi
     (2, "KNEW       Ivy  joined A, round 3    ✓ tax at B      ✓ nothing at C"),
     (9, "KNEW       Flo  moved to A, round 3  ✗ nothing at A  ✓ cake at A"),
   )
-  var sitting = Sitting.new(seed)
-  _ = sitting.play_day("wwww")
+  var sitting = Sitting.at_open_doors(seed)
   expect sitting.type_in("\rs").contains(row)
 }
 
@@ -410,7 +365,7 @@ test "with Caps Lock on, q still quits in a window that's too small" {
 
 // What's on the screen after these keys, and whether they ended the game.
 fn response(state: App, size: (Int, Int), keys: Str) -> (Text, Bool) {
-  var sitting = Sitting { state, session: ui.Session.new(size) }
+  var sitting = Sitting.of(state, size)
   screen = sitting.type_in(keys)
   (screen, sitting.session.has_quit())
 }
@@ -432,16 +387,6 @@ test "mashing keys gets through a whole week" (seed: Int) {
     state.press(keys[rng.below(keys.size)])
     if rng.below(10) == 0 { _ = stage(state) }
   }
-}
-
-// Hurries the town along to the player's turn, and then types these keys.
-fn Sitting.on_turn(edit self, keys: Str) -> Text {
-  while @state.is_running() { _ = @type_in(" ") }
-  @type_in(keys)
-}
-
-fn expect_all(screen: Str, texts: [Str]) {
-  for text in texts { expect screen.contains(text) }
 }
 
 test "I may ask once a turn, about a card that's face down, and then I still move" {
@@ -475,8 +420,9 @@ test "each initial asks its person, whose card is then the only new one on the l
   )
   var hands = [clues.Hand { first: :gossip, second: :gossip }; 6]
   for seat in 0..6 { hands[seat].first = clues.all_cards[seat] }
-  var sitting = sitting_after(1, day.Secrets { layout: :cake_nothing_tax, hands }, :you, "t{key}t")
-  screen = reading.Screen.of((edit frame) => draw_phase(edit frame, sitting.state))
+  var sitting = Sitting.dealt(day.Secrets { layout: :cake_nothing_tax, hands }, :you)
+  _ = sitting.type_in("t{key}t")
+  screen = sitting.screen()
   for seat, label in ["You", "d Dot", "e Ezra", "f Flo", "g Gus", "i Ivy"] {
     card = if seat == Int(person) { reading.card_name(hands[seat].first) } else { "-" }
     expect screen.at(16 + seat, 38) == "{label} {card}"
@@ -499,7 +445,7 @@ test "the list opens only on my turn, and an initial asks only there" {
 }
 
 test "the town's question takes its own beat, and catches my bluff" {
-  var sitting = sitting_on(1, "Saturday")
+  var sitting = Sitting.on_morning_of("Saturday", seed: 1)
   before = sitting.type_in("a  ")
   expect before.lines()[2].contains("78%  You  Dot  Ezra") and before.contains("TAX AT A")
 
@@ -570,15 +516,15 @@ test "a week of asking, from Monday's verdicts to my last free question" {
   expect sitting.on_turn("tfw").contains("You  asked Flo  cake at C 51% → 64%")
 
   _ = sitting.on_turn("t")
-  list = reading.Screen.of((edit frame) => draw_phase(edit frame, sitting.state))
+  list = sitting.screen()
   expect list.at(17, 38) == "d Dot cake at C"
   expect list.at(19, 38) == "f Flo cake at B nothing at A"
   expect list.at(21, 38) == "i Ivy cake at A"
 }
 
 // The coins beside the player's name, in the list of turns.
-fn Sitting.coins(self) -> Int {
-  screen = reading.Screen.of((edit frame) => draw_phase(edit frame, @state))
+fn Sitting.coins(edit self) -> Int {
+  screen = @screen()
   row = [2, 3, 4, 5, 6, 7].first_where(one => screen.at(one, 63, 67) == "You")
     else panic("the player is listed")
   screen.at(row, 76).to_int() else panic("a purse is a number")
@@ -680,8 +626,7 @@ test "a question isn't sold if the rest of the week could take that coin, until 
 }
 
 test "the town's question is a step between two moves, and whoever acts on its answer heard" {
-  var sitting = Sitting.new(50)
-  _ = sitting.play_day("wwww")
+  var sitting = Sitting.at_open_doors(50)
   expect sitting.type_in("\r" + " ".repeat(15)).contains("move 16 of 24")
   question = sitting.type_in(" ")
   expect_all(question, ["Ivy asked Ezra", "Ezra's cards in round 3", "cake at A 69% → 80%"])
@@ -697,8 +642,7 @@ test "the town's question is a step between two moves, and whoever acts on its a
 }
 
 test "holding Enter stops at the replay's first move, and s skips to who knew" {
-  var sitting = Sitting.new(50)
-  _ = sitting.play_day("wwww")
+  var sitting = Sitting.at_open_doors(50)
   first = sitting.type_in("\r".repeat(10))
   expect_all(first, ["Monday", "move 1 of 24", "s skip to who knew"])
   expect not first.contains("Enter")
@@ -796,13 +740,6 @@ test "a reader of the rules can tell which of their moves are whims, and when th
   expect caught > 0 and uncaught_after_whim > 0
 }
 
-// A game at Monday's open doors, with the player having only waited.
-fn after_waiting(seed: Int) -> Sitting {
-  var sitting = Sitting.new(seed)
-  _ = sitting.play_day("wwww")
-  sitting
-}
-
 // Starts the replay, and steps on to this move.
 fn Sitting.replay_to(edit self, move: Int) -> reading.Screen {
   var text = @type_in("\r")
@@ -810,7 +747,7 @@ fn Sitting.replay_to(edit self, move: Int) -> reading.Screen {
     if not text.contains("move {move} of 24") { text = @type_in(" ") }
   }
 
-  reading.Screen.of((edit frame) => draw_phase(edit frame, @state))
+  @screen()
 }
 
 test "someone followed only if the step's figures show a lead" {
@@ -820,14 +757,14 @@ test "someone followed only if the step's figures show a lead" {
     (83, 17, "Ivy left C GAVE UP", " 43%", " 33%"),
     (80, 7, "Dot held at B FOLLOWED", " 33%", " 34%"),
   )
-  var sitting = after_waiting(seed)
+  var sitting = Sitting.at_open_doors(seed)
   step = sitting.replay_to(move)
   expect step.at(19, 38).ends_with(own) and step.at(20, 38).ends_with(others)
   expect step.at(16, 38) == verdict
 }
 
 test "someone who had no lead isn't listed or counted as a follower" {
-  var guess = after_waiting(14), hunch = after_waiting(39)
+  var guess = Sitting.at_open_doors(14), hunch = Sitting.at_open_doors(39)
   verdicts = guess.type_in("\rs")
   expect verdicts.lines()[4].contains("The line began with Dot's wild guess, and 3 followed.")
   expect verdicts.cut_text("Neither").1 is some(rest) and rest.contains("GUESSED    Dot")
@@ -838,7 +775,7 @@ test "someone who had no lead isn't listed or counted as a follower" {
 }
 
 test "a crowd isn't put down to someone who had gone before any of it came" {
-  var sitting = after_waiting(12)
+  var sitting = Sitting.at_open_doors(12)
   verdicts = sitting.type_in("\rs")
   expect verdicts.lines()[3].trim().ends_with("The line began with Dot's hunch.")
   expect_all(verdicts, ["FOLLOWED   Flo", "FOLLOWED   Ivy"])
@@ -848,7 +785,7 @@ test "a crowd isn't put down to someone who had gone before any of it came" {
 }
 
 test "once one follower has joined the founder, those who came after she left count too" {
-  var sitting = after_waiting(63)
+  var sitting = Sitting.at_open_doors(63)
   verdicts = sitting.type_in("\rs")
   expect verdicts.lines()[4].contains("The line began with Dot's hunch, and 2 followed.")
 }
