@@ -2,7 +2,7 @@
 import sockets { FakeSignals }
 import system { FakeEnv, FakeLog, FakeStdin, FakeStdout }
 import unix { FakeTerminal }
-import ./playing
+import ./sitting { enter, escape }
 
 with Env = FakeEnv.new(),
   Log = FakeLog.new(),
@@ -10,6 +10,9 @@ with Env = FakeEnv.new(),
   Stdin = FakeStdin { input: [], stays_open: true },
   Stdout, Console = FakeStdout.new(),
   Terminal = FakeTerminal.new()
+
+// Six spaces always reach the player's turn, or open all the doors, and then more do nothing.
+const hurry = " ".repeat(6)
 
 test "q quits, and the terminal is put back" {
   // If the q were lost, the program would rightly keep running.
@@ -42,7 +45,7 @@ test "it says so if there's no terminal" {
 fn first_day_drawn(arguments: List<Text>) -> Text {
   Env.arguments = arguments
   Stdout.out.clear()
-  Stdin.after(1s, "\r      w      w      w      w   \rs")
+  Stdin.after(1s, enter + "{hurry}w".repeat(4) + "{hurry}{enter}s")
   Stdin.after(2s, "qy")
   expect main() == 0 and Stdout.out.contains("knew?")
   Stdout.out.utf8_lossy()
@@ -63,16 +66,18 @@ fn type_apart(edit state: App, bursts: [Str]) -> ui.Ending {
   run_on_screen(edit state)
 }
 
+fn with_alt(key: Str) -> Text { "{escape}{key}" }
+
 test "Alt with a letter makes no move and asks nobody, but Escape and then a letter does" {
   run_as_written()
   var state = App.new(50)
-  _ = type_apart(edit state, ["\r      ", "\x1bb", "\x1b1"])
+  _ = type_apart(edit state, ["{enter}{hurry}", with_alt("b"), with_alt("1")])
   expect state.week.today.is_your_turn() and state.week.today.street.lines.fees_of(:you) == 0
 
-  _ = type_apart(edit state, ["t", "\x1bb", "\x1bd"])
+  _ = type_apart(edit state, ["t", with_alt("b"), with_alt("d")])
   expect state.phase is :asking and state.week.today.questions_left == 6
 
-  _ = type_apart(edit state, ["\x1b", "b"])
+  _ = type_apart(edit state, [escape, "b"])
   queues = state.week.today.street.lines
   expect queues.door_of(:you) == some(:b) and queues.fees_of(:you) == 1
 }
@@ -80,16 +85,16 @@ test "Alt with a letter makes no move and asks nobody, but Escape and then a let
 // What terminals send for each key with Alt. Escape is left out, since with Alt it's the same two
 // bytes as Escape pressed twice.
 fn keys_with_alt() -> List<Text> {
-  typed = List.filled_by(128, code => "{Char(u8(code))}").filter(key => key != "\x1b")
+  typed = List.filled_by(128, code => "{Char(u8(code))}").filter(key => key != escape)
   arrows = ["A", "B", "C", "D"].flat_map(end => ["[1;3{end}", "\x1b[{end}", "\x1bO{end}"])
-  (typed + arrows).map(key => "\x1b{key}")
+  (typed + arrows).map(key => with_alt(key))
 }
 
 test "no key with Alt changes anything, on any screen" {
   run_as_written()
   set_time_limit(120s)
   Terminal.columns = each(80, 79)
-  screens = playing.one_of_each_screen()
+  screens = sitting.one_of_each_screen()
   before = screens[each(0..screens.size)]
   for key in keys_with_alt() {
     var state = copy before

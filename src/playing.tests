@@ -1,6 +1,5 @@
 // Helpers for tests that play whole days.
 import random { Rng }
-import ./app { App }
 import ./clues { Hand }
 import ./day { Day, Secrets }
 import ./lines { Lines, Move, all_moves }
@@ -73,19 +72,4 @@ pub fn sensible_day(secrets: Secrets, opener: Person) -> Day {
   }
 
   today
-}
-
-pub fn one_of_each_screen() -> List<App> {
-  var state = App.new(1), states: List<App> = [state]
-  for keys in [
-    " ", " ", "\r", "q", "n      ", "h", "t", "d", "a      ", "h      h      h", "   ", "\r", " ",
-  ] {
-    for char in keys.chars {
-      state.press(if char == '\r' { :enter } else { :char(char) })
-    }
-
-    states.push(state)
-  }
-
-  states + [App { ..state, phase: :verdicts }, App { ..state, phase: :standings }]
 }

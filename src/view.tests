@@ -7,52 +7,58 @@ import ./model { Town }
 import ./people { Person }
 import ./playing
 import ./reading
-import ./sitting { Sitting, expect_all }
+import ./sitting {
+  Sitting, enter, escape, expect_all, left_arrow, one_beat, one_of_each_screen, right_arrow,
+}
 import ./week
 
 test "townspeople move by themselves, and then wait for the player" {
   var sitting = Sitting.new(1)
-  expect sitting.type_in("").contains("Dot is thinking")
+  expect sitting.text().contains("Dot is thinking")
   for moves_made in [1, 2, 3, 3, 4, 5, 5, 5] {  // On the fourth beat, Gus asks Dot.
-    sitting.session.advance(beat)
-    _ = sitting.type_in("")
+    _ = sitting.pass(one_beat)
     expect sitting.state.week.today.turns.size == moves_made
   }
 
-  expect sitting.type_in("   \r").contains("Your turn.")
+  expect sitting.hurry(3).contains("Your turn.")
+  expect sitting.type_in(enter).contains("Your turn.")
 }
 
 test "a move that's out of turn or not allowed costs nothing" {
   var sitting = Sitting.new(1)
-  expect sitting.type_in("abw      h").contains("You aren't in a line")
-  expect sitting.type_in("A      w").contains("You're in line A")
+  _ = sitting.type_in("abw")
+  expect sitting.on_turn("h").contains("You aren't in a line")
+  _ = sitting.type_in("A")
+  expect sitting.on_turn("w").contains("You're in line A")
   expect sitting.state.week.today.street.lines.fees_of(:you) == 1
 }
 
 test "each key makes its move, and the log says so" {
   var sitting = Sitting.new(1)
   for (key, deed) in [("2", "joined B"), ("h", "held at B"), ("c", "moved to C"), ("l", "left C")] {
-    expect sitting.type_in("      {key}").contains("You  {deed}")
+    expect sitting.on_turn(key).contains("You  {deed}")
   }
 
-  expect sitting.type_in("   ").contains("With 3 in fees, that's -3 today.")
+  expect sitting.hurry(3).contains("With 3 in fees, that's -3 today.")
 }
 
 test "a line can be joined by its letter or its number" {
   (key, letter) = each(("a", "A"), ("1", "A"), ("b", "B"), ("2", "B"), ("c", "C"), ("3", "C"))
   var sitting = Sitting.new(1)
-  expect sitting.type_in("      {key}").contains("You  joined {letter}")
+  expect sitting.on_turn(key).contains("You  joined {letter}")
 }
 
 test "the log says when a move is no evidence" {
   var sitting = Sitting.new(5)
   expect sitting.play_day("wbhh").contains("Ivy  held at B  no evidence: any clue fits")
-  expect sitting.type_in("\rs\x1b[D").contains("Street learned  no evidence: any clue fits")
+  _ = sitting.skip_to_verdicts()
+  expect sitting.type_in(left_arrow).contains("Street learned  no evidence: any clue fits")
 }
 
 test "a move that changes the odds only at other doors isn't called very little" {
   var sitting = Sitting.new(51)
-  before = sitting.type_in("      w      c      ").lines().map(row => "{row}")
+  for key in ["w", "c"] { _ = sitting.on_turn(key) }
+  before = sitting.on_turn("").lines().map(row => "{row}")
   after = sitting.type_in("l").lines().map(row => "{row}")
   expect before[6].contains("68%") and after[6].contains("50%")    // Cake at B.
   expect before[10].contains(" 8%") and after[10].contains(" 8%")  // Cake at C.
@@ -71,7 +77,8 @@ test "doors that are alike to the player are read alike" {
 
 test "a leave isn't called a whim because of how an earlier tie was broken" {
   var sitting = Sitting.on_morning_of("Saturday", seed: 1)
-  expect sitting.type_in("c      l").contains("You  left C     cake at C 29% → 26%")
+  _ = sitting.on_turn("c")
+  expect sitting.on_turn("l").contains("You  left C     cake at C 29% → 26%")
 }
 
 test "a join that's as good as any isn't called a whim" {
@@ -89,16 +96,16 @@ test "the town's question can make a whim of a sensible move, and the other way 
 
 test "the player's move is no evidence if no hand fits it, or if every hand does" {
   var whimsical = Sitting.new(1), sensible = Sitting.new(10)
-  screen = whimsical.type_in("      c")
+  screen = whimsical.on_turn("c")
   expect screen.contains("You  joined C   no evidence: just a whim")
   expect screen.lines()[10].contains("11%")  // Cake at C.
-  expect sensible.type_in("      w").contains("You  waited     no evidence: any clue fits")
+  expect sensible.on_turn("w").contains("You  waited     no evidence: any clue fits")
 }
 
 test "a townsperson's join says less at their lucky door than at another" {
   var lucky = Sitting.new(50), other = Sitting.new(53)
-  expect lucky.type_in(" ").contains("Dot  joined B   cake at B 33% → 40%")
-  expect other.type_in(" ").contains("Dot  joined C   cake at C 33% → 47%")
+  expect lucky.hurry().contains("Dot  joined B   cake at B 33% → 40%")
+  expect other.hurry().contains("Dot  joined C   cake at C 33% → 47%")
 }
 
 test "the screen shows nothing of the doors, or of a card that hasn't come" (
@@ -109,7 +116,10 @@ test "the screen shows nothing of the doors, or of a card that hasn't come" (
   var changed = day.Secrets { ..secrets, layout }
   for edit hand in changed.hands { hand.second = second }
   var one = Sitting.dealt(secrets, :dot), other = Sitting.dealt(changed, :dot)
-  for key in "      a      ".chars { expect one.type_in("{key}") == other.type_in("{key}") }
+  for key in ["a", ""] {
+    while one.state.is_running() { expect one.hurry() == other.hurry() }
+    expect one.type_in(key) == other.type_in(key)
+  }
 }
 
 table key_for(move: Move) -> Char {
@@ -190,7 +200,7 @@ test "the doors open one at a time, a beat apart, and the result comes last" {
   for key in ["a", "h", "h", "h"] { _ = sitting.on_turn(key) }
   for open_count in 0..=3 {
     // Enter can't skip to the replay while a door is shut.
-    screen = sitting.type_in(if open_count < 3 { "\r" } else { "" })
+    screen = sitting.type_in(if open_count < 3 { enter } else { "" })
     rows = screen.lines()
     for at, door in doors.Door.all {
       expect rows[2 + 4 * at].contains(door_top(layout.behind(door))) == (at < open_count)
@@ -203,7 +213,7 @@ test "the doors open one at a time, a beat apart, and the result comes last" {
     heading = if open_count < 3 { "Each place pays, if it's cake" } else { "Each place pays" }
     expect rows[1][30..60].trim() == heading
     expect screen.contains("in fees") == (open_count == 3)
-    sitting.session.advance(beat)
+    _ = sitting.pass(one_beat)
   }
 }
 
@@ -211,11 +221,11 @@ test "a week ends in the standings, and another can begin" {
   var sitting = Sitting.new(1)
   for name in week.day_names {
     expect sitting.play_day("wwww").contains(name)
-    expect sitting.type_in("\rs").contains("Who knew?")
-    _ = sitting.type_in("\r")
+    expect sitting.skip_to_verdicts().contains("Who knew?")
+    _ = sitting.type_in(enter)
   }
 
-  expect sitting.type_in("").contains("You   60 coins")
+  expect sitting.text().contains("You   60 coins")
   expect sitting.type_in("n").contains("Monday") and sitting.state.week.seed == 2
 }
 
@@ -225,7 +235,7 @@ test "the replay shows whose false card started a crowd, and who followed it" {
   var sitting = Sitting.dealt(day.Secrets { layout: :cake_nothing_tax, hands }, :ezra)
   expect sitting.play_day("chhh").contains("and owe 6. With 4 in fees, that's -10 today.")
 
-  first = sitting.type_in("\r")
+  first = sitting.type_in(enter)
   expect ["Ezra joined C", "MISLED", "CAKE AT C", "✗ false", "33% → 60%"].all(
     text => first.contains(text)
   )
@@ -239,7 +249,7 @@ test "the replay shows whose false card started a crowd, and who followed it" {
 
 test "someone whose false card picked the door had a fluke, even with a true card beside it" {
   var sitting = Sitting.at_open_doors(50)
-  move = sitting.type_in("\r" + " ".repeat(15))
+  move = sitting.replay_to(16)
   for text in ["move 16 of 24", "Gus moved to A", "FLUKE", "A false clue pointed the right way."] {
     expect move.contains(text)
   }
@@ -255,15 +265,13 @@ test "someone whose true cards picked the door knew, even with a false card besi
     (9, "KNEW       Flo  moved to A, round 3  ✗ nothing at A  ✓ cake at A"),
   )
   var sitting = Sitting.at_open_doors(seed)
-  expect sitting.type_in("\rs").contains(row)
+  expect sitting.skip_to_verdicts().contains(row)
 }
 
 test "any day's replay can be stepped through, forward and back" (seed: u8, keys: [u8; 4]) {
   var sitting = Sitting.new(Int(seed))
   for key in keys {
-    while sitting.state.is_running() { _ = sitting.type_in(" ") }
-
-    _ = sitting.type_in("t{Char("ttdefgi"[key % 7])}")
+    _ = sitting.on_turn("t{Char("ttdefgi"[key % 7])}")
 
     // If the first key is refused, one of the others is taken. The rest come out of turn.
     _ = sitting.type_in("{Char("abclw"[key % 5])}hw")
@@ -278,10 +286,11 @@ test "any day's replay can be stepped through, forward and back" (seed: u8, keys
     titles.push("move {move} of 24")
   }
 
-  expect sitting.type_in("   \r\x1b[D").contains("move 1 of 24")
+  _ = sitting.on_turn(enter)
+  expect sitting.type_in(left_arrow).contains("move 1 of 24")
   for title in titles[1..] { expect sitting.type_in(" ").contains(title) }
-  expect sitting.type_in("\x1b[C ").contains("Who knew?")
-  for title in reverse titles { expect sitting.type_in("\x1b[D").contains(title) }
+  expect sitting.type_in("{right_arrow} ").contains("Who knew?")
+  for title in reverse titles { expect sitting.type_in(left_arrow).contains(title) }
   expect sitting.type_in(" ").contains("move 2 of 24")
   expect sitting.type_in("sr").contains("move 1 of 24")
 }
@@ -291,9 +300,9 @@ test "the rules state the mix, and the town waits while they're read" {
   rules = sitting.type_in("?")
   expect ["mix of 20", "9 true", "6 false", "5 gossip"].all(text => rules.contains(text))
 
-  sitting.session.advance(1m)
+  _ = sitting.pass(1m)
   expect sitting.type_in(" ").contains("is stubborn")
-  expect sitting.type_in("\r").contains("Dot is thinking")
+  expect sitting.type_in(enter).contains("Dot is thinking")
 }
 
 test "the rules give the numbers that the game is tested to deal and pay" {
@@ -328,20 +337,19 @@ test "Space and the right arrow go round the rules pages, and the left arrow goe
   expect_all(pages[0], ["How to play", "Space how to read the town"])
   expect_all(pages[1], ["How to read the town", "Space how you're judged"])
   expect_all(pages[2], ["How you're judged", "Space how to play"])
-  for page in pages { expect sitting.type_in("\x1b[C") == page }
-  for at in [1, 0, 2] { expect sitting.type_in("\x1b[D") == pages[at] }
+  for page in pages { expect sitting.type_in(right_arrow) == page }
+  for at in [1, 0, 2] { expect sitting.type_in(left_arrow) == pages[at] }
 }
 
 test "the town waits while the player is asked about quitting" {
   var sitting = Sitting.new(1)
   _ = sitting.type_in("q")
-  sitting.session.advance(1m)
-  expect sitting.type_in("").contains("Go home?") and sitting.state.week.today.turns.is_empty()
+  expect sitting.pass(1m).contains("Go home?") and sitting.state.week.today.turns.is_empty()
 }
 
 test "a stray q doesn't end the game, and its answer isn't a move" {
   var sitting = Sitting.new(1)
-  expect sitting.type_in("      q").contains("Go home?")
+  expect sitting.on_turn("q").contains("Go home?")
   expect sitting.type_in("a").contains("Your turn.") and not sitting.session.has_quit()
   _ = sitting.type_in("qy")
   expect sitting.session.has_quit()
@@ -350,15 +358,15 @@ test "a stray q doesn't end the game, and its answer isn't a move" {
 test "the game is paused in a window that's too small" (columns: u8, rows: u8) {
   var sitting = Sitting.new(1)
   sitting.session.resize((Int(columns), Int(rows)))
-  _ = sitting.type_in("")
-  _ = sitting.type_in(" ")
+  _ = sitting.text()
+  _ = sitting.hurry()
   expect sitting.state.week.today.turns.is_empty() == (columns < 80 or rows < 24)
 }
 
 test "with Caps Lock on, q still quits in a window that's too small" {
   var sitting = Sitting.new(1)
   sitting.session.resize((60, 20))
-  expect sitting.type_in("").contains("q to quit")
+  expect sitting.text().contains("q to quit")
   _ = sitting.type_in("Q")
   expect sitting.session.has_quit()
 }
@@ -372,7 +380,7 @@ fn response(state: App, size: (Int, Int), keys: Str) -> (Text, Bool) {
 
 test "Caps Lock changes nothing, on any screen" {
   size = each((80, 24), (79, 24), (80, 23))
-  for state in playing.one_of_each_screen() {
+  for state in one_of_each_screen() {
     for letter in "abcdefghijklmnopqrstuvwxyz".chars {
       expect response(state, size, "{letter}") == response(state, size, "{letter}".upper_ascii())
     }
@@ -400,7 +408,8 @@ test "I may ask once a turn, about a card that's face down, and then I still mov
     "Your turn.",
   ])
   expect_all(sitting.type_in("tg"), ["already asked this turn", "Questions left: 5"])
-  expect sitting.type_in("w ").contains("Dot  moved to C no evidence: any clue fits")
+  _ = sitting.type_in("w")
+  expect sitting.hurry().contains("Dot  moved to C no evidence: any clue fits")
 
   expect_all(sitting.on_turn("td"), ["Dot's cards so far are all face up", "Questions left: 5"])
   expect_all(sitting.type_in("tg"), [
@@ -433,30 +442,30 @@ test "move keys do nothing in the list, and Escape or t closes it" {
   var sitting = Sitting.new(50)
   before = sitting.on_turn("")
   list = sitting.type_in("t")
-  expect list.contains("Face-up cards") and sitting.type_in("abc123hlwy \r") == list
-  expect sitting.type_in("?\rqn") == list
-  expect sitting.type_in(each("\x1b", "t")) == before
+  expect list.contains("Face-up cards") and sitting.type_in("abc123hlwy {enter}") == list
+
+  // Closing the rules, or the question about quitting, comes back to it.
+  expect sitting.type_in("?{enter}") == list and sitting.type_in("qn") == list
+  expect sitting.type_in(each(escape, "t")) == before
 }
 
 test "the list opens only on my turn, and an initial asks only there" {
   var sitting = Sitting.new(50)
-  expect sitting.type_in("") == sitting.type_in("td")
+  expect sitting.text() == sitting.type_in("td")
   expect sitting.on_turn("") == sitting.type_in("defgi")
 }
 
 test "the town's question takes its own beat, and catches my bluff" {
   var sitting = Sitting.on_morning_of("Saturday", seed: 1)
-  before = sitting.type_in("a  ")
+  _ = sitting.on_turn("a")
+  before = sitting.hurry(2)
   expect before.lines()[2].contains("78%  You  Dot  Ezra") and before.contains("TAX AT A")
 
-  sitting.session.advance(beat)
-  asked = sitting.type_in("")
+  asked = sitting.pass(one_beat)
   expect_all(asked, ["Flo  asked you  caught bluffing", `You show "tax at A".`, "Flo is thinking"])
   expect_all(asked.lines()[2], ["50%  You  Dot  Ezra", "You            59"])
-  sitting.session.advance(beat / 2)
-  expect sitting.type_in("") == asked
-  sitting.session.advance(beat / 2)
-  expect sitting.type_in("").contains("Flo  waited")
+  expect sitting.pass(one_beat / 2) == asked
+  expect sitting.pass(one_beat / 2).contains("Flo  waited")
 
   expect sitting.on_turn("t").contains("You    tax at A")
   expect sitting.type_in("th").contains("You  held at A  no evidence: any clue fits")
@@ -484,7 +493,7 @@ test "the town saves its question if the front person has nothing face down" {
 test "a week of asking, from Monday's verdicts to my last free question" {
   var sitting = Sitting.new(50)
   for keys in ["tdw", "tgw"] { _ = sitting.on_turn(keys) }
-  expect_all(sitting.type_in("     "), [
+  expect_all(sitting.hurry(5), [
     `Dot shows "gossip" and "gossip".`,
     "Ivy  asked Dot  cake at A 74% → 68%",
   ])
@@ -493,7 +502,7 @@ test "a week of asking, from Monday's verdicts to my last free question" {
     "You  asked Ezra cake at A 48% → 69%",
   ])
   _ = sitting.play_day("ah")
-  verdicts = sitting.type_in("\rs")
+  verdicts = sitting.skip_to_verdicts()
   for (start, coins) in [
     ("HEARD      Dot", "+12"),
     ("KNEW       Ezra", "+10"),
@@ -508,7 +517,7 @@ test "a week of asking, from Monday's verdicts to my last free question" {
 
   expect verdicts.lines()[2].contains(", and 1 followed.")
 
-  tuesday = sitting.type_in("\r")
+  tuesday = sitting.type_in(enter)
   expect tuesday.contains("Questions left: 3") and not tuesday.contains("■")
   expect sitting.on_turn("tiw").contains("You  asked Ivy  cake at A 20% → 38%")
   expect_all(sitting.on_turn("td"), [`Dot shows "cake at C".`, "You  asked Dot  nothing new"])
@@ -532,13 +541,13 @@ fn Sitting.coins(edit self) -> Int {
 
 // Each step of the day's replay, with the player's coins there. It's the same going back.
 fn Sitting.replay_steps(edit self) -> List<(Text, Int)> {
-  var steps = List<(Text, Int)>(), screen = @type_in("\r")
+  var steps = List<(Text, Int)>(), screen = @type_in(enter)
   while not screen.contains("Who knew?") {
     steps.push((screen, @coins()))
     screen = @type_in(" ")
   }
 
-  for step in reverse steps { expect @type_in("\x1b[D") == step.0 }
+  for step in reverse steps { expect @type_in(left_arrow) == step.0 }
   steps
 }
 
@@ -547,7 +556,7 @@ test "a week of buying questions, once my six are gone" {
   for keys in ["tdw", "tgw", "tea"] { _ = sitting.on_turn(keys) }
   expect sitting.play_day("h").contains("With 2 in fees")
   expect not sitting.replay_steps().any(step => step.0.contains("paid"))
-  _ = sitting.type_in("s\r")
+  _ = sitting.skip_to_next_day()
   expect sitting.coins() == 62
 
   // Tuesday.
@@ -556,7 +565,7 @@ test "a week of buying questions, once my six are gone" {
   expect sitting.type_in("f").contains("Questions: 1 coin") and sitting.coins() == 62
   _ = sitting.type_in("w")
   expect sitting.on_turn("t").contains("is for? It costs 1 coin. Everyone will see their cards.")
-  expect sitting.type_in("\x1b").contains("Your last turn") and sitting.coins() == 62
+  expect sitting.type_in(escape).contains("Your last turn") and sitting.coins() == 62
   expect_all(sitting.type_in("te"), [
     `Ezra shows "nothing at A" and "gossip".`,
     "You  asked Ezra cake at B 18% → 24%",
@@ -564,10 +573,10 @@ test "a week of buying questions, once my six are gone" {
     "Your last turn",
   ])
   expect sitting.play_day("w").contains("With 1 in fees, that's -1 today.")
-  verdicts = sitting.type_in("\rs").lines().map(row => "{row.trim()}")
+  verdicts = sitting.skip_to_verdicts().lines().map(row => "{row.trim()}")
   expect verdicts.any(row => row.starts_with("WAITED     You") and row.ends_with(" -1"))
   expect verdicts.any(row => row.contains(" Ezra ") and row.ends_with("+14"))
-  _ = sitting.type_in("\r")
+  _ = sitting.type_in(enter)
 
   // Wednesday.
   expect_all(sitting.on_turn("td"), [`Dot shows "cake at A".`, "asked Dot  cake at A 20% → 43%"])
@@ -587,14 +596,14 @@ test "a week of buying questions, once my six are gone" {
   paid = steps.map(step => step.0).filter(screen => screen.contains("paid 1 coin"))
   expect paid.size == 2 and paid[0].contains("You asked Dot") and paid[1].contains("You asked Ezra")
   expect steps.any(step => step.0.contains("Ivy asked you"))
-  _ = sitting.type_in("s\r")
+  _ = sitting.skip_to_next_day()
 
   for _ in 0..3 {
     _ = sitting.play_day("wwww")
-    _ = sitting.type_in("\rs\r")
+    _ = sitting.skip_to_next_day()
   }
 
-  expect_all(sitting.type_in(""), [
+  expect_all(sitting.text(), [
     "Ivy   89 coins",
     "Dot   87 coins",
     "Gus   87 coins",
@@ -610,7 +619,7 @@ test "a question isn't sold if the rest of the week could take that coin, until 
   var sitting = Sitting.new(50)
   for keys in ["tdc", "teh", "tfh", "tgh"] { _ = sitting.on_turn(keys) }
   expect sitting.play_day("").contains("and owe 6. With 4 in fees, that's -10 today.")
-  _ = sitting.type_in("\rs\r")
+  _ = sitting.skip_to_next_day()
   for keys in ["tda", "teh"] { _ = sitting.on_turn(keys) }
 
   // Two more holds, today's tax and four more days like Monday would come to 48.
@@ -627,12 +636,13 @@ test "a question isn't sold if the rest of the week could take that coin, until 
 
 test "the town's question is a step between two moves, and whoever acts on its answer heard" {
   var sitting = Sitting.at_open_doors(50)
-  expect sitting.type_in("\r" + " ".repeat(15)).contains("move 16 of 24")
+  expect sitting.replay_to(16).contains("move 16 of 24")
   question = sitting.type_in(" ")
   expect_all(question, ["Ivy asked Ezra", "Ezra's cards in round 3", "cake at A 69% → 80%"])
   expect question.count("✓ true") == 2
-  expect sitting.type_in(" ").contains("move 17 of 24") and sitting.type_in("\x1b[D") == question
-  expect_all(sitting.type_in("   "), [
+  expect sitting.type_in(" ").contains("move 17 of 24") and sitting.type_in(left_arrow) == question
+  for _ in 0..2 { _ = sitting.type_in(" ") }
+  expect_all(sitting.type_in(" "), [
     "move 19 of 24",
     "Dot moved to A",
     "HEARD",
@@ -643,13 +653,13 @@ test "the town's question is a step between two moves, and whoever acts on its a
 
 test "holding Enter stops at the replay's first move, and s skips to who knew" {
   var sitting = Sitting.at_open_doors(50)
-  first = sitting.type_in("\r".repeat(10))
+  first = sitting.type_in(enter.repeat(10))
   expect_all(first, ["Monday", "move 1 of 24", "s skip to who knew"])
   expect not first.contains("Enter")
   expect sitting.type_in("s").contains("Who knew?") and sitting.type_in("r") == first
   expect sitting.type_in("s").contains("Who knew?")
-  expect sitting.type_in("\x1b[D\r").contains("move 24 of 24")
-  expect sitting.type_in(" ").contains("Who knew?") and sitting.type_in("\r").contains("Tuesday")
+  expect sitting.type_in("{left_arrow}{enter}").contains("move 24 of 24")
+  expect sitting.type_in(" ").contains("Who knew?") and sitting.type_in(enter).contains("Tuesday")
 }
 
 // The words of all the rules pages, as one line.
@@ -661,7 +671,7 @@ fn Sitting.read_rules(edit self) -> Text {
     page = @type_in(" ")
   }
 
-  _ = @type_in("\r")
+  _ = @type_in(enter)
   pages.words().list().join(" ")
 }
 
@@ -740,16 +750,6 @@ test "a reader of the rules can tell which of their moves are whims, and when th
   expect caught > 0 and uncaught_after_whim > 0
 }
 
-// Starts the replay, and steps on to this move.
-fn Sitting.replay_to(edit self, move: Int) -> reading.Screen {
-  var text = @type_in("\r")
-  for _ in @state.week.today.steps() {
-    if not text.contains("move {move} of 24") { text = @type_in(" ") }
-  }
-
-  @screen()
-}
-
 test "someone followed only if the step's figures show a lead" {
   (seed, move, verdict, own, others) = each(
     (14, 7, "Dot moved to C GUESSED", " 33%", " 33%"),
@@ -758,25 +758,26 @@ test "someone followed only if the step's figures show a lead" {
     (80, 7, "Dot held at B FOLLOWED", " 33%", " 34%"),
   )
   var sitting = Sitting.at_open_doors(seed)
-  step = sitting.replay_to(move)
+  _ = sitting.replay_to(move)
+  step = sitting.screen()
   expect step.at(19, 38).ends_with(own) and step.at(20, 38).ends_with(others)
   expect step.at(16, 38) == verdict
 }
 
 test "someone who had no lead isn't listed or counted as a follower" {
   var guess = Sitting.at_open_doors(14), hunch = Sitting.at_open_doors(39)
-  verdicts = guess.type_in("\rs")
+  verdicts = guess.skip_to_verdicts()
   expect verdicts.lines()[4].contains("The line began with Dot's wild guess, and 3 followed.")
   expect verdicts.cut_text("Neither").1 is some(rest) and rest.contains("GUESSED    Dot")
 
-  verdicts_on_hunch = hunch.type_in("\rs")
+  verdicts_on_hunch = hunch.skip_to_verdicts()
   expect verdicts_on_hunch.lines()[2].contains("The line began with Dot's hunch, and 1 followed.")
   expect verdicts_on_hunch.contains("HUNCH      Ezra")
 }
 
 test "a crowd isn't put down to someone who had gone before any of it came" {
   var sitting = Sitting.at_open_doors(12)
-  verdicts = sitting.type_in("\rs")
+  verdicts = sitting.skip_to_verdicts()
   expect verdicts.lines()[3].trim().ends_with("The line began with Dot's hunch.")
   expect_all(verdicts, ["FOLLOWED   Flo", "FOLLOWED   Ivy"])
 
@@ -786,6 +787,6 @@ test "a crowd isn't put down to someone who had gone before any of it came" {
 
 test "once one follower has joined the founder, those who came after she left count too" {
   var sitting = Sitting.at_open_doors(63)
-  verdicts = sitting.type_in("\rs")
+  verdicts = sitting.skip_to_verdicts()
   expect verdicts.lines()[4].contains("The line began with Dot's hunch, and 2 followed.")
 }
