@@ -1,5 +1,6 @@
 import ./playing
 import ./reading { Screen, signed }
+import ./sitting { Sitting, enter }
 
 test "the standings list each purse, richest first, and name just the winners" {
   var game = Week.new(each(0..6))
@@ -17,4 +18,16 @@ test "the standings list each purse, richest first, and name just the winners" {
       == "{rank} {person.title} {purse} coins {signed(purse - 60)}"
     expect screen.at(3).contains(person.title) == (richer == 0)
   }
+}
+
+test "a week ends in the standings, and another can begin" {
+  var sitting = Sitting.new(1)
+  for name in week.day_names {
+    expect sitting.play_day("wwww").contains(name)
+    expect sitting.skip_to_verdicts().contains("Who knew?")
+    _ = sitting.type_in(enter)
+  }
+
+  expect sitting.text().contains("You   60 coins")
+  expect sitting.type_in("n").contains("Monday") and sitting.state.week.seed == 2
 }

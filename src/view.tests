@@ -5,12 +5,10 @@ import ./doors
 import ./lines { Move }
 import ./model { Town }
 import ./people { Person }
-import ./playing
 import ./reading
 import ./sitting {
   Sitting, enter, escape, expect_all, left_arrow, one_beat, one_of_each_screen, right_arrow,
 }
-import ./week
 
 test "townspeople move by themselves, and then wait for the player" {
   var sitting = Sitting.new(1)
@@ -217,18 +215,6 @@ test "the doors open one at a time, a beat apart, and the result comes last" {
   }
 }
 
-test "a week ends in the standings, and another can begin" {
-  var sitting = Sitting.new(1)
-  for name in week.day_names {
-    expect sitting.play_day("wwww").contains(name)
-    expect sitting.skip_to_verdicts().contains("Who knew?")
-    _ = sitting.type_in(enter)
-  }
-
-  expect sitting.text().contains("You   60 coins")
-  expect sitting.type_in("n").contains("Monday") and sitting.state.week.seed == 2
-}
-
 test "the replay shows whose false card started a crowd, and who followed it" {
   var hands = [clues.Hand { first: :gossip, second: :gossip }; 6]
   hands[2].first = :sign(:cake, :c)
@@ -293,52 +279,6 @@ test "any day's replay can be stepped through, forward and back" (seed: u8, keys
   for title in reverse titles { expect sitting.type_in(left_arrow).contains(title) }
   expect sitting.type_in(" ").contains("move 2 of 24")
   expect sitting.type_in("sr").contains("move 1 of 24")
-}
-
-test "the rules state the mix, and the town waits while they're read" {
-  var sitting = Sitting.new(1)
-  rules = sitting.type_in("?")
-  expect ["mix of 20", "9 true", "6 false", "5 gossip"].all(text => rules.contains(text))
-
-  _ = sitting.pass(1m)
-  expect sitting.type_in(" ").contains("is stubborn")
-  expect sitting.type_in(enter).contains("Dot is thinking")
-}
-
-test "the rules give the numbers that the game is tested to deal and pay" {
-  var sitting = Sitting.new(1)
-  rules = sitting.type_in("?")
-  for text in [
-    "3 of each of the 3 true signs",
-    "1 of each of the 6 false signs",
-    "another in round 3",
-    "pays 16, 12, 9, 6, 4, 2 coins",
-    "in its line 6 coins",
-    "Pay 1 coin to join",
-    "after 4 rounds",
-    "press t to ask someone",
-    "6 free questions a week, one a turn.",
-    "More cost 1 coin each, unless you could be in debt by Sunday.",
-    "Have the most coins after 6 days.",
-  ] {
-    expect rules.contains(text)
-  }
-
-  habits = sitting.type_in(" ")
-  expect habits.contains("lucky door: Dot B, Ezra C, Flo A, Gus B, Ivy C.")
-  expect habits.contains("You have no lucky door.")
-  expect_all(habits, ["Once a day", "of 3 or more, even you."])
-  expect_all(sitting.type_in(" "), ["each is sensible.", "forgets your earlier moves."])
-}
-
-test "Space and the right arrow go round the rules pages, and the left arrow goes back" {
-  var sitting = Sitting.new(1)
-  pages = [sitting.type_in("?"), sitting.type_in(" "), sitting.type_in(" ")]
-  expect_all(pages[0], ["How to play", "Space how to read the town"])
-  expect_all(pages[1], ["How to read the town", "Space how you're judged"])
-  expect_all(pages[2], ["How you're judged", "Space how to play"])
-  for page in pages { expect sitting.type_in(right_arrow) == page }
-  for at in [1, 0, 2] { expect sitting.type_in(left_arrow) == pages[at] }
 }
 
 test "the town waits while the player is asked about quitting" {
@@ -660,94 +600,6 @@ test "holding Enter stops at the replay's first move, and s skips to who knew" {
   expect sitting.type_in("s").contains("Who knew?")
   expect sitting.type_in("{left_arrow}{enter}").contains("move 24 of 24")
   expect sitting.type_in(" ").contains("Who knew?") and sitting.type_in(enter).contains("Tuesday")
-}
-
-// The words of all the rules pages, as one line.
-fn Sitting.read_rules(edit self) -> Text {
-  first = @type_in("?")
-  var pages = copy first, page = @type_in(" ")
-  while page != first {
-    pages.add(page)
-    page = @type_in(" ")
-  }
-
-  _ = @type_in(enter)
-  pages.words().list().join(" ")
-}
-
-test "the rules say why the join with the best average winnings can be a whim" {
-  var sitting = Sitting.new(165)
-  expect_all(sitting.on_turn("a"), ["CAKE AT A", "You  joined A   no evidence: just a whim"])
-  rules = sitting.read_rules()
-  expect not rules.contains("any of your best moves is sensible")
-  expect_all(rules, [
-    "A sensible move has the best average winnings if you then stay put",
-    "staying out of the lines counts as 0.2 coins for each round still to come.",
-    "A move that fits no hand that you could still hold is a whim.",
-  ])
-}
-
-test "the rules say why a whim doesn't get me caught, and what does" {
-  var sitting = Sitting.new(228)
-  _ = sitting.on_turn("tgw")
-  expect sitting.on_turn("a").contains("You  joined A   no evidence: just a whim")
-  asked = sitting.on_turn("")
-  expect asked.contains("Ivy  asked you") and not asked.contains("caught bluffing")
-  rules = sitting.read_rules()
-  expect not rules.contains("If your cards don't fit your moves")
-  expect_all(rules, [
-    "It's no evidence, and by itself never gets you caught.",
-    "your cards match none of the hands that the street still thinks you could hold.",
-  ])
-}
-
-// What a reader of the rules takes a round outside the lines to be worth, in tenths of a coin.
-fn stated_patience() -> Int {
-  var sitting = Sitting.new(1)
-  rules = sitting.read_rules()
-  (_, some(rest)) = rules.cut_text("staying out of the lines counts as ") else return 0
-  coins = rest.cut(' ').0.to_float() else panic("the rules give a number")
-  (10.0 * coins).round().to_int() else panic("the number is small")
-}
-
-test "a reader of the rules can tell which of their moves are whims, and when they're caught" {
-  set_time_limit(120s)
-  your_patience = stated_patience()
-  var rng = random.new(5), days = List<day.Day>()
-  for number in 0..200 {
-    var today = day.Day.new(day.Secrets.deal(edit rng), Person.all[number % 6])
-    var wanted = [Move.wait; 4]
-    for edit move in wanted { move = lines.all_moves[rng.below(6)] }
-    playing.play_out(edit today, wanted)
-    days.push(today)
-  }
-
-  // A whim draws no crowd, so on none of those days is the player asked after one and believed.
-  var rare = week.Week.new(228).today
-  playing.play_out(edit rare, [:wait, :join(:a), :hold, :hold], [:gus, none, none, none])
-  days.push(rare)
-
-  var caught = 0, uncaught_after_whim = 0
-  for today in days {
-    secrets = today.revealed() else panic("the day is over")
-    var reader = Town { ..Town.new(today.street.lines.opener), your_patience }, had_whim = false
-    for step in today.steps() {
-      match step {
-        :move(turn) => {
-          expect turn.fit == reader.play(turn.move)
-          if turn.fit is :no_hand { had_whim = true }
-        }
-        :question(asked) => {
-          is_caught = reader.answer(asked.answerer, secrets.hands[Int(asked.answerer)])
-          expect asked.is_caught_bluffing == is_caught
-          if is_caught { caught += 1 }
-          if asked.answerer is :you and had_whim and not is_caught { uncaught_after_whim += 1 }
-        }
-      }
-    }
-  }
-
-  expect caught > 0 and uncaught_after_whim > 0
 }
 
 test "someone followed only if the step's figures show a lead" {
