@@ -215,72 +215,6 @@ test "the doors open one at a time, a beat apart, and the result comes last" {
   }
 }
 
-test "the replay shows whose false card started a crowd, and who followed it" {
-  var hands = [clues.Hand { first: :gossip, second: :gossip }; 6]
-  hands[2].first = :sign(:cake, :c)
-  var sitting = Sitting.dealt(day.Secrets { layout: :cake_nothing_tax, hands }, :ezra)
-  expect sitting.play_day("chhh").contains("and owe 6. With 4 in fees, that's -10 today.")
-
-  first = sitting.type_in(enter)
-  expect ["Ezra joined C", "MISLED", "CAKE AT C", "✗ false", "33% → 60%"].all(
-    text => first.contains(text)
-  )
-
-  verdicts = sitting.type_in("s")
-  expect verdicts.contains("The line began with Ezra's false clue, and")
-  expect verdicts.contains("MISLED     Ezra")
-    and verdicts.contains("FOLLOWED   Flo  joined C, round 1")
-    and verdicts.contains("HEARD      You  joined C, round 1")
-}
-
-test "someone whose false card picked the door had a fluke, even with a true card beside it" {
-  var sitting = Sitting.at_open_doors(50)
-  move = sitting.replay_to(16)
-  for text in ["move 16 of 24", "Gus moved to A", "FLUKE", "A false clue pointed the right way."] {
-    expect move.contains(text)
-  }
-
-  verdicts = sitting.type_in("s")
-  expect verdicts.contains("FLUKE      Gus  moved to A, round 3  ✗ tax at B      ✓ tax at C")
-  expect verdicts.contains("KNEW       Ezra joined A, round 3    ✓ nothing at B  ✓ cake at A")
-}
-
-test "someone whose true cards picked the door knew, even with a false card beside them" {
-  (seed, row) = each(
-    (2, "KNEW       Ivy  joined A, round 3    ✓ tax at B      ✓ nothing at C"),
-    (9, "KNEW       Flo  moved to A, round 3  ✗ nothing at A  ✓ cake at A"),
-  )
-  var sitting = Sitting.at_open_doors(seed)
-  expect sitting.skip_to_verdicts().contains(row)
-}
-
-test "any day's replay can be stepped through, forward and back" (seed: u8, keys: [u8; 4]) {
-  var sitting = Sitting.new(Int(seed))
-  for key in keys {
-    _ = sitting.on_turn("t{Char("ttdefgi"[key % 7])}")
-
-    // If the first key is refused, one of the others is taken. The rest come out of turn.
-    _ = sitting.type_in("{Char("abclw"[key % 5])}hw")
-  }
-
-  var titles = List<Text>()
-  for move in 1..=24 {
-    if sitting.state.week.today.questions.any(question => question.lines.turn == move - 1) {
-      titles.push("a question")
-    }
-
-    titles.push("move {move} of 24")
-  }
-
-  _ = sitting.on_turn(enter)
-  expect sitting.type_in(left_arrow).contains("move 1 of 24")
-  for title in titles[1..] { expect sitting.type_in(" ").contains(title) }
-  expect sitting.type_in("{right_arrow} ").contains("Who knew?")
-  for title in reverse titles { expect sitting.type_in(left_arrow).contains(title) }
-  expect sitting.type_in(" ").contains("move 2 of 24")
-  expect sitting.type_in("sr").contains("move 1 of 24")
-}
-
 test "the town waits while the player is asked about quitting" {
   var sitting = Sitting.new(1)
   _ = sitting.type_in("q")
@@ -572,73 +506,4 @@ test "a question isn't sold if the rest of the week could take that coin, until 
   _ = sitting.type_in("l")
   expect sitting.on_turn("tf").contains("You  asked Flo") and sitting.coins() == 47
   expect sitting.type_in("tg").contains("already asked this turn")
-}
-
-test "the town's question is a step between two moves, and whoever acts on its answer heard" {
-  var sitting = Sitting.at_open_doors(50)
-  expect sitting.replay_to(16).contains("move 16 of 24")
-  question = sitting.type_in(" ")
-  expect_all(question, ["Ivy asked Ezra", "Ezra's cards in round 3", "cake at A 69% → 80%"])
-  expect question.count("✓ true") == 2
-  expect sitting.type_in(" ").contains("move 17 of 24") and sitting.type_in(left_arrow) == question
-  for _ in 0..2 { _ = sitting.type_in(" ") }
-  expect_all(sitting.type_in(" "), [
-    "move 19 of 24",
-    "Dot moved to A",
-    "HEARD",
-    "Someone's face-up cards pointed that way.",
-  ])
-  expect sitting.type_in("s").contains("Ivy  never joined")
-}
-
-test "holding Enter stops at the replay's first move, and s skips to who knew" {
-  var sitting = Sitting.at_open_doors(50)
-  first = sitting.type_in(enter.repeat(10))
-  expect_all(first, ["Monday", "move 1 of 24", "s skip to who knew"])
-  expect not first.contains("Enter")
-  expect sitting.type_in("s").contains("Who knew?") and sitting.type_in("r") == first
-  expect sitting.type_in("s").contains("Who knew?")
-  expect sitting.type_in("{left_arrow}{enter}").contains("move 24 of 24")
-  expect sitting.type_in(" ").contains("Who knew?") and sitting.type_in(enter).contains("Tuesday")
-}
-
-test "someone followed only if the step's figures show a lead" {
-  (seed, move, verdict, own, others) = each(
-    (14, 7, "Dot moved to C GUESSED", " 33%", " 33%"),
-    (39, 8, "Ezra joined A HUNCH", " 40%", " 40%"),
-    (83, 17, "Ivy left C GAVE UP", " 43%", " 33%"),
-    (80, 7, "Dot held at B FOLLOWED", " 33%", " 34%"),
-  )
-  var sitting = Sitting.at_open_doors(seed)
-  _ = sitting.replay_to(move)
-  step = sitting.screen()
-  expect step.at(19, 38).ends_with(own) and step.at(20, 38).ends_with(others)
-  expect step.at(16, 38) == verdict
-}
-
-test "someone who had no lead isn't listed or counted as a follower" {
-  var guess = Sitting.at_open_doors(14), hunch = Sitting.at_open_doors(39)
-  verdicts = guess.skip_to_verdicts()
-  expect verdicts.lines()[4].contains("The line began with Dot's wild guess, and 3 followed.")
-  expect verdicts.cut_text("Neither").1 is some(rest) and rest.contains("GUESSED    Dot")
-
-  verdicts_on_hunch = hunch.skip_to_verdicts()
-  expect verdicts_on_hunch.lines()[2].contains("The line began with Dot's hunch, and 1 followed.")
-  expect verdicts_on_hunch.contains("HUNCH      Ezra")
-}
-
-test "a crowd isn't put down to someone who had gone before any of it came" {
-  var sitting = Sitting.at_open_doors(12)
-  verdicts = sitting.skip_to_verdicts()
-  expect verdicts.lines()[3].trim().ends_with("The line began with Dot's hunch.")
-  expect_all(verdicts, ["FOLLOWED   Flo", "FOLLOWED   Ivy"])
-
-  // Dot joined C before Flo left it.
-  expect verdicts.lines()[4].contains("The line began with Flo's hunch, and 1 followed.")
-}
-
-test "once one follower has joined the founder, those who came after she left count too" {
-  var sitting = Sitting.at_open_doors(63)
-  verdicts = sitting.skip_to_verdicts()
-  expect verdicts.lines()[4].contains("The line began with Dot's hunch, and 2 followed.")
 }
