@@ -5,6 +5,7 @@ import ./doors { Layout }
 import ./model { Town }
 import ./people { Person }
 import ./reading { Screen, card_name, expect_answer_lesson, expect_lesson, signed }
+import ./sitting { Sitting, enter, one_beat }
 
 fn stated_outcome(town: Town, layout: Layout) -> Text {
   (fees, gain) = (town.paid[0], town.winnings(:you, layout))
@@ -45,6 +46,60 @@ fn expect_answer(game: Week, edit town: Town, answerer: Person, hand: Hand) {
 
 fn last_log_row(game: Week) -> Int {
   15 + min(game.today.turns.size + game.today.questions.size, 6)
+}
+
+table door_top(prize: doors.Prize) -> Str {
+  :cake    => "CAKE!"
+  :tax     => "─ TAX ─"
+  :nothing => "NOTHING ╮"
+}
+
+test "each key makes its move, and the log says so" {
+  var sitting = Sitting.new(1)
+  for (key, deed) in [("2", "joined B"), ("h", "held at B"), ("c", "moved to C"), ("l", "left C")] {
+    expect sitting.on_turn(key).contains("You  {deed}")
+  }
+
+  expect sitting.hurry(3).contains("With 3 in fees, that's -3 today.")
+}
+
+test "a line can be joined by its letter or its number" {
+  (key, letter) = each(("a", "A"), ("1", "A"), ("b", "B"), ("2", "B"), ("c", "C"), ("3", "C"))
+  var sitting = Sitting.new(1)
+  expect sitting.on_turn(key).contains("You  joined {letter}")
+}
+
+test "a move that's out of turn or not allowed costs nothing" {
+  var sitting = Sitting.new(1)
+  _ = sitting.type_in("abw")
+  expect sitting.on_turn("h").contains("You aren't in a line")
+  _ = sitting.type_in("A")
+  expect sitting.on_turn("w").contains("You're in line A")
+  expect sitting.state.week.today.street.lines.fees_of(:you) == 1
+}
+
+test "the doors open one at a time, a beat apart, and the result comes last" {
+  layout = each(doors.Layout.all)
+  secrets = day.Secrets { layout, hands: [clues.Hand { first: :gossip, second: :gossip }; 6] }
+  var sitting = Sitting.dealt(secrets, :dot)
+  for key in ["a", "h", "h", "h"] { _ = sitting.on_turn(key) }
+  for open_count in 0..=3 {
+    // Enter can't skip to the replay while a door is shut.
+    screen = sitting.type_in(if open_count < 3 { enter } else { "" })
+    rows = screen.lines()
+    for at, door in doors.Door.all {
+      expect rows[2 + 4 * at].contains(door_top(layout.behind(door))) == (at < open_count)
+      expect rows[3 + 4 * at].contains("▒ ? ▒") == (at >= open_count)
+      if at >= open_count {
+        expect rows[5 + 4 * at].contains("+16──+12──+9───+6───+4───+2")
+      }
+    }
+
+    heading = if open_count < 3 { "Each place pays, if it's cake" } else { "Each place pays" }
+    expect rows[1][30..60].trim() == heading
+    expect screen.contains("in fees") == (open_count == 3)
+    _ = sitting.pass(one_beat)
+  }
 }
 
 test "all week, the screen has the model's odds, lines, coins and evidence, and my own cards" {
