@@ -41,6 +41,12 @@ test "it says so if there's no terminal" {
   expect main() == 1 and Log.lines.any(line => line.contains("can't use the terminal"))
 }
 
+test "a seed has to be an integer" {
+  Env.arguments = ["--seed", "x"]
+  expect main() == 2 and Stdout.out.is_empty()
+  expect Log.lines == ["whatline: --seed has to be an integer (see --help)"]
+}
+
 // All that's drawn in a run that plays one day, as far as its verdicts.
 fn first_day_drawn(arguments: List<Text>) -> Text {
   Env.arguments = arguments

@@ -54,6 +54,36 @@ table door_top(prize: doors.Prize) -> Str {
   :nothing => "NOTHING ╮"
 }
 
+test "each of my turns has its own prompt, and the key bar offers the moves that I have" {
+  var sitting = Sitting.new(50)
+  outside = "a b c join a line (1 coin) w wait and watch t ask"
+  inside = "h hold (1 coin) a c switch (1 coin) l leave t ask"
+  for (question, offered, key) in [
+    ("Your turn. Which line is for cake?", outside, "b"),
+    ("Your turn. You're 2nd in line B.", inside, "h"),
+    ("Your turn, and everyone has a new card. You're 2nd in line B.", inside, "h"),
+    ("Your last turn before the doors open! You're 2nd in line B.", inside, "h"),
+  ] {
+    _ = sitting.on_turn("")
+    screen = sitting.screen()
+    expect screen.at(22) == question and screen.at(23, 0, 63) == offered
+    _ = sitting.type_in(key)
+  }
+}
+
+test "the space for my second card says when it comes, until it does" {
+  var sitting = Sitting.new(50)
+  for (card, key) in [
+    ("One more comes in round 3.", "b"),
+    ("One more comes in round 3.", "h"),
+    ("CAKE AT A A warm smell of baking.", "h"),
+  ] {
+    _ = sitting.on_turn("")
+    expect sitting.screen().card_text(1) == card
+    _ = sitting.type_in(key)
+  }
+}
+
 test "each key makes its move, and the log says so" {
   var sitting = Sitting.new(1)
   for (key, deed) in [("2", "joined B"), ("h", "held at B"), ("c", "moved to C"), ("l", "left C")] {
@@ -100,6 +130,20 @@ test "the doors open one at a time, a beat apart, and the result comes last" {
     expect screen.contains("in fees") == (open_count == 3)
     _ = sitting.pass(one_beat)
   }
+}
+
+test "a key turns in each door, and then I'm told what my day came to" {
+  var sitting = Sitting.new(50)
+  for key in ["b", "h", "h", "h"] { _ = sitting.on_turn(key) }
+  for letter in ["A", "B", "C"] {
+    screen = sitting.screen()
+    expect screen.at(22) == "A key turns in door {letter}…"
+    expect screen.at(23, 0, 63) == "Space hurry up"
+    _ = sitting.hurry()
+  }
+
+  expect sitting.screen().at(22)
+    == "You queued for nothing at all. With 4 in fees, that's -4 today."
 }
 
 test "all week, the screen has the model's odds, lines, coins and evidence, and my own cards" {

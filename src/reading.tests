@@ -25,6 +25,12 @@ pub fn Screen.at(self, row: Int, from: Int = 0, to: Int = 80) -> Text {
   text.words().list().join(" ")
 }
 
+// All the words on the first or second card, counting from 0, as one line.
+pub fn Screen.card_text(self, slot: Int) -> Text {
+  rows = List.filled_by(4, row => @at(17 + row, 2 + 18 * slot, 18 + 18 * slot))
+  rows.filter(row => not row.is_empty()).join(" ")
+}
+
 pub fn signed(coins: Int) -> Text {
   if coins > 0 { "+{coins}" } else { "{coins}" }
 }

@@ -219,6 +219,25 @@ test "someone followed only if the step's figures show a lead" {
   expect step.at(16, 38) == verdict
 }
 
+test "a step gives the reason under its verdict" {
+  (seed, move, reason) = each(
+    (39, 8, "The cards only narrowed it to two doors."),
+    (14, 7, "Neither cards nor crowd pointed there."),
+    (83, 17, "Neither cards nor crowd were against it."),
+    (50, 2, "Watching is free."),
+  )
+  var sitting = Sitting.at_open_doors(seed)
+  _ = sitting.replay_to(move)
+  expect sitting.screen().at(17, 38) == reason
+}
+
+test "a wait has no figures for the mover's own cards or for the others' moves" {
+  var sitting = Sitting.at_open_doors(50)
+  _ = sitting.replay_to(2)
+  step = sitting.screen()
+  expect step.at(16, 68) == "WAITED" and step.at(19, 38) == "" and step.at(20, 38) == ""
+}
+
 // "Who knew?"
 
 test "each person is listed once, under their verdict, with their cards and winnings" {
@@ -309,4 +328,11 @@ test "once one follower has joined the founder, those who came after she left co
   var sitting = Sitting.at_open_doors(63)
   verdicts = sitting.skip_to_verdicts()
   expect verdicts.lines()[4].contains("The line began with Dot's hunch, and 2 followed.")
+}
+
+test "Enter is offered for the next day, or on Saturday for the standings" {
+  (day_name, offered) = each(("Friday", "Enter next day"), ("Saturday", "Enter final standings"))
+  var sitting = Sitting.on_morning_of(day_name, seed: 1)
+  _ = sitting.play_day("wwww")
+  expect_all(sitting.skip_to_verdicts(), ["Who knew?", offered])
 }

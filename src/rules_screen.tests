@@ -1,10 +1,11 @@
 import random
+import ./app { App }
 import ./day
 import ./lines { Move }
 import ./model { Town }
 import ./playing
 import ./reading { Screen }
-import ./sitting { Sitting, enter, expect_all, left_arrow, right_arrow }
+import ./sitting { Sitting, enter, escape, expect_all, left_arrow, right_arrow }
 
 // The words of all the rules pages, as one line.
 fn Sitting.read_rules(edit self) -> Text {
@@ -46,6 +47,17 @@ test "Space and the right arrow go round the rules pages, and the left arrow goe
   expect_all(pages[2], ["How you're judged", "Space how to play"])
   for page in pages { expect sitting.type_in(right_arrow) == page }
   for at in [1, 0, 2] { expect sitting.type_in(left_arrow) == pages[at] }
+}
+
+test "the game starts at the first rules page, and they always open there again" {
+  var sitting = Sitting.of(App.new(50))
+  first = sitting.text()
+  expect sitting.screen().at(0, 54) == "How to play"
+  for (turns, close) in [(1, "?"), (2, escape)] {
+    expect sitting.type_in(" ".repeat(turns)) != first
+    expect sitting.type_in(close).contains("Dot is thinking")
+    expect sitting.type_in("?") == first
+  }
 }
 
 test "the rules give the numbers that the game is tested to deal and pay" {

@@ -6,9 +6,7 @@ import ./doors
 import ./lines { Move }
 import ./model { Town }
 import ./people { Person }
-import ./sitting {
-  Sitting, enter, escape, expect_all, left_arrow, one_beat, one_of_each_screen, right_arrow,
-}
+import ./sitting { Sitting, enter, one_beat, one_of_each_screen }
 
 // What's on the screen after these keys, and whether they ended the game.
 fn response(state: App, size: (Int, Int), keys: Str) -> (Text, Bool) {
@@ -62,6 +60,22 @@ test "a stray q doesn't end the game, and its answer isn't a move" {
   expect sitting.type_in("a").contains("Your turn.") and not sitting.session.has_quit()
   _ = sitting.type_in("qy")
   expect sitting.session.has_quit()
+}
+
+test "the game is drawn in the middle of a larger window" {
+  var sitting = Sitting.new(50)
+  size = each((100, 30), (101, 31))
+  var expected = Frame.new(size)
+  expected.put_frame(10, 3, sitting.frame())
+  sitting.session.resize(size)
+  expect sitting.frame().runs() == expected.runs()
+}
+
+test "a window that's too small says only that" {
+  var sitting = Sitting.new(50)
+  sitting.session.resize((79, 24))
+  expect sitting.text().trim()
+    == "The street needs a window of 80 by 24. Enlarge it, or press q to quit."
 }
 
 test "the game is paused in a window that's too small" (columns: u8, rows: u8) {
