@@ -2,6 +2,7 @@
 import ./clues
 import ./day
 import ./people { Person }
+import ./playing
 import ./reading
 import ./sitting { Sitting, enter, escape, expect_all, left_arrow, one_beat }
 
@@ -52,7 +53,7 @@ test "each initial asks its person, whose card is then the only new one on the l
     ("g", Person.gus),
     ("i", Person.ivy),
   )
-  var hands = [clues.Hand { first: :gossip, second: :gossip }; 6]
+  var hands = playing.gossip_hands
   for seat in 0..6 { hands[seat].first = clues.all_cards[seat] }
   var sitting = Sitting.dealt(day.Secrets { layout: :cake_nothing_tax, hands }, :you)
   _ = sitting.type_in("t{key}t")

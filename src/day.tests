@@ -53,8 +53,7 @@ test "whatever the player does, no townsperson's move is taken for a whim or a b
   wanted: [Move; 4],
   asked: [Person?; 4],
 ) {
-  var today = Day.new(secrets, opener)
-  playing.play_out(edit today, wanted, asked)
+  today = playing.finished_day(secrets, opener, wanted, asked)
   expect today.revealed() == secrets
   expect today.turns.all(turn => turn.mover() is :you or turn.fit is not :no_hand)
   expect today.questions.all(one => one.answerer is :you or not one.is_caught_bluffing)
@@ -90,9 +89,8 @@ test "a day on which I buy my questions goes just as it would have if they were 
   wanted: [Move; 4],
   asked: [Person?; 4],
 ) {
-  var free = Day.new(secrets, opener), bought = Day.new(secrets, opener, questions_left: 0)
-  playing.play_out(edit free, wanted, asked)
-  playing.play_out(edit bought, wanted, asked)
+  free = playing.finished_day(secrets, opener, wanted, asked)
+  bought = playing.finished_day(secrets, opener, wanted, asked, free: 0)
   expect answers_on(bought) == answers_on(free) and moves_on(bought) == moves_on(free)
 
   (dear, cheap) = (bought.street.lines, free.street.lines)

@@ -1,7 +1,4 @@
-import ./clues { Card }
-import ./playing { fitting_moves }
-
-fn holding(card: Card) -> Hand { Hand { first: card, second: :gossip } }
+import ./playing { fitting_moves, holding }
 
 fn pointing_to(door: Door, signs: Int) -> Odds {
   var crowd = odds.even

@@ -4,6 +4,7 @@ import ./day { Secrets }
 import ./doors { Layout }
 import ./model { Town }
 import ./people { Person }
+import ./playing
 import ./reading { Screen, card_name, expect_answer_lesson, expect_lesson, signed }
 import ./sitting { Sitting, enter, one_beat }
 
@@ -110,7 +111,7 @@ test "a move that's out of turn or not allowed costs nothing" {
 
 test "the doors open one at a time, a beat apart, and the result comes last" {
   layout = each(doors.Layout.all)
-  secrets = day.Secrets { layout, hands: [clues.Hand { first: :gossip, second: :gossip }; 6] }
+  secrets = day.Secrets { layout, hands: playing.gossip_hands }
   var sitting = Sitting.dealt(secrets, :dot)
   for key in ["a", "h", "h", "h"] { _ = sitting.on_turn(key) }
   for open_count in 0..=3 {

@@ -1,6 +1,6 @@
-// Helpers for tests that play whole days.
+// Helpers for tests that make up hands and moves, and play whole days.
 import random { Rng }
-import ./clues { Hand }
+import ./clues { Card, Hand }
 import ./day { Day, Secrets }
 import ./lines { Lines, Move, all_moves }
 import ./mind
@@ -8,25 +8,14 @@ import ./odds { Odds }
 import ./people { Person }
 import ./week { Week }
 
-// The player makes each round's wanted move if it's allowed, and otherwise stays as they are.
-// First they ask that round's question, if there is one and it isn't refused.
-pub fn play_out(edit today: Day, wanted: [Move; 4], asked: [Person?; 4] = [none; 4]) {
-  while not today.is_over() {
-    if today.is_towns_turn() {
-      today.advance_town()
-      continue
-    }
+pub fn holding(first: Card, second: Card = :gossip) -> Hand { Hand { first, second } }
 
-    now = today.street.lines
-    if asked[now.round()] is some(person) and person is not :you and today.refusal(person) is none {
-      today.ask_yours(person)
-    }
+// A table at which nobody has a clue.
+pub const gossip_hands: [Hand; 6] = [holding(:gossip); 6]
 
-    today.play_yours(allowed_move(now, wanted))
-  }
-}
-
-// The same, for a day of a week.
+// Plays the rest of the day. The player makes each round's wanted move if it's allowed, and
+// otherwise stays as they are. First they ask that round's question, if there is one and it isn't
+// refused.
 pub fn play_today(edit game: Week, wanted: [Move; 4], asked: [Person?; 4] = [none; 4]) {
   while not game.today.is_over() {
     if game.today.is_towns_turn() {
@@ -46,6 +35,27 @@ pub fn play_today(edit game: Week, wanted: [Move; 4], asked: [Person?; 4] = [non
 fn allowed_move(now: Lines, wanted: [Move; 4]) -> Move {
   [wanted[now.round()], :hold, :wait].first_where(option => now.allows(option))
     else panic("no move is allowed")
+}
+
+// A day by itself, played in the same way. The first `free` of the player's questions are free, and
+// they can afford the rest.
+pub fn finished_day(
+  secrets: Secrets,
+  opener: Person,
+  wanted: [Move; 4],
+  asked: [Person?; 4] = [none; 4],
+  free: Size = 6,
+) -> Day {
+  var game = week.with_coins_to_spare(Day.new(secrets, opener, free))
+  play_today(edit game, wanted, asked)
+  game.today
+}
+
+// A move to want in each round, which may not be allowed when it comes.
+pub fn random_moves(edit rng: Rng) -> [Move; 4] {
+  var wanted = [Move.wait; 4]
+  for edit move in wanted { move = all_moves[rng.below(all_moves.size)] }
+  wanted
 }
 
 // Whom to ask in each round, which is nobody about half of the time.

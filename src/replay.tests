@@ -1,9 +1,7 @@
 import random
 import ./lines { Move }
 import ./model { Town }
-import ./playing
-
-fn holding(first: Card, second: Card = :gossip) -> Hand { Hand { first, second } }
+import ./playing { gossip_hands, holding }
 
 const toward_a = Odds.from_hands([holding(:sign(:cake, :a))])
 
@@ -67,7 +65,7 @@ test "nobody is called misled unless they held a false card" {
 }
 
 test "one false card can lead a crowd to the tax office" {
-  var hands = [holding(:gossip); 6]
+  var hands = gossip_hands
   hands[Int(Person.ezra)] = holding(:sign(:cake, :c))
   today = playing.sensible_day(Secrets { layout: :cake_nothing_tax, hands }, :ezra)
   replay = Replay.of(today) else panic("the day is over")
@@ -79,12 +77,12 @@ test "one false card can lead a crowd to the tax office" {
 }
 
 test "a card that came later gets no credit for an earlier move" {
-  var hands = [holding(:gossip); 6]
+  var hands = gossip_hands
   hands[0] = holding(:gossip, :sign(:cake, :a))
-  var today = day.Day.new(Secrets { layout: :cake_nothing_tax, hands }, :you)
-  expect Replay.of(today) is none
+  secrets = Secrets { layout: :cake_nothing_tax, hands }
+  expect Replay.of(day.Day.new(secrets, :you)) is none
 
-  playing.play_out(edit today, [Move.join(:a); 4])
+  today = playing.finished_day(secrets, :you, [Move.join(:a); 4])
   replay = Replay.of(today) else panic("the day is over")
   expect replay.verdict_on(:you) == :guessed and replay.verdict(replay.turns[12]) == :knew
 }
@@ -162,8 +160,7 @@ fn judge_beside_model(
   wanted: [Move; 4],
   asked: [Person?; 4],
 ) -> List<Verdict> {
-  var today = day.Day.new(secrets, opener)
-  playing.play_out(edit today, wanted, asked)
+  today = playing.finished_day(secrets, opener, wanted, asked)
   replay = Replay.of(today) else panic("the day is over")
 
   var town = Town.new(opener), verdicts = List<Verdict>(), last_word = [Verdict.waited; 6]
@@ -213,11 +210,9 @@ test "a day's verdicts are the model's" (
 
 test "the model agrees on dealt days too, which have every verdict" {
   set_time_limit(120s)
-  moves: List<Move> = [:join(:a), :join(:b), :join(:c), :hold, :leave, :wait]
   var rng = random.new(3), verdicts = List<Verdict>()
   for number in 0..200 {
-    var wanted = [Move.wait; 4]
-    for edit move in wanted { move = moves[rng.below(moves.size)] }
+    wanted = playing.random_moves(edit rng)
     asked = playing.random_questions(edit rng)
     verdicts.append(
       judge_beside_model(Secrets.deal(edit rng), Person.all[number % 6], wanted, asked)

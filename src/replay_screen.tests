@@ -1,20 +1,17 @@
 import random
 import ./clues { Card }
 import ./doors { Layout }
-import ./lines { Move }
 import ./model { Town }
 import ./playing
 import ./reading { Screen, card_name, expect_answer_lesson, expect_lesson, percent, signed }
 import ./sitting { Sitting, enter, expect_all, left_arrow, right_arrow }
 
 // A week whose second day has been played, so that the purses have moved.
-fn finished_day(seed: Int) -> Week {
-  moves: List<Move> = [:join(:a), :join(:b), :join(:c), :hold, :leave, :wait]
+fn after_second_day(seed: Int) -> Week {
   var game = Week.new(seed), rng = random.new(seed)
   for number in 0..2 {
     if number > 0 { game.settle() }
-    var wanted = [Move.wait; 4]
-    for edit move in wanted { move = moves[rng.below(moves.size)] }
+    wanted = playing.random_moves(edit rng)
 
     // This leaves few free questions for the second day.
     is_curious = number == 0 and seed % 2 == 1
@@ -126,7 +123,7 @@ test "the town's question is a step between two moves, and whoever acts on its a
 // What a step shows.
 
 test "each step is replayed with the cards, odds and verdict that it had at the time" {
-  game = finished_day(each(0..12))
+  game = after_second_day(each(0..12))
   story = replay_of(game)
   layout = story.secrets.layout
   free_today = game.today.questions.count(one => one.asker() is :you and one.fee == 0)
@@ -176,7 +173,7 @@ test "each step is replayed with the cards, odds and verdict that it had at the 
 }
 
 test "the replay shows whose false card started a crowd, and who followed it" {
-  var hands = [clues.Hand { first: :gossip, second: :gossip }; 6]
+  var hands = playing.gossip_hands
   hands[2].first = :sign(:cake, :c)
   var sitting = Sitting.dealt(day.Secrets { layout: :cake_nothing_tax, hands }, :ezra)
   expect sitting.play_day("chhh").contains("and owe 6. With 4 in fees, that's -10 today.")
@@ -243,7 +240,7 @@ test "a wait has no figures for the mover's own cards or for the others' moves" 
 test "each person is listed once, under their verdict, with their cards and winnings" {
   var seen = Set<Verdict>()
   for seed in 0..80 {
-    game = finished_day(seed)
+    game = after_second_day(seed)
     story = replay_of(game)
     layout = story.secrets.layout
     screen = Screen.of((edit frame) => draw_verdicts(edit frame, game))
@@ -306,10 +303,10 @@ test "someone who had no lead isn't listed or counted as a follower" {
 
 // None of the dealt days above has a line that began this way.
 test "a line that began with two false cards isn't put down to a good clue" {
-  var hands = [clues.Hand { first: :gossip, second: :gossip }; 6]
-  hands[0] = clues.Hand { first: :sign(:tax, :a), second: :sign(:nothing, :b) }
-  var today = day.Day.new(day.Secrets { layout: :nothing_tax_cake, hands }, :you)
-  playing.play_out(edit today, [:wait, :wait, :join(:c), :hold])
+  var hands = playing.gossip_hands
+  hands[0] = playing.holding(:sign(:tax, :a), :sign(:nothing, :b))
+  secrets = day.Secrets { layout: :nothing_tax_cake, hands }
+  today = playing.finished_day(secrets, :you, [:wait, :wait, :join(:c), :hold])
   story = Replay.of(today) else panic("the day is over")
   expect origin_story(story, :c).starts_with("The line began with your fluke")
 }

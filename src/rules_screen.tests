@@ -1,7 +1,6 @@
 import random
 import ./app { App }
 import ./day
-import ./lines { Move }
 import ./model { Town }
 import ./playing
 import ./reading { Screen }
@@ -127,17 +126,14 @@ test "a reader of the rules can tell which of their moves are whims, and when th
   your_patience = stated_patience()
   var rng = random.new(5), days = List<day.Day>()
   for number in 0..200 {
-    var today = day.Day.new(day.Secrets.deal(edit rng), Person.all[number % 6])
-    var wanted = [Move.wait; 4]
-    for edit move in wanted { move = lines.all_moves[rng.below(6)] }
-    playing.play_out(edit today, wanted)
-    days.push(today)
+    secrets = day.Secrets.deal(edit rng)
+    days.push(playing.finished_day(secrets, Person.all[number % 6], playing.random_moves(edit rng)))
   }
 
   // A whim draws no crowd, so on none of those days is the player asked after one and believed.
-  var rare = week.Week.new(228).today
-  playing.play_out(edit rare, [:wait, :join(:a), :hold, :hold], [:gus, none, none, none])
-  days.push(rare)
+  var rare = week.Week.new(228)
+  playing.play_today(edit rare, [:wait, :join(:a), :hold, :hold], [:gus, none, none, none])
+  days.push(rare.today)
 
   var caught = 0, uncaught_after_whim = 0
   for today in days {

@@ -2,6 +2,11 @@ import ./doors
 import ./lines { Move }
 import ./playing
 
+// A week that starts with this day, on which the player can afford a question on every turn.
+pub fn with_coins_to_spare(monday: Day) -> Week {
+  Week { seed: 0, today: monday, purses: [starting_purse + round_count; head_count] }
+}
+
 test "everyone opens once, and a seed deals the same days however they're played" (
   seed: Int,
   wanted: [Move; 4],
