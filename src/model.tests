@@ -3,9 +3,11 @@
 // It takes only types and the table of layouts from the game. If it called the game's reasoning or
 // read its numbers, a slip there would be here too.
 import ./clues { Card, Hand }
+import ./day { Secrets }
 import ./doors { Door, Layout, Prize }
 import ./lines { Move }
 import ./people { Person }
+import ./replay { Verdict }
 import ./street { Fit }
 
 pub fn stated_copies(card: Card, layout: Layout) -> Int {
@@ -204,4 +206,61 @@ pub fn Town.winnings(self, person: Person, layout: Layout) -> Int {
   })
 
   prizes - @paid[Int(person)]
+}
+
+// The chance of cake behind a door, as a fraction.
+fn chance(weights: [Int], door: Door) -> (Int, Int) {
+  cakes = Layout.all.filter(layout => layout.behind(door) is :cake)
+  (cakes.sum(layout => weights[Int(layout)]), weights.sum())
+}
+
+fn chance_by_cards(cards: [Card], door: Door) -> (Int, Int) {
+  chance(Layout.all.map(layout => ways_to_draw(cards, layout)), door)
+}
+
+fn is_above(one: (Int, Int), other: (Int, Int)) -> Bool { one.0 * other.1 > other.0 * one.1 }
+
+// The chance to the nearest whole percent, as a step shows it.
+fn shown(share: (Int, Int)) -> Int { (1000 * share.0 / share.1 + 5) / 10 }
+
+fn singles_out(cards: [Card], door: Door) -> Bool {
+  Door.all.count(other => is_above(chance_by_cards(cards, door), chance_by_cards(cards, other)))
+    == 2
+}
+
+// The verdict on a move that's about to be made in this town.
+pub fn stated_verdict(town: Town, move: Move, secrets: Secrets) -> Verdict {
+  door = match move {
+    :join(joined) => joined
+    :hold | :leave => town.door_of(town.mover()) else panic("they're in a line")
+    :wait => return :waited
+  }
+
+  cards = cards_by(town.round(), secrets.hands[Int(town.mover())])
+  true_cards = cards.filter(card => stated_copies(card, secrets.layout) == 3)
+  own = chance_by_cards(cards, door)
+  crowd = chance(town.weights(ignored: town.mover()), door)
+  others = Person.all.filter(person => person != town.mover())
+  heard = chance_by_cards(others.flat_map(person => town.face_up[Int(person)]), door)
+  is_cake = secrets.layout.behind(door) is :cake
+  if move is :leave {
+    if not is_above((1, 3), own) {
+      if shown(crowd) < 33 and is_above((1, 3), heard) { return :heard }
+      return if shown(crowd) < 33 { :followed } else { :gave_up }
+    }
+
+    if is_cake { return :misled }
+    was_warned = true_cards.any(card => is_above((1, 3), chance_by_cards([card], door)))
+    return if was_warned { :knew } else { :fluke }
+  }
+
+  if singles_out(cards, door) {
+    if not is_cake { return :misled }
+    return if singles_out(true_cards, door) { :knew } else { :fluke }
+  }
+
+  has_lead = shown(crowd) > 33 and shown(crowd) > shown(own)
+  if has_lead and is_above(heard, (1, 3)) and is_above(heard, own) { return :heard }
+  if has_lead { return :followed }
+  if is_above(own, (1, 3)) { :hunch } else { :guessed }
 }
