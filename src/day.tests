@@ -1,5 +1,5 @@
 import ./doors { Door }
-import ./model { Town, reduced, stated_copies }
+import ./model { ModelStep, Town, reduced, stated_copies }
 import ./playing
 import ./replay
 
@@ -148,24 +148,43 @@ test "the street is right as often as it thinks, and some crowds are still wrong
 // picks among the moves that the ploy allows.
 type Ploy = honest(u8) | bluff(Hand, u8) | whim(u8)
 
-// Puts the question that was just asked in the game to the model too, and compares them.
-fn answer_beside_model(today: Day, edit town: Town, answerer: Person) {
-  question = today.fresh_question() else panic("the question wasn't recorded")
-  hand = today.secrets.hands[Int(answerer)]
-  expect question.asker() == town.mover() and question.answerer == answerer
-  expect question.cards == model.cards_by(town.round(), hand)
-  expect reduced(question.odds_before.weights) == town.weights()
-
-  paid_before = town.paid.sum()
-  expect question.is_caught_bluffing == town.answer(answerer, hand)
-  expect question.fee == town.paid.sum() - paid_before
-  expect today.questions_left == town.free_questions
-  expect Person.all.map(person => today.street.lines.fees_of(person)) == town.paid[..]
-  expect reduced(question.odds_after.weights) == town.weights()
-  expect Person.all.all(person => today.street.shown_by(person) == town.face_up[Int(person)])
+fn Ploy.move_in(self, town: Town, hand: Hand) -> Move {
+  match self {
+    :honest(pick) => town.choice(hand, pick)
+    :bluff(pretended, pick) => town.choice(pretended, pick)
+    :whim(pick) => town.options()[Int(pick) % town.options().size]
+  }
 }
 
-// Plays a day in both the game and the model, and compares them after every move and question.
+// Checks the question that was just asked in the game against this step of the model.
+fn expect_question(today: Day, step: ModelStep) {
+  (before, after) = (step.before, step.after)
+  question = today.fresh_question() else panic("the question wasn't recorded")
+  hand = today.secrets.hands[Int(question.answerer)]
+  expect question.asker() == before.mover()
+  expect step.event == :answer(question.answerer, question.is_caught_bluffing)
+  expect question.cards == model.cards_by(before.round(), hand)
+  expect question.fee == after.paid.sum() - before.paid.sum()
+  expect today.questions_left == after.free_questions
+  expect Person.all.map(person => today.street.lines.fees_of(person)) == after.paid[..]
+  expect reduced(question.odds_before.weights) == before.weights()
+  expect reduced(question.odds_after.weights) == after.weights()
+  expect Person.all.all(person => today.street.shown_by(person) == after.face_up[Int(person)])
+}
+
+// The same, for the move that was just made.
+fn expect_turn(today: Day, step: ModelStep) {
+  (before, after) = (step.before, step.after)
+  turn = today.turns.last() else panic("the move wasn't recorded")
+  expect turn.mover() == before.mover() and step.event == :move(turn.move, turn.fit)
+  expect reduced(turn.crowd.weights) == before.weights(ignored: before.mover())
+  expect reduced(turn.odds_before.weights) == before.weights()
+  expect reduced(turn.odds_after.weights) == after.weights()
+  expect reduced(today.street.odds().weights) == after.weights()
+  expect Person.all.all(person => turn.lines_after.door_of(person) == after.door_of(person))
+}
+
+// Plays a day in both the model and the game, and compares them after every move and question.
 // `asked` is whom the player tries to ask in each round, and the first `free` of those are free.
 fn play_beside_model(
   secrets: Secrets,
@@ -173,40 +192,27 @@ fn play_beside_model(
   ploys: [Ploy],
   asked: [Person?; 4],
   free: Size = 6,
-) -> Day {
+) -> List<ModelStep> {
   var today = Day.new(secrets, opener, free), town = Town.new(opener, free)
-  for _ in 0..24 {
-    mover = town.mover()
-    if mover is :you and asked[town.round() - 1] is some(answerer) and answerer is not :you {
-      if town.has_face_down(answerer) {
-        today.ask_yours(answerer)
-        answer_beside_model(today, edit town, answerer)
-      } else {
-        expect today.refusal(answerer) == :all_face_up
+  steps = town.walk(secrets, asked, now => ploys[now.round() - 1].move_in(now, secrets.hands[0]))
+  for step in steps {
+    is_yours = step.before.mover() is :you
+    match step.event {
+      :answer(answerer, _) => {
+        if is_yours { today.ask_yours(answerer) } else { today.advance_town() }
+        expect_question(today, step)
+      }
+      :move(move, _) => {
+        // A question that the model passed over is one that the game refuses.
+        tried = if is_yours { asked[step.before.round() - 1] } else { none }
+        if tried is some(person) and person is not :you and today.fresh_question() is none {
+          expect today.refusal(person) == :all_face_up
+        }
+
+        if is_yours { today.play_yours(move) } else { today.advance_town() }
+        expect_turn(today, step)
       }
     }
-
-    if town.due_to_answer() is some(answerer) {
-      today.advance_town()
-      answer_beside_model(today, edit town, answerer)
-    }
-
-    move = match if mover is :you { ploys[town.round() - 1] } else { Ploy.honest(0) } {
-      :honest(pick) => town.choice(secrets.hands[Int(mover)], pick)
-      :bluff(hand, pick) => town.choice(hand, pick)
-      :whim(pick) => town.options()[Int(pick) % town.options().size]
-    }
-
-    if mover is :you { today.play_yours(move) } else { today.advance_town() }
-
-    turn = today.turns.last() else panic("the move wasn't recorded")
-    expect turn.mover() == mover and turn.move == move
-    expect reduced(turn.crowd.weights) == town.weights(ignored: mover)
-    expect reduced(turn.odds_before.weights) == town.weights()
-    expect turn.fit == town.play(move)
-    expect reduced(turn.odds_after.weights) == town.weights()
-    expect reduced(today.street.odds().weights) == town.weights()
-    expect Person.all.all(person => turn.lines_after.door_of(person) == town.door_of(person))
   }
 
   expect today.is_over()
@@ -215,7 +221,7 @@ fn play_beside_model(
       == town.winnings(person, secrets.layout)
   }
 
-  today
+  steps
 }
 
 test "a day's moves, odds and winnings are the model's" (
@@ -242,9 +248,10 @@ test "the model agrees on dealt days too, which have plenty of bluffs and whims"
     }
 
     asked = playing.random_questions(edit rng)
-    today = play_beside_model(secrets, Person.all[number % 6], ploys, asked, number % 7)
-    caught += today.questions.count(question => question.is_caught_bluffing)
-    fits.append(today.turns.filter(turn => turn.mover() is :you).map(turn => turn.fit))
+    for step in play_beside_model(secrets, Person.all[number % 6], ploys, asked, number % 7) {
+      if step.event is :answer(_, true) { caught += 1 }
+      if step.event is :move(_, fit) and step.before.mover() is :you { fits.push(fit) }
+    }
   }
 
   for fit in Fit.all { expect fits.count(other => other == fit) >= 50 }
@@ -258,19 +265,13 @@ test "however a sensible player breaks their ties, no move of theirs is a whim o
     secrets = Secrets.deal(edit rng)
     opener = Person.all[number % 6]
     ploys = List.filled_by(4, _ => Ploy.honest(u8(rng.below(12))))
-    var town = Town.new(opener)
-    today = play_beside_model(secrets, opener, ploys, playing.random_questions(edit rng))
-    for turn in today.turns {
-      if today.questions.first_where(one => one.lines.turn == town.turn) is some(question) {
-        expect not town.answer(question.answerer, secrets.hands[Int(question.answerer)])
-      }
+    for step in play_beside_model(secrets, opener, ploys, playing.random_questions(edit rng)) {
+      expect step.event is not :answer(_, true) | :move(_, :no_hand)
+      expect step.after.suspects[0].has(secrets.hands[0])
 
-      expect turn.fit != :no_hand
-      if town.choices(secrets.hands[Int(turn.mover())]).size > 1 { ties += 1 }
-      _ = town.play(turn.move)
+      hand = secrets.hands[Int(step.before.mover())]
+      if step.event is :move(_, _) and step.before.choices(hand).size > 1 { ties += 1 }
     }
-
-    expect town.suspects[0].has(secrets.hands[0])
   }
 
   expect ties >= 20

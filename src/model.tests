@@ -196,6 +196,43 @@ pub fn Town.due_to_answer(self) -> Person? {
   queue[0]
 }
 
+// Who's asked at the start of this turn, if anyone. `asked` is whom the player tries in each round.
+fn Town.next_to_answer(self, asked: [Person?; 4]) -> Person? {
+  if @mover() is not :you { return @due_to_answer() }
+  person = try asked[@round() - 1]
+  if person is not :you and @has_face_down(person) { person } else { none }
+}
+
+pub type Event = answer(answerer: Person, is_caught: Bool) | move(Move, Fit)
+
+// A question or a move, with the town on either side of it.
+pub data ModelStep { before: Town, event: Event, after: Town }
+
+// Plays a whole day. In each round the player tries to ask that round's person, and then makes the
+// move that `your_move` picks.
+pub fn Town.walk(
+  edit self,
+  secrets: Secrets,
+  asked: [Person?; 4],
+  your_move: fn(Town) -> Move,
+) -> List<ModelStep> {
+  var steps = List<ModelStep>()
+  for _ in 0..24 {
+    if @next_to_answer(asked) is some(answerer) {
+      before = self
+      is_caught = @answer(answerer, secrets.hands[Int(answerer)])
+      steps.push(ModelStep { before, event: :answer(answerer, is_caught), after: self })
+    }
+
+    before = self
+    move = if @mover() is :you { your_move(self) } else { @choice(secrets.hands[Int(@mover())]) }
+    fit = @play(move)
+    steps.push(ModelStep { before, event: :move(move, fit), after: self })
+  }
+
+  steps
+}
+
 pub fn Town.winnings(self, person: Person, layout: Layout) -> Int {
   prizes = Door.all.sum(door => {
     if @queues[Int(door)].find(person) is some(place) {

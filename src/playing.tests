@@ -4,6 +4,7 @@ import ./clues { Card, Hand }
 import ./day { Day, Secrets }
 import ./lines { Lines, Move, all_moves }
 import ./mind
+import ./model { ModelStep, Town }
 import ./odds { Odds }
 import ./people { Person }
 import ./week { Week }
@@ -82,4 +83,25 @@ pub fn sensible_day(secrets: Secrets, opener: Person) -> Day {
   }
 
   today
+}
+
+// Walks the model through a finished day, with the player asking and moving as they did in the
+// game. It checks that the two have the same moves, fits, answers and caught bluffs, step for step.
+pub fn retrace(today: Day, edit town: Town) -> List<ModelStep> {
+  secrets = today.revealed() else panic("the day is over")
+  var asked: [Person?; 4] = [none; 4]
+  for question in today.questions {
+    if question.asker() is :you { asked[question.lines.round()] = question.answerer }
+  }
+
+  steps = town.walk(secrets, asked, now => today.turns[now.turn].move)
+  expect steps.map(step => step.event) == today.steps().map(step => event_of(step))
+  steps
+}
+
+fn event_of(step: day.Step) -> model.Event {
+  match step {
+    :move(turn) => :move(turn.move, turn.fit)
+    :question(question) => :answer(question.answerer, question.is_caught_bluffing)
+  }
 }

@@ -108,22 +108,18 @@ fn judge_beside_model(
 
   var town = Town.new(opener), verdicts = List<Verdict>(), last_word = [Verdict.waited; 6]
   var founders = Map<Door, (Person, Verdict)>(), joined_behind = Map<Person, List<Person>>()
-  for turn in replay.turns {
-    if today.questions.first_where(one => one.lines.turn == town.turn) is some(question) {
-      _ = town.answer(question.answerer, secrets.hands[Int(question.answerer)])
-    }
-
-    mover = town.mover()
-    verdict = stated_verdict(town, turn.move, secrets)
-    expect replay.verdict(turn) == verdict
+  for step in playing.retrace(today, edit town) {
+    :move(move, _) = step.event else continue
+    mover = step.before.mover()
+    verdict = stated_verdict(step.before, move, secrets)
+    expect replay.verdict(replay.turns[step.before.turn]) == verdict
     verdicts.push(verdict)
-    if turn.move is :join(_) | :leave { last_word[Int(mover)] = verdict }
-    if turn.move is :join(door) { joined_behind[mover] = town.queues[Int(door)] }
-    if turn.move is :join(door) and not Person.all.any(person => town.door_of(person) == door) {
-      founders[door] = (mover, verdict)
+    if move is :join(_) | :leave { last_word[Int(mover)] = verdict }
+    if move is :join(door) {
+      ahead = step.before.queues[Int(door)]
+      joined_behind[mover] = ahead
+      if ahead.is_empty() { founders[door] = (mover, verdict) }
     }
-
-    _ = town.play(turn.move)
   }
 
   for person in Person.all { expect replay.verdict_on(person) == last_word[Int(person)] }

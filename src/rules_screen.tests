@@ -137,19 +137,15 @@ test "a reader of the rules can tell which of their moves are whims, and when th
 
   var caught = 0, uncaught_after_whim = 0
   for today in days {
-    secrets = today.revealed() else panic("the day is over")
     var reader = Town { ..Town.new(today.street.lines.opener), your_patience }, had_whim = false
-    for step in today.steps() {
-      match step {
-        :move(turn) => {
-          expect turn.fit == reader.play(turn.move)
-          if turn.fit is :no_hand { had_whim = true }
-        }
-        :question(asked) => {
-          is_caught = reader.answer(asked.answerer, secrets.hands[Int(asked.answerer)])
-          expect asked.is_caught_bluffing == is_caught
+
+    // This fails if the reader and the game differ on any move's fit, or on who's caught.
+    for step in playing.retrace(today, edit reader) {
+      match step.event {
+        :move(_, fit) => if fit is :no_hand { had_whim = true }
+        :answer(answerer, is_caught) => {
           if is_caught { caught += 1 }
-          if asked.answerer is :you and had_whim and not is_caught { uncaught_after_whim += 1 }
+          if answerer is :you and had_whim and not is_caught { uncaught_after_whim += 1 }
         }
       }
     }
