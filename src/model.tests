@@ -146,7 +146,7 @@ pub fn Town.choice(self, hand: Hand, pick: u8 = 0) -> Move {
   moves[Int(pick) % moves.size]
 }
 
-pub fn Town.play(edit self, move: Move) -> Fit {
+fn Town.play(edit self, move: Move) -> Fit {
   mover = @mover()
   crowd = @weights(ignored: mover)
   suspects = @suspects[Int(mover)]
@@ -166,12 +166,12 @@ pub fn Town.play(edit self, move: Move) -> Fit {
   if not fits.has(false) { :every_hand } else if fits.has(true) { :some_hands } else { :no_hand }
 }
 
-pub fn Town.has_face_down(self, person: Person) -> Bool {
+fn Town.has_face_down(self, person: Person) -> Bool {
   @face_up[Int(person)].size != [1, 1, 2, 2][@round() - 1]
 }
 
 // This person, who holds this hand, answers a question. Returns true if they're caught bluffing.
-pub fn Town.answer(edit self, person: Person, hand: Hand) -> Bool {
+fn Town.answer(edit self, person: Person, hand: Hand) -> Bool {
   round = @round()
   cards = cards_by(round, hand)
   is_caught = @suspects[Int(person)].all(other => cards_by(round, other) != cards)
@@ -190,7 +190,7 @@ pub fn Town.answer(edit self, person: Person, hand: Hand) -> Bool {
 }
 
 // Whom the town asks at the start of this turn, if anyone.
-pub fn Town.due_to_answer(self) -> Person? {
+fn Town.due_to_answer(self) -> Person? {
   if @has_asked or @mover() is :you or @door_of(@mover()) is not none { return none }
   queue = try @queues.first_where(one => one.size >= 3 and @has_face_down(one[0]))
   queue[0]
@@ -207,6 +207,11 @@ pub type Event = answer(answerer: Person, is_caught: Bool) | move(Move, Fit)
 
 // A question or a move, with the town on either side of it.
 pub data ModelStep { before: Town, event: Event, after: Town }
+
+// The line that the mover joined, held or left.
+pub fn ModelStep.movers_door(self) -> Door? {
+  @after.door_of(@before.mover()) else @before.door_of(@before.mover())
+}
 
 // Plays a whole day. In each round the player tries to ask that round's person, and then makes the
 // move that `your_move` picks.

@@ -1,11 +1,10 @@
 import random
-import ./clues { Hand }
 import ./day { Secrets }
 import ./doors { Layout }
-import ./model { Town }
+import ./model { ModelStep, Town }
 import ./people { Person }
 import ./playing
-import ./reading { Screen, card_name, expect_answer_lesson, expect_lesson, signed }
+import ./reading { Screen, card_name, expect_lesson, signed }
 import ./sitting { Sitting, enter, one_beat }
 
 fn stated_outcome(town: Town, layout: Layout) -> Text {
@@ -20,33 +19,53 @@ fn stated_outcome(town: Town, layout: Layout) -> Text {
   "{story} With {fees} in fees, that's {signed(gain)} today."
 }
 
-fn queuing_screen(game: Week) -> Screen {
+// The street as it's shown now, with all the doors open if the day is over.
+fn street_screen(game: Week) -> Screen {
+  if game.today.is_over() {
+    return Screen.of((edit frame) => draw_opening(edit frame, game, 3))
+  }
+
   Screen.of((edit frame) => draw_queuing(edit frame, game, ""))
 }
 
-// Checks the screen just after this person, who holds this hand, was asked, and has the model catch
-// up.
-fn expect_answer(game: Week, edit town: Town, answerer: Person, hand: Hand) {
-  screen = queuing_screen(game)
-  before = town
-  is_caught = town.answer(answerer, hand)
-  screen.expect_street(town, game.purses)
+// Checks the screen just after this step, which is the day's `count`th. `purses` is what everyone
+// had that morning.
+fn expect_step(screen: Screen, step: ModelStep, count: Int, secrets: Secrets, purses: [Int]) {
+  town = step.after
+  screen.expect_street(town, purses)
+  screen.expect_cards(model.cards_by(town.round(), secrets.hands[0]))
   screen.expect_marks(town)
+  expect screen.at(14, 63)
+    == if town.free_questions == 0 {
+      "Questions: 1 coin"
+    } else {
+      "Questions left: {town.free_questions}"
+    }
 
-  (whom, shows) = if answerer is :you {
-    ("you", "You show")
+  log_row = 15 + min(count, 6)
+  expect_lesson(screen.at(log_row, 54), step)
+  if step.event is :answer(answerer, _) {
+    (whom, shows) = if answerer is :you {
+      ("you", "You show")
+    } else {
+      (answerer.title, "{answerer.title} shows")
+    }
+
+    cards = model.cards_by(town.round(), secrets.hands[Int(answerer)])
+    quoted = cards.map(card => "\"{card_name(card)}\"")
+    expect screen.at(14, 0, 47) == "{shows} {quoted.join(" and ")}."
+    expect screen.at(log_row, 38, 54) == "{town.mover().title} asked {whom}"
   } else {
-    (answerer.title, "{answerer.title} shows")
+    expect screen.at(14, 0, 47) == ""
   }
 
-  cards = model.cards_by(town.round(), hand).map(card => "\"{card_name(card)}\"")
-  expect screen.at(14, 0, 47) == "{shows} {cards.join(" and ")}."
-  expect screen.at(last_log_row(game), 38, 54) == "{town.mover().title} asked {whom}"
-  expect_answer_lesson(screen.at(last_log_row(game), 54), before, town, is_caught)
-}
-
-fn last_log_row(game: Week) -> Int {
-  15 + min(game.today.turns.size + game.today.questions.size, 6)
+  if town.turn == 24 {
+    expect screen.at(22) == stated_outcome(town, secrets.layout)
+  } else if town.mover() is :you and town.door_of(:you) is some(door) {
+    ahead = town.queues[Int(door)].find(:you) else panic("the player is in this line")
+    place = ["1st", "2nd", "3rd", "4th", "5th", "6th"][ahead]
+    expect screen.at(22).ends_with("You're {place} in line {door.letter}.")
+  }
 }
 
 table door_top(prize: doors.Prize) -> Str {
@@ -154,57 +173,25 @@ test "all week, the screen has the model's odds, lines, coins and evidence, and 
     var dealer = random.stream(seed, number)
     var town = Town.new(Person.all[(number + 1) % 6], questions_left)
     secrets = Secrets.deal(edit dealer)
-    for _ in 0..24 {
-      if town.mover() is :you
-          and Person.all.get(1 + rng.below(15)) is some(answerer)
-          and town.has_face_down(answerer) {
-        game.ask_yours(answerer)
-        expect_answer(game, edit town, answerer, secrets.hands[Int(answerer)])
-        questions_left = town.free_questions
-      }
 
-      if town.due_to_answer() is some(answerer) {
-        game.advance_town()
-        expect_answer(game, edit town, answerer, secrets.hands[Int(answerer)])
-      }
-
-      move = if town.mover() is :you {
-        rng.choice(town.options()) else panic("there's always a move")
-      } else {
-        town.choice(secrets.hands[Int(town.mover())])
-      }
-
-      if town.mover() is :you { game.play_yours(move) } else { game.advance_town() }
-      before = town
-      fit = town.play(move)
-
-      screen = if town.turn < 24 {
-        queuing_screen(game)
-      } else {
-        Screen.of((edit frame) => draw_opening(edit frame, game, 3))
-      }
-
-      screen.expect_street(town, purses)
-      screen.expect_cards(model.cards_by(town.round(), secrets.hands[0]))
-      screen.expect_marks(town)
-      expect screen.at(14, 0, 47) == ""
-      expect screen.at(14, 63)
-        == if questions_left == 0 {
-          "Questions: 1 coin"
-        } else {
-          "Questions left: {questions_left}"
-        }
-
-      expect_lesson(screen.at(last_log_row(game), 54), before, town, fit)
-      if town.turn == 24 {
-        expect screen.at(22) == stated_outcome(town, secrets.layout)
-      } else if town.mover() is :you and town.door_of(:you) is some(door) {
-        ahead = town.queues[Int(door)].find(:you) else panic("the player is in this line")
-        place = ["1st", "2nd", "3rd", "4th", "5th", "6th"][ahead]
-        expect screen.at(22).ends_with("You're {place} in line {door.letter}.")
-      }
+    // I try to ask on a third of my turns, and make any of my four legal moves.
+    var asked: [Person?; 4] = [none; 4], picks = [0; 4]
+    for round in 0..4 {
+      asked[round] = Person.all.get(1 + rng.below(15))
+      picks[round] = rng.below(4)
     }
 
+    for at, step in town.walk(secrets, asked, now => now.options()[picks[now.round() - 1]]) {
+      match step.event {
+        :answer(answerer, _) if step.before.mover() is :you => game.ask_yours(answerer)
+        :move(move, _) if step.before.mover() is :you => game.play_yours(move)
+        else => game.advance_town()
+      }
+
+      expect_step(street_screen(game), step, at + 1, secrets, purses)
+    }
+
+    questions_left = town.free_questions
     for seat, person in Person.all { purses[seat] += town.winnings(person, secrets.layout) }
     game.settle()
     expect game.purses == purses

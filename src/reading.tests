@@ -2,9 +2,8 @@
 import extra/tui { Frame }
 import ./clues { Card }
 import ./doors { Door, Layout, Prize }
-import ./model { Town }
+import ./model { ModelStep, Town }
 import ./people { Person }
-import ./street { Fit }
 
 pub type Screen { rows: List<List<Char>> }
 
@@ -62,21 +61,22 @@ fn changes(before: [Int], after: [Int]) -> List<Change> {
   }))
 }
 
-// Checks what a screen says that the street learned from a move that left the town like this.
-pub fn expect_lesson(said: Str, before: Town, after: Town, fit: Fit) {
-  changed = changes(before.weights(), after.weights())
-  expect (said == "no evidence: any clue fits") == (fit is :every_hand)
-  expect (said == "no evidence: just a whim") == (fit is :no_hand)
-  expect (said == "very little") == (fit is :some_hands and changed.is_empty())
-  expect_figure(said, changed, after.door_of(before.mover()) else before.door_of(before.mover()))
-}
-
-// The same, for an answer.
-pub fn expect_answer_lesson(said: Str, before: Town, after: Town, is_caught: Bool) {
-  changed = changes(before.weights(), after.weights())
-  expect (said == "caught bluffing") == is_caught
-  expect (said == "nothing new") == (not is_caught and changed.is_empty())
-  if not is_caught { expect_figure(said, changed, none) }
+// Checks what a screen says that the street learned from this step.
+pub fn expect_lesson(said: Str, step: ModelStep) {
+  changed = changes(step.before.weights(), step.after.weights())
+  match step.event {
+    :move(_, fit) => {
+      expect (said == "no evidence: any clue fits") == (fit is :every_hand)
+      expect (said == "no evidence: just a whim") == (fit is :no_hand)
+      expect (said == "very little") == (fit is :some_hands and changed.is_empty())
+      expect_figure(said, changed, step.movers_door())
+    }
+    :answer(_, is_caught) => {
+      expect (said == "caught bluffing") == is_caught
+      expect (said == "nothing new") == (not is_caught and changed.is_empty())
+      if not is_caught { expect_figure(said, changed, none) }
+    }
+  }
 }
 
 // Cake at the mover's door comes first, or for a wait or an answer, cake anywhere.

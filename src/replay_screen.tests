@@ -3,7 +3,7 @@ import ./clues { Card }
 import ./doors { Layout }
 import ./model { Town }
 import ./playing
-import ./reading { Screen, card_name, expect_answer_lesson, expect_lesson, percent, signed }
+import ./reading { Screen, card_name, expect_lesson, percent, signed }
 import ./sitting { Sitting, enter, expect_all, left_arrow, right_arrow }
 
 // A week whose second day has been played, so that the purses have moved.
@@ -127,47 +127,38 @@ test "each step is replayed with the cards, odds and verdict that it had at the 
   story = replay_of(game)
   layout = story.secrets.layout
   free_today = game.today.questions.count(one => one.asker() is :you and one.fee == 0)
-  var town = Town.new(story.ending.opener, free_today + game.today.questions_left), step = 0
-  for turn in story.turns {
-    if game.today.questions.first_where(one => one.lines.turn == town.turn) is some(question) {
-      asked = Screen.of((edit frame) => draw_step(edit frame, game, step))
-      step += 1
-      hand = story.secrets.hands[Int(question.answerer)]
-      whom = if question.answerer is :you { "you" } else { question.answerer.title }
-      expect asked.at(0, 54) == "Replay, a question"
-      paid = if town.mover() is :you and town.free_questions == 0 { " paid 1 coin" } else { "" }
-      expect asked.at(16, 38) == "{town.mover().title} asked {whom}{paid}"
-      expect_stamped(asked, model.cards_by(town.round(), hand), layout)
-
-      unasked = town
-      is_caught = town.answer(question.answerer, hand)
-      expect_answer_lesson(asked.at(21, 54), unasked, town, is_caught)
-      asked.expect_street(town, game.purses)
-    }
-
-    screen = Screen.of((edit frame) => draw_step(edit frame, game, step))
-    step += 1
-    expect screen.at(0, 54) == "Replay, move {town.turn + 1} of 24"
-    mover = town.mover()
-    cards = model.cards_by(town.round(), story.secrets.hands[Int(mover)])
-    expect_stamped(screen, cards, layout)
-
-    expect screen.at(16, 38).starts_with(mover.title)
-      and screen.at(16, 68) == badge(story.verdict(turn))
-
-    if (if turn.move is :join(joined) { some(joined) } else { town.door_of(mover) }) is some(door) {
-      own = percent(Layout.all.map(other => model.ways_to_draw(cards, other)), :cake, door)
-      crowd = percent(town.weights(ignored: mover), :cake, door)
-      expect screen.at(19, 38) == "Own cards said cake at {door.letter} {own}"
-      expect screen.at(20, 38) == "Others' moves and answers cake at {door.letter} {crowd}"
-    }
-
-    before = town
-    fit = town.play(turn.move)
-    expect_lesson(screen.at(21, 54), before, town, fit)
-    screen.expect_street(town, game.purses)
+  var town = Town.new(story.ending.opener, free_today + game.today.questions_left)
+  for number, step in playing.retrace(game.today, edit town) {
+    screen = Screen.of((edit frame) => draw_step(edit frame, game, number))
+    expect_lesson(screen.at(21, 54), step)
+    screen.expect_street(step.after, game.purses)
     for at, door in Door.all {
       expect screen.at(2 + 4 * at, 0, 12).contains(layout.behind(door).name.upper_ascii())
+    }
+
+    before = step.before
+    mover = before.mover()
+    holder = if step.event is :answer(answerer, _) { answerer } else { mover }
+    cards = model.cards_by(before.round(), story.secrets.hands[Int(holder)])
+    expect_stamped(screen, cards, layout)
+
+    if step.event is :answer(_, _) {
+      whom = if holder is :you { "you" } else { holder.title }
+      paid = if mover is :you and before.free_questions == 0 { " paid 1 coin" } else { "" }
+      expect screen.at(0, 54) == "Replay, a question"
+      expect screen.at(16, 38) == "{mover.title} asked {whom}{paid}"
+      continue
+    }
+
+    expect screen.at(0, 54) == "Replay, move {before.turn + 1} of 24"
+    expect screen.at(16, 38).starts_with(mover.title)
+      and screen.at(16, 68) == badge(story.verdict(story.turns[before.turn]))
+
+    if step.movers_door() is some(door) {
+      own = percent(Layout.all.map(other => model.ways_to_draw(cards, other)), :cake, door)
+      crowd = percent(before.weights(ignored: mover), :cake, door)
+      expect screen.at(19, 38) == "Own cards said cake at {door.letter} {own}"
+      expect screen.at(20, 38) == "Others' moves and answers cake at {door.letter} {crowd}"
     }
   }
 }

@@ -4,8 +4,9 @@ import ./clues
 import ./day
 import ./doors
 import ./lines { Move }
-import ./model { Town }
+import ./model { ModelStep, Town }
 import ./people { Person }
+import ./playing
 import ./sitting { Sitting, enter, one_beat, one_of_each_screen }
 
 // What's on the screen after these keys, and whether they ended the game.
@@ -24,6 +25,15 @@ table key_for(move: Move) -> Char {
   :wait     => 'w'
 }
 
+// The keys that take the game through this step.
+fn keys_for(step: ModelStep) -> Text {
+  if step.before.mover() is not :you { return " " }
+  match step.event {
+    :answer(answerer, _) => "t{answerer.name.first_bytes(1)}"
+    :move(move, _) => "{key_for(move)}"
+  }
+}
+
 // Other doors, and other cards that would have led to the same moves and answers.
 fn twin_of(secrets: day.Secrets, town: Town, edit rng: random.Rng) -> day.Secrets {
   var twin = day.Secrets.deal(edit rng)
@@ -34,6 +44,22 @@ fn twin_of(secrets: day.Secrets, town: Town, edit rng: random.Rng) -> day.Secret
   }
 
   twin
+}
+
+// Checks that two deals look the same after these keys, which lead to this town. On the player's
+// turn, so does the list of people to ask.
+fn expect_alike(secrets: day.Secrets, twin: day.Secrets, town: Town, keys: Str) {
+  var one = Sitting.dealt(secrets, town.opener), other = Sitting.dealt(twin, town.opener, seed: 2)
+  for key in keys.chars {
+    one.state.press(:char(key))
+    other.state.press(:char(key))
+  }
+
+  expect one.state.week.today.turns.size == town.turn
+  expect one.frame().runs() == other.frame().runs()
+  if one.state.week.today.is_your_turn() {
+    expect one.type_in("t") == other.type_in("t") and one.frame().runs() == other.frame().runs()
+  }
 }
 
 test "townspeople move by themselves, and then wait for the player" {
@@ -129,44 +155,13 @@ test "the screen shows nothing of the doors, or of a card that hasn't come" (
 
 test "no character or color on the screen depends on a secret, until a door opens" {
   number = each(0..18)
-  opener = Person.all[number % 6]
-  var rng = random.new(number), town = Town.new(opener), keys = ""
+  var rng = random.new(number), town = Town.new(Person.all[number % 6]), keys = ""
   secrets = day.Secrets.deal(edit rng)
-  loop {
-    var one = Sitting.dealt(secrets, opener)
-    var other = Sitting.dealt(twin_of(secrets, town, edit rng), opener, seed: 2)
-    for key in keys.chars {
-      one.state.press(:char(key))
-      other.state.press(:char(key))
-    }
+  expect_alike(secrets, twin_of(secrets, town, edit rng), town, keys)
 
-    expect one.state.week.today.turns.size == town.turn
-    expect one.frame().runs() == other.frame().runs()
-    if town.turn == 24 { break }
-
-    if town.due_to_answer() is some(person) {
-      keys.push(' ')
-      _ = town.answer(person, secrets.hands[Int(person)])
-      continue
-    }
-
-    if town.mover() is :you {
-      expect one.type_in("t") == other.type_in("t") and one.frame().runs() == other.frame().runs()
-      if Person.all.get(1 + rng.below(10)) is some(person)
-          and one.state.week.today.refusal(person) is none {
-        keys.add("t{person.name.first_bytes(1)}")
-        _ = town.answer(person, secrets.hands[Int(person)])
-        continue
-      }
-    }
-
-    move = if town.mover() is :you {
-      rng.choice(town.options()) else panic("there's always a move")
-    } else {
-      town.choice(secrets.hands[Int(town.mover())])
-    }
-
-    keys.push_char(if town.mover() is :you { key_for(move) } else { ' ' })
-    _ = town.play(move)
+  asked = playing.random_questions(edit rng)
+  for step in town.walk(secrets, asked, now => now.options()[rng.below(4)]) {
+    keys.add(keys_for(step))
+    expect_alike(secrets, twin_of(secrets, step.after, edit rng), step.after, keys)
   }
 }
