@@ -10,60 +10,22 @@ import ./mind
 import ./odds { Odds }
 import ./people { Person }
 
+// `heard` and `followed` both need a shown lead: in the whole percentages on the replay's step, the
+// others' moves and answers put cake at that door above both 33% and the mover's own figure, or for
+// a leave, below 33%.
 pub type Verdict =
   | knew      // Their true cards pointed that way by themselves.
   | fluke     // A false card pointed the right way by chance.
   | misled    // Their own cards pointed that way, wrongly.
-  | hunch     // Their cards narrowed it down, but not to one door.
-  | heard     // Other people's face-up cards pointed that way, more than their own cards did.
-  | followed  // Other people's moves pointed that way, more than their own cards did.
-  | guessed   // Nothing pointed to the line that they chose.
-  | gave_up   // Nothing pointed against the line that they left.
+  | hunch     // Their cards narrowed it down, but not to one door, and there's no shown lead.
+  | heard     // There's a shown lead, and others' face-up cards alone pointed that way too.
+  | followed  // There's a shown lead, and others' face-up cards alone don't account for it.
+  | guessed   // Neither their cards nor a shown lead pointed to the line that they chose.
+  | gave_up   // Neither their cards nor a shown lead pointed against the line that they left.
   | waited
 
-fn is_likelier(one: Odds, other: Odds, door: Door) -> Bool {
-  one.weight(:cake, door) * other.total() > other.weight(:cake, door) * one.total()
-}
-
-// The same, by enough to show in the replay's whole percentages.
-fn is_visibly_likelier(one: Odds, other: Odds, door: Door) -> Bool {
-  claim if result {
-    one.weight(:cake, door) * other.total() > other.weight(:cake, door) * one.total()
-  }
-
-  proof odds.rounding_makes_no_lead(
-    one.weight(:cake, door),
-    one.total(),
-    other.weight(:cake, door),
-    other.total(),
-  )
-  one.percent(:cake, door) > other.percent(:cake, door)
-}
-
-// Whether this card is true, and by itself says that there's no cake behind this door.
-fn truly_warns(card: Card, door: Door, layout: Layout) -> Bool {
-  card.is_true(layout) and card is :sign(prize, named) and (prize == :cake) != (named == door)
-}
-
-fn favors(belief: Odds, door: Door) -> Bool {
-  Door.all.all(other => other == door or belief.weight(:cake, door) > belief.weight(:cake, other))
-}
-
-// The hand with any false card swapped for gossip, which says nothing.
-fn true_part(hand: Hand, layout: Layout) -> Hand {
-  Hand {
-    first: if hand.first.is_true(layout) { hand.first } else { :gossip },
-    second: if hand.second.is_true(layout) { hand.second } else { :gossip },
-  }
-}
-
+// Judges a join or a hold. `crowd` and `heard` are as in a Turn.
 fn judge_queuing(door: Door, hand: Hand, crowd: Odds, heard: Odds, layout: Layout) -> Verdict {
-  claim if result is :knew {
-    layout.behind(door) is :cake and (hand.first.is_true(layout) or hand.second.is_true(layout))
-  }
-
-  claim if result is :followed | :heard { 3 * crowd.weight(:cake, door) > crowd.total() }
-
   own = Odds.from_hands([hand])
   if favors(own, door) {
     if layout.behind(door) is not :cake { return :misled }
@@ -79,12 +41,6 @@ fn judge_queuing(door: Door, hand: Hand, crowd: Odds, heard: Odds, layout: Layou
 }
 
 fn judge_leaving(door: Door, hand: Hand, crowd: Odds, heard: Odds, layout: Layout) -> Verdict {
-  claim if result is :knew {
-    layout.behind(door) is not :cake and (hand.first.is_true(layout) or hand.second.is_true(layout))
-  }
-
-  claim if result is :followed | :heard { 3 * crowd.weight(:cake, door) < crowd.total() }
-
   if is_likelier(odds.even, Odds.from_hands([hand]), door) {
     if layout.behind(door) is :cake { return :misled }
     was_warned = truly_warns(hand.first, door, layout) or truly_warns(hand.second, door, layout)
@@ -93,6 +49,47 @@ fn judge_leaving(door: Door, hand: Hand, crowd: Odds, heard: Odds, layout: Layou
 
   if not is_visibly_likelier(odds.even, crowd, door) { return :gave_up }
   if is_likelier(odds.even, heard, door) { :heard } else { :followed }
+}
+
+// Whether `one` gives cake at this door a better chance than `other` does, by however little. The
+// face-up cards are tested this way, since a step has no figure for them alone. They only tell
+// `heard` from `followed`, once the crowd has its lead.
+fn is_likelier(one: Odds, other: Odds, door: Door) -> Bool {
+  one.weight(:cake, door) * other.total() > other.weight(:cake, door) * one.total()
+}
+
+// The same, by enough to show in whole percentages. The crowd is tested this way, since a step
+// prints its figure, and FOLLOWED above "33%" and "33%" would look wrong.
+fn is_visibly_likelier(one: Odds, other: Odds, door: Door) -> Bool {
+  // `Replay.verdict` needs this, for its claims about the exact odds.
+  claim if result {
+    one.weight(:cake, door) * other.total() > other.weight(:cake, door) * one.total()
+  }
+
+  proof odds.rounding_makes_no_lead(
+    one.weight(:cake, door),
+    one.total(),
+    other.weight(:cake, door),
+    other.total(),
+  )
+  one.percent(:cake, door) > other.percent(:cake, door)
+}
+
+fn favors(belief: Odds, door: Door) -> Bool {
+  Door.all.all(other => other == door or belief.weight(:cake, door) > belief.weight(:cake, other))
+}
+
+// Whether this card is true, and by itself says that there's no cake behind this door.
+fn truly_warns(card: Card, door: Door, layout: Layout) -> Bool {
+  card.is_true(layout) and card is :sign(prize, named) and (prize == :cake) != (named == door)
+}
+
+// The hand with any false card swapped for gossip, which says nothing.
+fn true_part(hand: Hand, layout: Layout) -> Hand {
+  Hand {
+    first: if hand.first.is_true(layout) { hand.first } else { :gossip },
+    second: if hand.second.is_true(layout) { hand.second } else { :gossip },
+  }
 }
 
 // A finished day, with its secrets.
