@@ -239,19 +239,33 @@ pub fn Replay.origin(self, door: Door) -> Origin? {
   }
 
   if @ending.length(door) == 0 { return none }
-  start = @turns.last_where(
-    turn => turn.move == :join(door) and turn.lines_before.length(door) == 0
-  ) else panic("someone was first into every line")
+  start = @founding_turn(door)
   founder = start.mover()
-  crowd = Person.all.filter(person => {
+  followers = @followers_at(door, founder)
+  has_met_one = followers.any(follower => @joined_behind(follower, founder, door))
+  Origin {
+    founder,
+    verdict: @verdict(start),
+    followers: if has_met_one { followers.size } else { 0 },
+  }
+}
+
+// The last join that found this line empty.
+fn Replay.founding_turn(self, door: Door) -> Turn {
+  @turns.last_where(turn => turn.move == :join(door) and turn.lines_before.length(door) == 0)
+    else panic("someone was first into every line")
+}
+
+// Everyone but the founder who ended the day in this line, and is judged to have followed.
+fn Replay.followers_at(self, door: Door, founder: Person) -> List<Person> {
+  Person.all.filter(person => {
     person != founder and @ending.door_of(person) == some(door) and @verdict_on(person) is :followed
   })
+}
 
-  was_there = crowd.any(person => {
-    @deciding_turn(person) is some(turn) and turn.lines_before.door_of(founder) == some(door)
-  })
-
-  Origin { founder, verdict: @verdict(start), followers: if was_there { crowd.size } else { 0 } }
+// Whether the founder stood in this line when the follower last joined it.
+fn Replay.joined_behind(self, follower: Person, founder: Person, door: Door) -> Bool {
+  @deciding_turn(follower) is some(turn) and turn.lines_before.door_of(founder) == some(door)
 }
 
 pub proof fn question_fees_change_no_verdict(
