@@ -1,5 +1,6 @@
 // The replay, a move or a question at a time with the cards face up, and the verdicts that end it.
 import extra/tui { Color, Frame, Style }
+import ./captions { answer_lesson, day_title, deed, lesson, question_deed }
 import ./card_art
 import ./day { Turn }
 import ./doors { Door }
@@ -7,7 +8,6 @@ import ./lines { Lines }
 import ./odds { Odds }
 import ./paint { bold, dim, plain }
 import ./people { Person }
-import ./play_screen { answer_lesson, asking, day_title, deed, lesson }
 import ./replay { Replay, Verdict }
 import ./scene
 import ./week { Week }
@@ -67,7 +67,7 @@ pub fn draw_step(edit frame: Frame, game: Week, step: Size) {
       draw_street(edit frame, story, question.lines, question.odds_after)
       scene.draw_roster(edit frame, question.lines, game.purses, question.asker())
       draw_cards(edit frame, story, question.answerer, question.lines.round())
-      draw_event(edit frame, question.asker(), asking(question), answer_lesson(question))
+      draw_event(edit frame, question.asker(), question_deed(question), answer_lesson(question))
       if question.fee > 0 { frame.put(68, 16, "paid {paint.price(question.fee)}", plain) }
       frame.put(38, 17, "These cards were shown to everyone.", plain)
     }

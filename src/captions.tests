@@ -1,5 +1,4 @@
 // What the log says that a move told the street.
-import ./doors
 import ./sitting { Sitting, left_arrow }
 
 test "the log says when a move is no evidence" {
@@ -34,11 +33,11 @@ test "a move that changes the odds only at other doors isn't called very little"
 }
 
 test "doors that are alike to the player are read alike" {
-  joined = each(doors.Door.all)
+  joined = each(Door.all)
   var sitting = Sitting.on_morning_of("Saturday", seed: 1)
   screen = sitting.type_in(joined.name)
   expect screen.contains("You  joined {joined.letter}   cake at {joined.letter} 33% → 47%")
-  for at, door in doors.Door.all {
+  for at, door in Door.all {
     expect screen.lines()[2 + 4 * at].contains(if door == joined { "47%" } else { "27%" })
   }
 }
