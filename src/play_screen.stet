@@ -7,6 +7,7 @@ import ./doors { Door, Prize, payout }
 import ./lines { Lines, question_price, round_count }
 import ./mind
 import ./paint { dim, plain }
+import ./panel
 import ./people { Person }
 import ./questions { Question }
 import ./scene
@@ -52,17 +53,18 @@ pub fn draw_asking(edit frame: Frame, game: Week) {
 }
 
 fn draw_face_up(edit frame: Frame, public: Street) {
-  frame.put(38, 15, "Ask      Face-up cards", dim)
+  frame.put(panel.left, panel.heading_row, "Ask      Face-up cards", dim)
+  cards_column = panel.left + 9
   for at, person in Person.all {
-    row = 16 + at
+    row = panel.top + at
     if person is not :you {
-      frame.put(38, row, person.name.first_bytes(1), paint.key_style)
+      frame.put(panel.left, row, person.name.first_bytes(1), paint.key_style)
     }
 
-    paint.name(edit frame, 40, row, person)
-    if public.shown_by(person).is_empty() { frame.put(47, row, "-", dim) }
+    paint.name(edit frame, panel.left + 2, row, person)
+    if public.shown_by(person).is_empty() { frame.put(cards_column, row, "-", dim) }
     for slot, card in public.shown_by(person) {
-      frame.put(47 + 15 * slot, row, card_art.label(card), card_art.style(card))
+      frame.put(cards_column + 15 * slot, row, card_art.label(card), card_art.style(card))
     }
   }
 }
@@ -151,16 +153,17 @@ fn answer(question: Question) -> Text {
 }
 
 fn draw_log(edit frame: Frame, steps: [Step]) {
-  frame.put(38, 15, "Latest moves    What they told the street", dim)
-  for at, step in steps.last_items(6) {
+  frame.put(panel.left, panel.heading_row, "Latest moves    What they told the street", dim)
+  for at, step in steps.last_items(panel.row_count) {
     (person, action, told, is_evidence) = match step {
       :move(turn) => (turn.mover(), deed(turn), lesson(turn), turn.fit is :some_hands)
       :question(asked) => (asked.asker(), question_deed(asked), answer_lesson(asked), true)
     }
 
-    paint.name(edit frame, 38, 16 + at, person)
-    frame.put(43, 16 + at, action, plain)
-    frame.put(54, 16 + at, told, if is_evidence { plain } else { dim })
+    row = panel.top + at
+    paint.name(edit frame, panel.left, row, person)
+    frame.put(panel.left + 5, row, action, plain)
+    frame.put(panel.lesson_column, row, told, if is_evidence { plain } else { dim })
   }
 }
 

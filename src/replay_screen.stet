@@ -7,10 +7,19 @@ import ./doors { Door }
 import ./lines { Lines }
 import ./odds { Odds }
 import ./paint { bold, dim, plain }
+import ./panel
 import ./people { Person }
 import ./replay { Replay, Verdict }
 import ./scene
 import ./week { Week }
+
+// The parts of a step's panel. Its top row says who did what, beside the verdict or the fee.
+const reason_row = panel.top + 1
+const own_cards_row = panel.top + 3
+const crowd_row = panel.top + 4
+const lesson_row = panel.top + 5
+const figure_column = panel.left + 27
+const badge_column = panel.left + 30
 
 table Group | heading: Str {
   cards     | "Went by their own cards"
@@ -68,8 +77,11 @@ pub fn draw_step(edit frame: Frame, game: Week, step: Size) {
       scene.draw_roster(edit frame, question.lines, game.purses, question.asker())
       draw_cards(edit frame, story, question.answerer, question.lines.round())
       draw_event(edit frame, question.asker(), question_deed(question), answer_lesson(question))
-      if question.fee > 0 { frame.put(68, 16, "paid {paint.price(question.fee)}", plain) }
-      frame.put(38, 17, "These cards were shown to everyone.", plain)
+      if question.fee > 0 {
+        frame.put(badge_column, panel.top, "paid {paint.price(question.fee)}", plain)
+      }
+
+      frame.put(panel.left, reason_row, "These cards were shown to everyone.", plain)
     }
   }
 
@@ -92,10 +104,10 @@ fn draw_cards(edit frame: Frame, story: Replay, holder: Person, round: Int) {
 }
 
 fn draw_event(edit frame: Frame, person: Person, action: Str, told: Str) {
-  paint.name(edit frame, 38, 16, person)
-  frame.put(39 + person.title.size, 16, action, bold)
-  frame.put(38, 21, "Street learned", dim)
-  frame.put(54, 21, told, plain)
+  paint.name(edit frame, panel.left, panel.top, person)
+  frame.put(panel.left + person.title.size + 1, panel.top, action, bold)
+  frame.put(panel.left, lesson_row, "Street learned", dim)
+  frame.put(panel.lesson_column, lesson_row, told, plain)
 }
 
 fn possessive(person: Person) -> Text {
@@ -105,14 +117,17 @@ fn possessive(person: Person) -> Text {
 fn draw_reasons(edit frame: Frame, story: Replay, turn: Turn) {
   verdict = story.verdict(turn)
   draw_event(edit frame, turn.mover(), deed(turn), lesson(turn))
-  draw_badge(edit frame, 68, 16, verdict)
-  frame.put(38, 17, wording(verdict).meaning, plain)
+  draw_badge(edit frame, badge_column, panel.top, verdict)
+  frame.put(panel.left, reason_row, wording(verdict).meaning, plain)
   if turn.door() is some(door) {
-    frame.put(38, 19, "Own cards said", dim)
-    frame.put(65, 19, "cake at {door.letter} {story.own_odds(turn).percent(:cake, door)}%", plain)
-    frame.put(38, 20, "Others' moves and answers", dim)
-    frame.put(65, 20, "cake at {door.letter} {turn.crowd.percent(:cake, door)}%", plain)
+    draw_chance(edit frame, own_cards_row, "Own cards said", story.own_odds(turn), door)
+    draw_chance(edit frame, crowd_row, "Others' moves and answers", turn.crowd, door)
   }
+}
+
+fn draw_chance(edit frame: Frame, row: Int, source: Str, told: Odds, door: Door) {
+  frame.put(panel.left, row, source, dim)
+  frame.put(figure_column, row, "cake at {door.letter} {told.percent(:cake, door)}%", plain)
 }
 
 pub fn draw_verdicts(edit frame: Frame, game: Week) {
