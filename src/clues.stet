@@ -58,6 +58,19 @@ fn card_at(layout: Layout, position: Int) -> Card {
 // One person's cards for a day. They don't see the second until halfway through it.
 pub data Hand { first: Card, second: Card }
 
+// The second card arrives at the start of this round, counting from 0.
+pub const second_card_round = 2
+
+// How many of each person's cards have come by this round.
+pub fn card_count_in(round: Int) -> Size {
+  if round < second_card_round { 1 } else { 2 }
+}
+
+// The cards of this hand that have come by this round.
+pub fn Hand.cards_in(self, round: Int) -> List<Card> {
+  [@first, @second].first_items(card_count_in(round))
+}
+
 // Whether someone with this hand could have shown these cards, in the order that they came.
 pub fn Hand.begins_with(self, cards: [Card]) -> Bool {
   match cards {

@@ -132,12 +132,7 @@ pub fn Day.your_cards(self) -> List<Card> {
   spec yours = @secrets.hands[Int(Person.you)]
   claim result == if @turns.size < 12 { [yours.first] } else { [yours.first, yours.second] }
 
-  cards_in(@secrets.hands[Int(Person.you)], @street.lines.round())
-}
-
-// The cards of this hand that have been dealt by this round.
-pub fn cards_in(hand: Hand, round: Int) -> List<Card> {
-  if round < mind.second_card_round { [hand.first] } else { [hand.first, hand.second] }
+  @secrets.hands[Int(Person.you)].cards_in(@street.lines.round())
 }
 
 pub fn Day.revealed(self) -> Secrets? {
@@ -271,7 +266,7 @@ fn Day.ask(edit self, answerer: Person, is_bought: Bool) {
   claim @questions_left == old @questions_left
 
   if is_bought { @street.pay_for_question() }
-  cards = cards_in(@secrets.hands[Int(answerer)], @street.lines.round())
+  cards = @secrets.hands[Int(answerer)].cards_in(@street.lines.round())
   odds_before = @street.odds()
   is_caught_bluffing = @street.hear(answerer, cards)
   @questions.push(Question {
@@ -321,8 +316,7 @@ pub fn nobody_peeks(edit one: Day, edit other: Day) -> ProofOnly<Bool> {
 
   spec seat = Int(one.street.lines.mover())
   spec round = one.street.lines.round()
-  prove mind.known_in(one.secrets.hands[seat], round)
-    == mind.known_in(other.secrets.hands[seat], round)
+  prove one.secrets.hands[seat].cards_in(round) == other.secrets.hands[seat].cards_in(round)
   one.play_townsperson()
   other.play_townsperson()
   prove one.turns.last()?.move == other.turns.last()?.move

@@ -6,6 +6,9 @@ pub table Door | letter: Str {
   c            | "C"
 }
 
+// A comes again after C.
+pub fn Door.next(self) -> Door { Door.all[(Int(self) + 1) % Door.all.size] }
+
 pub type Prize = cake | tax | nothing
 
 // Every way to put the prizes behind the doors. Each is as likely as any other.

@@ -6,17 +6,9 @@ import ./lines { Lines, Move, all_moves, round_count }
 import ./odds { Odds }
 import ./people { Person }
 
-// The second card arrives at the start of this round, counting from 0.
-pub const second_card_round = 2
-
-// The hand as its holder knows it in this round. A card that hasn't come says as little as gossip.
-pub fn known_in(hand: Hand, round: Int) -> Hand {
-  if round < second_card_round { Hand { first: hand.first, second: :gossip } } else { hand }
-}
-
 // The mover's odds with this hand, where `crowd` is what the others' moves and answers suggest.
 fn belief_of(lines: Lines, crowd: Odds, hand: Hand) -> Odds {
-  crowd.times(Odds.from_hands([known_in(hand, lines.round())]))
+  crowd.times(Odds.from_cards(hand.cards_in(lines.round())))
 }
 
 // What it's worth to keep a place until the doors open, in tenths of a coin times `belief.total()`.
@@ -60,9 +52,8 @@ pub fn choose(lines: Lines, crowd: Odds, hand: Hand) -> Move {
   belief = belief_of(lines, crowd, hand)
 
   // The earlier option wins a tie.
-  var options: List<Move> = [:hold, :wait, :leave]
-  for step in 0..3 { options.push(:join(Door.all[(Int(lucky) + step) % 3])) }
-
+  next = lucky.next()
+  options = [Move.hold, :wait, :leave, :join(lucky), :join(next), :join(next.next())]
   options.filter(move => lines.allows(move)).min_by(move => -worth(move, lines, belief))
     else panic("anyone can wait or leave")
 }

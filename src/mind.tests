@@ -2,9 +2,7 @@ import ./playing { fitting_moves, holding }
 
 fn pointing_to(door: Door, signs: Int) -> Odds {
   var crowd = odds.even
-  for _ in 0..signs {
-    crowd = crowd.times(Odds.from_hands([holding(:sign(:cake, door))]))
-  }
+  for _ in 0..signs { crowd = crowd.times(Odds.from_cards([:sign(:cake, door)])) }
 
   crowd
 }

@@ -1,5 +1,5 @@
 // How likely each layout is. The weights are whole numbers, so ties and "no change" are exact.
-import ./clues { Hand }
+import ./clues { Card, Hand }
 import ./doors { Door, Layout, Prize }
 
 // There's a weight for each layout, and only their ratios matter. One person's evidence weighs at
@@ -23,6 +23,14 @@ pub fn Odds.from_hands(hands: [Hand]) -> Odds {
   }
 
   Odds { weights }
+}
+
+// The odds given only these cards of one hand. A card that hasn't come, or is face down, says as
+// little as gossip.
+pub fn Odds.from_cards(cards: [Card]) -> Odds {
+  require cards.size <= 2
+
+  Odds.from_hands([Hand { first: cards.get(0) else :gossip, second: cards.get(1) else :gossip }])
 }
 
 // Combines evidence about different people's hands, which are dealt independently.
@@ -59,7 +67,7 @@ pub proof fn rounding_makes_no_lead(part: Int, total: Int, other_part: Int, othe
 }
 
 test "one sign is right three times in five, and gossip says nothing" {
-  sign = Odds.from_hands([Hand { first: :sign(:cake, :a), second: :gossip }])
+  sign = Odds.from_cards([:sign(:cake, :a)])
   expect Door.all.map(door => sign.percent(:cake, door)) == [60, 20, 20]
   expect Door.all.map(door => sign.percent(:tax, door)) == [20, 40, 40]
   expect sign.times(sign).percent(:cake, :a) == 82

@@ -2,10 +2,10 @@
 import extra/tui { Frame }
 import ./captions { answer_lesson, day_title, deed, lesson, question_deed }
 import ./card_art
+import ./clues { second_card_round }
 import ./day { Step }
 import ./doors { Door, Prize, payout }
 import ./lines { Lines, question_price, round_count }
-import ./mind
 import ./paint { dim, plain }
 import ./panel
 import ./people { Person }
@@ -72,7 +72,7 @@ fn draw_face_up(edit frame: Frame, public: Street) {
 fn prompt(queues: Lines) -> Text {
   opening = if queues.round() == round_count - 1 {
     "Your last turn before the doors open!"
-  } else if queues.round() == mind.second_card_round {
+  } else if queues.round() == second_card_round {
     "Your turn, and everyone has a new card."
   } else {
     "Your turn."

@@ -2,11 +2,10 @@
 //
 // A move is judged by what the mover had to go on at the time, and not by their temperament, so the
 // player is judged in the same way as everyone else.
-import ./clues { Card, Hand }
+import ./clues { Card }
 import ./day { Secrets, Turn }
 import ./doors { Door, Layout }
 import ./lines { Lines }
-import ./mind
 import ./odds { Odds }
 import ./people { Person }
 
@@ -24,12 +23,13 @@ pub type Verdict =
   | gave_up   // Neither their cards nor a shown lead pointed against the line that they left.
   | waited
 
-// Judges a join or a hold. `crowd` and `heard` are as in a Turn.
-fn judge_queuing(door: Door, hand: Hand, crowd: Odds, heard: Odds, layout: Layout) -> Verdict {
-  own = Odds.from_hands([hand])
+// Judges a join or a hold by the cards that the mover had. `crowd` and `heard` are as in a Turn.
+fn judge_queuing(door: Door, cards: [Card], crowd: Odds, heard: Odds, layout: Layout) -> Verdict {
+  own = Odds.from_cards(cards)
   if favors(own, door) {
     if layout.behind(door) is not :cake { return :misled }
-    return if favors(Odds.from_hands([true_part(hand, layout)]), door) { :knew } else { :fluke }
+    true_cards = cards.filter(card => card.is_true(layout))
+    return if favors(Odds.from_cards(true_cards), door) { :knew } else { :fluke }
   }
 
   if is_visibly_likelier(crowd, odds.even, door) and is_visibly_likelier(crowd, own, door) {
@@ -40,10 +40,10 @@ fn judge_queuing(door: Door, hand: Hand, crowd: Odds, heard: Odds, layout: Layou
   if is_likelier(own, odds.even, door) { :hunch } else { :guessed }
 }
 
-fn judge_leaving(door: Door, hand: Hand, crowd: Odds, heard: Odds, layout: Layout) -> Verdict {
-  if is_likelier(odds.even, Odds.from_hands([hand]), door) {
+fn judge_leaving(door: Door, cards: [Card], crowd: Odds, heard: Odds, layout: Layout) -> Verdict {
+  if is_likelier(odds.even, Odds.from_cards(cards), door) {
     if layout.behind(door) is :cake { return :misled }
-    was_warned = truly_warns(hand.first, door, layout) or truly_warns(hand.second, door, layout)
+    was_warned = cards.any(card => truly_warns(card, door, layout))
     return if was_warned { :knew } else { :fluke }
   }
 
@@ -84,14 +84,6 @@ fn truly_warns(card: Card, door: Door, layout: Layout) -> Bool {
   card.is_true(layout) and card is :sign(prize, named) and (prize == :cake) != (named == door)
 }
 
-// The hand with any false card swapped for gossip, which says nothing.
-fn true_part(hand: Hand, layout: Layout) -> Hand {
-  Hand {
-    first: if hand.first.is_true(layout) { hand.first } else { :gossip },
-    second: if hand.second.is_true(layout) { hand.second } else { :gossip },
-  }
-}
-
 // A finished day, with its secrets.
 pub data Replay { turns: List<Turn>, ending: Lines, secrets: Secrets }
 
@@ -105,12 +97,13 @@ pub fn Replay.of(today: day.Day) -> Replay? {
   Replay { turns: today.turns, ending: today.street.lines, secrets }
 }
 
-fn Replay.hand_on(self, turn: Turn) -> Hand {
-  mind.known_in(@secrets.hands[Int(turn.mover())], turn.lines_before.round())
+// The cards that the mover had by then.
+fn Replay.cards_on(self, turn: Turn) -> List<Card> {
+  @secrets.hands[Int(turn.mover())].cards_in(turn.lines_before.round())
 }
 
 // What the mover's own cards suggested.
-pub fn Replay.own_odds(self, turn: Turn) -> Odds { Odds.from_hands([@hand_on(turn)]) }
+pub fn Replay.own_odds(self, turn: Turn) -> Odds { Odds.from_cards(@cards_on(turn)) }
 
 // Whether the mover had a true card by then. The second comes after 12 moves.
 spec fn Replay.held_true_card(self, turn: Turn) -> Bool {
@@ -189,9 +182,9 @@ pub fn Replay.verdict(self, turn: Turn) -> Verdict {
 
   door = turn.door() else return :waited
   if turn.move is :leave {
-    judge_leaving(door, @hand_on(turn), turn.crowd, turn.heard, @secrets.layout)
+    judge_leaving(door, @cards_on(turn), turn.crowd, turn.heard, @secrets.layout)
   } else {
-    judge_queuing(door, @hand_on(turn), turn.crowd, turn.heard, @secrets.layout)
+    judge_queuing(door, @cards_on(turn), turn.crowd, turn.heard, @secrets.layout)
   }
 }
 

@@ -3,63 +3,54 @@ import ./lines { Move }
 import ./model { Town, stated_verdict }
 import ./playing { gossip_hands, holding }
 
-const toward_a = Odds.from_hands([holding(:sign(:cake, :a))])
+const toward_a = Odds.from_cards([:sign(:cake, :a)])
 
 test "the same place in the cake line can be knowledge, following or luck" {
   layout = Layout.cake_tax_nothing
-  expect judge_queuing(:a, holding(:sign(:cake, :a)), toward_a, odds.even, layout) == :knew
-  expect judge_queuing(
-    :a,
-    holding(:sign(:tax, :b), :sign(:nothing, :c)),
-    odds.even,
-    odds.even,
-    layout,
-  ) == :knew
-  expect judge_queuing(
-    :a,
-    holding(:sign(:tax, :c), :sign(:nothing, :b)),
-    odds.even,
-    odds.even,
-    layout,
-  ) == :fluke
-  expect judge_queuing(:a, holding(:gossip), toward_a, odds.even, layout) == :followed
-  expect judge_queuing(:a, holding(:sign(:cake, :b)), toward_a, odds.even, layout) == :followed
-  expect judge_queuing(:a, holding(:sign(:tax, :b)), toward_a, odds.even, layout) == :followed
-  expect judge_queuing(:a, holding(:sign(:tax, :b)), odds.even, odds.even, layout) == :hunch
-  expect judge_queuing(:a, holding(:gossip), odds.even, odds.even, layout) == :guessed
+  expect judge_queuing(:a, [:sign(:cake, :a)], toward_a, odds.even, layout) == :knew
+  expect judge_queuing(:a, [:sign(:tax, :b), :sign(:nothing, :c)], odds.even, odds.even, layout)
+    == :knew
+  expect judge_queuing(:a, [:sign(:tax, :c), :sign(:nothing, :b)], odds.even, odds.even, layout)
+    == :fluke
+  expect judge_queuing(:a, [:gossip], toward_a, odds.even, layout) == :followed
+  expect judge_queuing(:a, [:sign(:cake, :b)], toward_a, odds.even, layout) == :followed
+  expect judge_queuing(:a, [:sign(:tax, :b)], toward_a, odds.even, layout) == :followed
+  expect judge_queuing(:a, [:sign(:tax, :b)], odds.even, odds.even, layout) == :hunch
+  expect judge_queuing(:a, [:gossip], odds.even, odds.even, layout) == :guessed
 }
 
 test "leaving a line is judged too" {
   layout = Layout.cake_tax_nothing
-  expect judge_leaving(:b, holding(:sign(:tax, :b)), odds.even, odds.even, layout) == :knew
-  expect judge_leaving(:a, holding(:sign(:tax, :a)), odds.even, odds.even, layout) == :misled
-  expect judge_leaving(:b, holding(:gossip), toward_a, odds.even, layout) == :followed
-  expect judge_leaving(:a, holding(:gossip), toward_a, odds.even, layout) == :gave_up
+  expect judge_leaving(:b, [:sign(:tax, :b)], odds.even, odds.even, layout) == :knew
+  expect judge_leaving(:a, [:sign(:tax, :a)], odds.even, odds.even, layout) == :misled
+  expect judge_leaving(:b, [:gossip], toward_a, odds.even, layout) == :followed
+  expect judge_leaving(:a, [:gossip], toward_a, odds.even, layout) == :gave_up
 }
 
 test "a follower heard only if the face-up cards alone beat both chance and their own cards" {
   layout = Layout.cake_tax_nothing
-  not_b = holding(:sign(:tax, :b))
+  not_b = [Card.sign(:tax, :b)]
   expect judge_queuing(:a, not_b, toward_a, toward_a, layout) == :heard
-  expect judge_queuing(:a, not_b, toward_a, Odds.from_hands([not_b]), layout) == :followed
-  expect judge_queuing(:a, holding(:gossip), odds.even, toward_a, layout) == :guessed
-  expect judge_queuing(:a, holding(:sign(:cake, :a)), toward_a, toward_a, layout) == :knew
-  expect judge_leaving(:b, holding(:gossip), toward_a, toward_a, layout) == :heard
-  expect judge_leaving(:b, holding(:gossip), odds.even, toward_a, layout) == :gave_up
+  expect judge_queuing(:a, not_b, toward_a, Odds.from_cards(not_b), layout) == :followed
+  expect judge_queuing(:a, [:gossip], odds.even, toward_a, layout) == :guessed
+  expect judge_queuing(:a, [:sign(:cake, :a)], toward_a, toward_a, layout) == :knew
+  expect judge_leaving(:b, [:gossip], toward_a, toward_a, layout) == :heard
+  expect judge_leaving(:b, [:gossip], odds.even, toward_a, layout) == :gave_up
 }
 
 test "a true card about another door doesn't make a lucky exit knowledge" {
-  hand = holding(:sign(:tax, :b), :sign(:tax, :c))
-  expect judge_leaving(:c, hand, odds.even, odds.even, :cake_tax_nothing) == :fluke
+  cards = [Card.sign(:tax, :b), :sign(:tax, :c)]
+  expect judge_leaving(:c, cards, odds.even, odds.even, :cake_tax_nothing) == :fluke
 }
 
 test "nobody is called misled unless they held a false card" {
   layout = each(Layout.all)
   door = each(Door.all)
   for hand in clues.all_hands {
-    if [hand.first, hand.second].all(card => card is :gossip or card.is_true(layout)) {
-      expect judge_queuing(door, hand, toward_a, odds.even, layout) != :misled
-      expect judge_leaving(door, hand, toward_a, odds.even, layout) != :misled
+    cards = [hand.first, hand.second]
+    if cards.all(card => card is :gossip or card.is_true(layout)) {
+      expect judge_queuing(door, cards, toward_a, odds.even, layout) != :misled
+      expect judge_leaving(door, cards, toward_a, odds.even, layout) != :misled
     }
   }
 }
@@ -91,7 +82,7 @@ test "a join gets the model's verdict with every hand, at every door of every la
   (layout, door) = (each(Layout.all), each(Door.all))
   town = Town { ..Town.new(:you), turn: 12 }
   for hand in clues.all_hands {
-    expect judge_queuing(door, hand, odds.even, odds.even, layout)
+    expect judge_queuing(door, [hand.first, hand.second], odds.even, odds.even, layout)
       == stated_verdict(town, :join(door), Secrets { layout, hands: [hand; 6] })
   }
 }

@@ -98,7 +98,7 @@ fn draw_street(edit frame: Frame, story: Replay, queues: Lines, street_odds: Odd
 }
 
 fn draw_cards(edit frame: Frame, story: Replay, holder: Person, round: Int) {
-  cards = day.cards_in(story.secrets.hands[Int(holder)], round)
+  cards = story.secrets.hands[Int(holder)].cards_in(round)
   card_art.draw_hand(edit frame, "{possessive(holder)} cards in round {round + 1}", cards)
   card_art.stamp_hand(edit frame, cards, story.secrets.layout)
 }
@@ -175,7 +175,7 @@ fn draw_person(edit frame: Frame, row: Int, story: Replay, person: Person) {
   var cards_seen = 2
   if story.deciding_turn(person) is some(turn) {
     round = turn.lines_before.round()
-    cards_seen = day.cards_in(hand, round).size
+    cards_seen = hand.cards_in(round).size
     frame.put(19, row, "{deed(turn)}, round {round + 1}", plain)
   } else {
     frame.put(19, row, "never joined", plain)

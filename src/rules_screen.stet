@@ -1,9 +1,8 @@
 // How to play. The numbers come from the code that deals and pays, so they can't drift from it.
 import extra/tui { Frame, Run, Style }
-import ./clues { false_copies, gossip_copies, mix_size, true_copies }
+import ./clues { false_copies, gossip_copies, mix_size, second_card_round, true_copies }
 import ./doors { payout, tax_bill }
 import ./lines { question_price, round_count }
-import ./mind { second_card_round }
 import ./paint
 import ./people { Person, head_count }
 import ./questions { long_line, questions_per_week }

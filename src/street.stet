@@ -38,7 +38,7 @@ pub fn Street.shown_by(self, person: Person) -> [Card] { @face_up[Int(person)] }
 
 // Whether a card that has come to this person is still face down.
 pub fn Street.has_face_down(self, person: Person) -> Bool {
-  @shown_by(person).size < if @lines.round() < mind.second_card_round { 1 } else { 2 }
+  @shown_by(person).size < clues.card_count_in(@lines.round())
 }
 
 fn Street.evidence_from(self, person: Person) -> Odds { Odds.from_hands(@possible[Int(person)]) }
@@ -101,8 +101,7 @@ pub spec fn Street.is_heard_by(self, heard: Odds, person: Person) -> Bool {
   }
 }
 
-// What everyone else's face-up cards suggest by themselves. One that's face down says as little as
-// gossip.
+// What everyone else's face-up cards suggest by themselves.
 pub fn Street.heard_by(self, person: Person) -> Odds {
   claim @is_heard_by(result, person)
 
@@ -112,9 +111,7 @@ pub fn Street.heard_by(self, person: Person) -> Odds {
       heard.weights[Int(layout)] == @ways_to_show(layout, person, seat)
     }
 
-    cards = @shown_by(other)
-    shown = Hand { first: cards.get(0) else :gossip, second: cards.get(1) else :gossip }
-    if other != person { heard = heard.times(Odds.from_hands([shown])) }
+    if other != person { heard = heard.times(Odds.from_cards(@shown_by(other))) }
   }
 
   heard
