@@ -158,25 +158,33 @@ spec fn Day.records(self, earlier: Day, move: Move) -> Bool {
     and every person: Person { @street.shown_by(person) == earlier.street.shown_by(person) }
 }
 
-// Whether this is the `earlier` day with one more answer, which turned just this person's cards so
-// far face up, cost the player this fee, and changed no other coin, place or turn.
-pub spec fn Day.records_answer(self, earlier: Day, answerer: Person, fee: Int) -> Bool {
-  hand = @secrets.hands[Int(answerer)]
-  cards = if @turns.size < 12 { [hand.first] } else { [hand.first, hand.second] }
-  @secrets == earlier.secrets
-    and identical(@turns, earlier.turns)
-    and @street.lines.is_after_paying(earlier.street.lines, fee)
-    and @questions.size == earlier.questions.size + 1
-    and identical(@questions[..earlier.questions.size], earlier.questions[..])
-    and @questions.last() is some(question)
-    and question.answerer == answerer
-    and question.cards == cards
-    and question.fee == fee
-    and identical(question.lines, @street.lines)
-    and every person: Person {
-      @street.shown_by(person)
-        == if person == answerer { cards } else { earlier.street.shown_by(person) }
-    }
+// Makes the move of whoever's turn it is, has the street read it, and records it for the replay.
+fn Day.play(edit self, move: Move) {
+  claim @records(old self, move)
+
+  lines_before = @street.lines
+  odds_before = @street.odds()
+  crowd = @street.crowd_for(lines_before.mover())
+  heard = @street.heard_by(lines_before.mover())
+  fit = @street.play(move)
+
+  spec yours = @secrets.hands[Int(Person.you)]
+  prove if (old @street).could_hold(:you, yours)
+      and (lines_before.mover() is not :you
+        or mind.is_as_good_as_any(move, lines_before, crowd, yours)) {
+    @street.could_hold(:you, yours)
+  }
+
+  @turns.push(Turn {
+    move,
+    fit,
+    crowd,
+    heard,
+    lines_before,
+    lines_after: @street.lines,
+    odds_before,
+    odds_after: @street.odds(),
+  })
 }
 
 pub fn Day.play_yours(edit self, move: Move) {
@@ -209,6 +217,27 @@ pub fn Day.fresh_question(self) -> Question? {
 pub fn Day.refusal(self, answerer: Person) -> Refusal? {
   if @fresh_question() is not none { return :already_asked }
   if @street.has_face_down(answerer) { none } else { :all_face_up }
+}
+
+// Whether this is the `earlier` day with one more answer, which turned just this person's cards so
+// far face up, cost the player this fee, and changed no other coin, place or turn.
+pub spec fn Day.records_answer(self, earlier: Day, answerer: Person, fee: Int) -> Bool {
+  hand = @secrets.hands[Int(answerer)]
+  cards = if @turns.size < 12 { [hand.first] } else { [hand.first, hand.second] }
+  @secrets == earlier.secrets
+    and identical(@turns, earlier.turns)
+    and @street.lines.is_after_paying(earlier.street.lines, fee)
+    and @questions.size == earlier.questions.size + 1
+    and identical(@questions[..earlier.questions.size], earlier.questions[..])
+    and @questions.last() is some(question)
+    and question.answerer == answerer
+    and question.cards == cards
+    and question.fee == fee
+    and identical(question.lines, @street.lines)
+    and every person: Person {
+      @street.shown_by(person)
+        == if person == answerer { cards } else { earlier.street.shown_by(person) }
+    }
 }
 
 pub fn Day.ask_yours(edit self, answerer: Person) {
@@ -280,6 +309,8 @@ fn Day.ask(edit self, answerer: Person, is_bought: Bool) {
   })
 }
 
+// The rest of this file compares two days. Nothing runs it: it's here to be proved.
+
 // Whether all that's public is the same on both days.
 spec fn Day.is_outwardly_like(self, other: Day) -> Bool {
   identical(@street, other.street)
@@ -307,7 +338,6 @@ pub spec fn Day.opens_like(self, other: Day, count: Int) -> Bool {
 }
 
 // If two days look alike to the townsperson who's moving, all that's public is the same afterward.
-// Nothing calls this or the next four: they're here to be proved.
 pub fn nobody_peeks(edit one: Day, edit other: Day) -> ProofOnly<Bool> {
   require one.is_towns_turn()
   proved require one.looks_like(other, one.street.lines.mover())
@@ -378,32 +408,4 @@ pub proof fn asking_says_nothing(one: Day, other: Day) {
 
   claim one.town_answerer() == other.town_answerer()
   claim every person: Person { one.refusal(person) == other.refusal(person) }
-}
-
-fn Day.play(edit self, move: Move) {
-  claim @records(old self, move)
-
-  lines_before = @street.lines
-  odds_before = @street.odds()
-  crowd = @street.crowd_for(lines_before.mover())
-  heard = @street.heard_by(lines_before.mover())
-  fit = @street.play(move)
-
-  spec yours = @secrets.hands[Int(Person.you)]
-  prove if (old @street).could_hold(:you, yours)
-      and (lines_before.mover() is not :you
-        or mind.is_as_good_as_any(move, lines_before, crowd, yours)) {
-    @street.could_hold(:you, yours)
-  }
-
-  @turns.push(Turn {
-    move,
-    fit,
-    crowd,
-    heard,
-    lines_before,
-    lines_after: @street.lines,
-    odds_before,
-    odds_after: @street.odds(),
-  })
 }
