@@ -1,6 +1,6 @@
 // How clue cards look.
 import extra/tui { Frame, Style }
-import ./clues { Card }
+import ./clues { Card, second_card_round }
 import ./doors { Layout }
 import ./paint { dim, plain }
 
@@ -44,9 +44,8 @@ pub fn draw_hand(edit frame: Frame, heading: Str, cards: [Card]) {
       for row, text in flavor(card) { frame.put(left + 2, 19 + row, text, Style { italic: true }) }
     } else {
       draw_border(edit frame, left, dim)
-      for row, text in ["One more comes", "in round 3."] {
-        frame.put(left + 2, 18 + row, text, dim)
-      }
+      frame.put(left + 2, 18, "One more comes", dim)
+      frame.put(left + 2, 19, "in round {second_card_round + 1}.", dim)
     }
   }
 }

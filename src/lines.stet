@@ -10,8 +10,11 @@ pub type Move = join(Door) | hold | leave | wait
 
 pub const all_moves: [Move; 6] = [:join(:a), :join(:b), :join(:c), :hold, :leave, :wait]
 
+// What it costs to join a line, or to hold a place for a turn.
+pub const move_price = 1
+
 pub fn Move.fee(self) -> Int {
-  if self is :join(_) | :hold { 1 } else { 0 }
+  if self is :join(_) | :hold { move_price } else { 0 }
 }
 
 // What the player pays for a question once their free ones are gone.

@@ -1,5 +1,5 @@
 // The colors and small drawing helpers that the screens share.
-import extra/tui { Color, Frame, Run, Style }
+import extra/tui { Color, Frame, Style }
 import ./doors { Prize }
 import ./people { Person }
 

@@ -5,7 +5,7 @@ import ./card_art
 import ./clues { second_card_round }
 import ./day { Step }
 import ./doors { Door, Prize, payout }
-import ./lines { Lines, question_price, round_count }
+import ./lines { Lines, move_price, question_price, round_count }
 import ./paint { dim, plain }
 import ./panel
 import ./people { Person }
@@ -24,17 +24,18 @@ pub fn draw_queuing(edit frame: Frame, game: Week, notice: Str) {
   }
 
   paint.status(edit frame, if notice.is_empty() { prompt(queues) } else { "{notice}" })
+  price = paint.price(move_price)
   if queues.door_of(:you) is some(current) {
     others = Door.all.filter(door => door != current).map(door => door.name).join(" ")
     paint.keys(edit frame, [
-      ("h", "hold (1 coin)"),
-      (others, "switch (1 coin)"),
+      ("h", "hold ({price})"),
+      (others, "switch ({price})"),
       ("l", "leave"),
       ("t", "ask"),
     ])
   } else {
     paint.keys(edit frame, [
-      ("a b c", "join a line (1 coin)"),
+      ("a b c", "join a line ({price})"),
       ("w", "wait and watch"),
       ("t", "ask"),
     ])

@@ -1,8 +1,9 @@
-// How to play. The numbers come from the code that deals and pays, so they can't drift from it.
-import extra/tui { Frame, Run, Style }
+// How to play. The prices, payouts, copies of a card, rounds and days come from the code that deals
+// and pays, so they can't drift from it.
+import extra/tui { Frame, Style }
 import ./clues { false_copies, gossip_copies, mix_size, second_card_round, true_copies }
 import ./doors { payout, tax_bill }
-import ./lines { question_price, round_count }
+import ./lines { move_price, question_price, round_count }
 import ./paint
 import ./people { Person, head_count }
 import ./questions { long_line, questions_per_week }
@@ -46,8 +47,8 @@ fn rules() -> List<Section> {
     Section {
       heading: "Your turn",
       text: """
-        Pay 1 coin to join the back of a line, or wait for free. Once in,
-        pay 1 each turn to hold your place, or else switch or leave.
+        Pay {paint.price(move_price)} to join the back of a line, or wait for free. Once in,
+        pay {move_price} each turn to hold your place, or else switch or leave.
         Everyone sees you do it, and wonders what you know.
         """,
     },

@@ -69,6 +69,7 @@ test "the rules give the numbers that the game is tested to deal and pay" {
     "pays 16, 12, 9, 6, 4, 2 coins",
     "in its line 6 coins",
     "Pay 1 coin to join",
+    "pay 1 each turn to hold",
     "after 4 rounds",
     "press t to ask someone",
     "6 free questions a week, one a turn.",

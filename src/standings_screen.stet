@@ -13,7 +13,7 @@ pub fn draw(edit frame: Frame, game: Week) {
     gain = purse - starting_purse
     frame.put(8, row, paint.ordinals[game.rank(person) - 1], plain)
     paint.name(edit frame, 13, row, person)
-    frame.put(18, row, purse.with_noun("coin", "coins").pad_start(9), plain)
+    frame.put(18, row, paint.price(purse).pad_start(9), plain)
     frame.put(28, row, paint.signed(gain).pad_start(4), paint.gain_style(gain))
     frame.put(
       34,

@@ -1,6 +1,6 @@
 // Types into the built program, PROGRAM, on a terminal of its own, and checks what it draws.
 //
-// It plays a whole week and quits. Whole screens are tested in src/view.tests.
+// It plays a whole week and quits. Whole screens are tested in src/, with no terminal.
 import exec
 import net
 import settings
