@@ -1,124 +1,101 @@
 # What Is This Line For
 
-A deduction and betting game for the terminal. Three unmarked doors hide free cake, a tax office and nothing at all. You and five townspeople hold secret clues, and take turns queuing. Early places pay best, but every move is evidence for everyone else, and a crowd can grow from one bad guess, unless somebody asks. When the doors open, a replay shows who knew and who followed.
+This is a deduction and betting game for the terminal, about telling what a crowd knows from what it has only copied. Three unmarked doors hide free cake, a tax office and nothing at all. You and five townspeople hold secret clues, and take turns queuing. Early places pay best, but every move is evidence for everyone else, so a crowd can grow from one bad guess. When the doors open, a replay shows who knew and who followed.
 
-```text
- ╭─────────╮ cake ━       15%  Gus
- │▒▒▒ ? ▒▒▒│ tax  ━━╸     39%   o
- │▒▒▒▒▒▒▒o▒│ none ━━━     46%  /█\
- ┴─── A ───┴───────────────────+16──+12──+9───+6───+4───+2──
- ╭─────────╮ cake ━━━━━   73%  Flo  You  Dot  Ivy
- │▒▒▒ ? ▒▒▒│ tax  ━       12%   o    o    o    o
- │▒▒▒▒▒▒▒o▒│ none ━       15%  /█\  /█\  /█\  /█\
- ┴─── B ───┴───────────────────+16──+12──+9───+6───+4───+2──
-```
-(The cake was behind A.)
-
-## Running it
-It needs a terminal of at least 80 by 24.
+## Your first day
+You need a terminal of at least 80 by 24.
 
     stet build
-    tmp/main             # a new week
-    tmp/main --seed 5    # the same doors and cards each time
+    tmp/main --seed 50
 
-## Playing
-A game is six days, and the most coins wins. Each day the doors are shuffled, and they open after four rounds. Cake pays 16, 12, 9, 6, 4 or 2 coins, by place in line. The tax office costs 6.
+A seed deals the same doors and cards each time, and without one you get a new week. Press Enter to close the rules, and wait while the five townspeople move. You'll then see this:
 
-Everyone gets a card such as "cake at B" in round 1, and another in round 3. Each is drawn from a fresh mix of 20: three copies of each of the 3 true signs, one of each of the 6 false signs, and 5 of idle gossip.
+```text
+ WHAT IS THIS LINE FOR?       Monday, day 1 of 6                   Round 1 of 4
+             Street odds      Each place pays, if it's cake    Turns       Coins
+ ╭─────────╮ cake ━━      28%                                  Dot  hasty     59
+ │▒▒▒ ? ▒▒▒│ tax  ━━      31%                                  Ezra patient   60
+ │▒▒▒▒▒▒▒o▒│ none ━━━     42%                                  Flo  fickle    60
+ ┴─── A ───┴───────────────────+16──+12──+9───+6───+4───+2──   Gus  stubborn  59
+ ╭─────────╮ cake ━━      29%  Dot                             Ivy  tax-shy   60
+ │▒▒▒ ? ▒▒▒│ tax  ━━━     43%   o                            > You            60
+ │▒▒▒▒▒▒▒o▒│ none ━━      28%  /█\
+ ┴─── B ───┴───────────────────+16──+12──+9───+6───+4───+2──   Just looking
+ ╭─────────╮ cake ━━━     43%  Gus                             You   Ezra  Flo
+ │▒▒▒ ? ▒▒▒│ tax  ━━      26%   o                              <o    <o    <o
+ │▒▒▒▒▒▒▒o▒│ none ━━      31%  /█\                             Ivy
+ ┴─── C ───┴───────────────────+16──+12──+9───+6───+4───+2──   <o
+                                                               Questions left: 6
+ Your cards                           Latest moves    What they told the street
+ ╭────────────────╮╭────────────────╮ Dot  joined B   cake at B 33% → 40%
+ │ TAX AT B       ││                │ Ezra waited     very little
+ │                ││ One more comes │ Flo  waited     very little
+ │ Form 27b, left ││ in round 3.    │ Gus  joined C   cake at C 30% → 47%
+ │ on the step.   ││                │ Ivy  waited     cake at B 25% → 29%
+ ╰────────────────╯╰────────────────╯
+ Your turn. Which line is for cake?
+ a b c join a line (1 coin)   w wait and watch   t ask         ? rules   q quit
+```
+
+Each door has its line, what each place pays, and its *street odds*. Those are what someone with no cards could work out from everyone's moves and answers so far, yours included. Your edge is what your own cards add to them.
+
+Press b to join Dot, and then h on each of your next three turns to hold your place. The doors open, and you're told "You queued for nothing at all. With 4 in fees, that's -4 today." The cake was behind A. Press Enter for the replay, Space to step through it, and s to skip to "Who knew?". There Ezra KNEW, Flo FOLLOWED, and you and Dot only GUESSED. Enter then starts Tuesday.
+
+## The rules
+Everyone starts with 60 coins, and whoever has the most after six days wins. Each day the doors are shuffled, and they open after four rounds. Cake pays 16, 12, 9, 6, 4 or 2 coins, by place in line. The tax office costs 6.
+
+Everyone gets a card such as "cake at B" in round 1, and another in round 3. A card may be false. Each is drawn from a fresh mix of 20, which has three copies of each of the 3 true signs, one of each of the 6 false signs, and 5 of idle gossip.
 
 | Key | What it does |
 |-|-|
-| a, b, c (or 1, 2, 3) | Join the back of that line, for 1 coin. This gives up any other place |
-| h | Hold your place, for 1 coin |
-| l | Leave your line |
-| w | Wait outside the lines |
-| t | On your turn, list everyone's face-up cards. Then d, e, f, g or i asks that person, for 1 coin once your free questions are gone. Escape or t closes the list |
-| Space | Hurry a townsperson, or step through the replay (as do ← and →) |
-| s | In the replay, skip to "Who knew?" |
-| Enter | Go on to the next screen. It starts the replay, but does nothing inside it |
-| ? | Show the rules, the townspeople's habits and how you're judged. Space, → and ← turn the pages |
-| q, then y | Quit |
-
-A key pressed with Alt does nothing. A terminal sends such a key, or an arrow, as Escape and then more keys, which sets three limits:
-- An arrow or an Alt key that reaches the game in slow pieces, as on a poor connection, can't be told from typing. So it can join a line.
-- A key that comes within 50 ms of Escape is taken for that key with Alt.
-- Alt with Escape can't be told from Escape pressed twice.
-
-The *street odds* beside each door are what someone with no cards could work out from the moves and answers so far, yours included. Your move fits any hand for which it's *sensible*: it has the best average winnings if you then stay put, where staying out of the lines counts as 0.2 coins for each round still to come. You have no lucky door, and the street doesn't try to guess how often you'd take each of several equally good moves: a hand that fits counts in full, even if it had a tie. A move that fits no hand that you could still hold is a *whim*. It's no evidence, and by itself never gets you caught.
+| a, b, c (or 1, 2, 3) | Join the back of that line for 1 coin, and give up any other place. |
+| h | Hold your place for this turn, for 1 coin. |
+| l | Leave your line. |
+| w | Wait outside the lines. |
+| t | On your turn, list everyone's face-up cards. Then d, e, f, g or i asks that person, and Escape or t closes the list. |
+| Space | Hurry a townsperson or a door, or step through the replay, as ← and → do too. |
+| s | In the replay, skip to "Who knew?". |
+| Enter | Go on to the next screen. It starts the replay, but does nothing inside it. |
+| ? | Show the rules, the townspeople's habits and how you're judged. Space, → and ← turn the pages. |
+| q, then y | Quit. Nothing is saved. |
 
 ### Asking
-You get six free questions a week, and may ask one on each turn, before you move. Unused ones carry to the next day, but not the next week. An answer turns all of that person's cards so far face up, for everyone, for the rest of the day. Nobody can refuse or lie, but a card may still be false, and a second card still comes face down. A ■ beside someone's head marks each card that they have face up.
+You may ask one person on each turn, before you move. Their cards so far turn face up for everyone, for the rest of the day, and a ■ beside their head marks each one. Nobody can refuse or lie, but a second card still comes face down.
 
-Once the free ones are gone, each further question costs 1 coin, which counts as one of that day's fees. One that's refused costs nothing. You can't buy a question if the worst rest of the week could then leave you in debt: you must keep 1 coin for each of today's moves still to come, 6 for today's tax, and 10 for each later day.
+You get six free questions a week. Unused ones carry to the next day, but not to the next week. After those, each question adds 1 coin to that day's fees, and one that's refused costs nothing. You can't buy one if the worst rest of the week could then leave you in debt. So you must keep 1 coin for each of today's moves still to come, 6 for today's tax, and 10 for each later day.
 
 The town shares one free question a day. It's used by the first townsperson to start a turn outside the lines while a line of three or more is headed by someone with a face-down card. They ask that person, even if it's you.
 
-The street keeps just the answerer's possible hands that match the cards shown, and reads nothing into who asked. If none of your possible hands matches, you're *caught bluffing*. That costs no coin or place, but the street forgets what your earlier moves that day told it.
+### How the street reads you
+The street keeps track of the hands that each person could still hold. It takes you to be *sensible*, so you can bluff. A sensible move has the best average winnings if you then stay put, where staying out of the lines counts as 0.2 coins for each round still to come. The street keeps the hands for which your move was sensible. A townsperson breaks ties by a lucky door, but you have none, so each such hand counts in full, even if it had a tie. A move that fits no hand that you could still hold is a *whim*. It's no evidence, and by itself never gets you caught.
 
-In the replay, each question is its own step, and a bought one says "paid 1 coin". FOLLOWED needs a lead in the whole percentages that the step shows: for a join or a hold, the others' figure is above both 33% and the mover's own, and for a leave it's below 33%. Someone who'd have FOLLOWED is judged HEARD if other people's face-up cards alone pointed their way.
+After an answer, the street keeps just the hands that match the cards shown, and reads nothing into who asked. If none of your possible hands matches, you're *caught bluffing*. That costs no coin or place, but the street forgets what your earlier moves that day told it.
+
+### Keys with Alt
+A key pressed with Alt does nothing. But a terminal sends such a key, or an arrow, as Escape and then more keys, which sets three limits:
+- An arrow or an Alt key that arrives in slow pieces, as on a poor connection, looks like typing, so it can join a line.
+- A key that comes within 50 ms of Escape is taken for that key with Alt.
+- Alt with Escape can't be told from Escape pressed twice.
 
 ## What's proved, and what's only tested
-These are the rules in NOTES.md. Some gaps apply to all of them:
-- The proofs cover single steps, such as a deal, a move, an answer or a payout. The code that joins the steps is only tested: whose turn it is, which moves are legal, that the chosen move is the one that the lines and the odds get, and that the week passes each move and question on to the day and changes nothing else.
-- The keys, but for rule 13, and the words and numbers on the screens, are only tested.
-- It isn't proved that the game never crashes. It checks as it runs that each move or question is allowed, that no sum overflows, and that only a finished day is opened or replayed.
+The tests compare whole days and their screens with a separate model of the rules, and play a week in the built program. The proofs cover single steps, such as a deal, a move or a payout. So tests alone cover whose turn it is, which moves are legal, that the lines and the odds get the chosen move, and that the week passes on each move and question and changes nothing else. The same goes for the screens' words and numbers, and the keys but for rule 12. It isn't proved that the game never crashes. It checks as it runs that each move or question is allowed, that no sum overflows, and that only a finished day is opened or replayed.
 
-The tests compare whole days and their screens with a separate model of the rules, src/model.tests, whose player asks, bluffs and acts on whims. test/run.stet plays a whole week in the built program.
+Each rule in NOTES.md is given here by what's proved of it, and then by what's only tested.
 
-**1. The deal is honest.**
-- Proved: the doors come from a roll over all six layouts, and each card from a roll over the stated mix of 20 for those doors. A day starts with just what was dealt, and no move or question changes the doors or the hands.
-- Only tested: which card each roll picks, that the rolls are fair and independent, and that each day gets its own deal.
-
-**2. Nobody peeks.**
-- Proved: a townsperson's move, and all that it makes public, depends only on what's public and the cards that have come to them. Your own move makes the same things public whatever the doors and the cards are. The street screen, with or without the t list, gives away nothing about a shut door, a townsperson's face-down card or a card that hasn't come. The replay gets the doors and hands only after the last move.
-- Only tested: that the right screen is shown, and that the doors open one at a time.
-
-**3. A move that any clue would have led to is no evidence.**
-- Proved: a move that fits every hand that the mover could still hold, or none of them, changes nobody's odds. Any other move rules out exactly the hands that it doesn't fit. A townsperson's move fits a hand if they'd have chosen it, and yours if no legal move was worth more. The odds follow Bayes' rule for the hands that are left, each counted in full. What the crowd tells a person leaves out their own moves and answers. The log finds a figure for a move if any of the nine percentages changed.
-- Only tested: what a move is worth, which one a townsperson chooses, turning the odds into percentages, and which figure the log gives. Over 600 days, the street is right as often as it expects to be.
-
-**4. Nobody jumps the queue.**
-- Proved: a newcomer goes to the back, nobody who stays in a line is pushed back or overtaken, no place is shared, and a line has no gaps.
-
-**5. The money is right.**
-- Proved: joining or holding adds one coin to the mover's fees, and to nobody else's. Other moves are free. The doors pay the amounts above, and an earlier place never pays less. Settling a day changes each purse by that person's payout less their fees. No purse ever falls below zero.
-- Only tested: that each day is settled once, that no other coin enters or leaves a purse, and the ranks.
-
-**6. The replay is fair.**
-- Proved, of each move:
-  - It's "knew" only if the mover had a true card by then, and the move was right. For a join or a hold, their true cards must also leave the cake no other door.
-  - It's "heard" only if other people's face-up cards alone pointed that way.
-  - It's "followed" only if other people's moves and answers pointed that way, and further than their face-up cards alone did. That last part assumes that some layout is still possible.
-  - It's "followed" or "heard" only if the lead is there in whole percentages. Putting those figures on the step is only tested.
-- Proved, of each line: its founder is given followers only if they stood in it when one of those followers made the move that they're judged by.
-- Only tested: that some layout is still possible, that a move gets a verdict whenever it earns it, the other verdicts, which door a move is judged on, which move a person is judged by, who began a line, and how many followers they're given.
-
-**7. Sensible play isn't misread.**
-- Proved: while each of your moves is sensible for the cards that you had, the street keeps your real hand possible, calls no move of yours a whim, and never catches you bluffing.
-- Only tested: that the town's measure of "sensible" is the one given above and on the rules pages. By that measure, a move that wins only a little on average can still be called a whim or a bluff.
-
-**8. An answer is honest.**
-- Proved: an answer turns that person's real cards so far face up, and gives away nothing else. No move turns a card up or down. Whom the town asks depends only on what's public, and whether you're refused only on what you can see.
-- Only tested: when the town asks, and whom.
-
-**9. A face-up card counts once.**
-- Proved: everyone always has a possible hand, and all of their possible hands have their face-up cards. An answer keeps just the possible hands that match it, or after a bluff, all hands that match it. If every possible hand matched already, the street odds don't change.
-- Only tested: that no hand is listed twice, and that with every card face up, the odds are exactly those of the twelve cards.
-
-**10. Questions are limited, and six are free.**
-- Proved: a week starts with six free ones, and only your own questions use them up, one each. After that, each question adds exactly one coin to your fees. Nobody else pays, and asking changes no place or turn. The town asks at most once a day, for free, and no turn has two questions. You're refused for want of a coin just when buying the question could leave you in debt.
-- Only tested: the other reasons for refusing you, and that a refusal or a closed list costs nothing.
-
-**11. Paying buys only the answer.**
-- Proved: bought or free, an answer shows the same cards, and leaves the street with the same odds and possible hands. What you've paid for questions changes no odds, no townsperson's move, no hand that a move fits, and no move's verdict.
-- Only tested: that the rest of the day, such as whom the town asks, goes the same way with bought questions as with free ones.
-
-**12. Alt does nothing.**
-- Only tested: every ASCII key but Escape, and the arrows, on each kind of screen.
-
-**13. Enter never skips a replay.**
-- Proved: anywhere but at "Who knew?", Enter changes nothing in the week, and the only place that it moves the game on is from the doors to the replay's first step. The clock never starts or passes a replay.
-- Only tested: that Enter does start the replay, and that s skips it.
+1. **The deal.** The doors are rolled from all six layouts, each card is rolled from their mix, and play changes neither. Which card a roll picks, that rolls are fair and independent, and that each day has its own deal are only tested.
+2. **Peeking.** A townsperson's move depends only on their own cards so far and what's public. Your move makes the same things public whatever was dealt, and the street screen gives away no shut door or hidden card. That the right screen is shown, and that the doors open one at a time, are only tested.
+3. **Evidence.** A move that fits all of the mover's possible hands, or none, changes no odds. Any other rules out just those that it doesn't fit, and the odds follow Bayes' rule. What a move is worth, which one a townsperson picks, the percentages, and which of them the log gives are only tested.
+4. **The queue.** A newcomer goes to the back, nobody who stays is pushed back or overtaken, and no place is shared or skipped.
+5. **Money.** The fees, the six free questions, the payouts and the coins that you must keep are as above, and no purse falls below zero. Paying for a question changes no answer, odds, townsperson's move or move's verdict. That the rest of the day goes the same way, that a refusal or a closed list is free, that each day is settled once, that no other coin moves, and the ranks are only tested.
+6. **The replay.** A move gets KNEW, HEARD or FOLLOWED only as this rule allows, though FOLLOWED assumes that some layout is still possible. A line's founder gets followers only if one joined behind them. That assumption, that each earned verdict is given, the other verdicts, which door and move are judged, who began a line, and how many followed are only tested.
+7. **Sensible play.** While your moves are sensible, your real hand stays possible, and you have no whim and aren't caught. That the town's measure is the one above and on the rules pages is only tested. By it, a move that wins only a little on average can still be called a whim or a bluff.
+8. **Answers.** An answer shows that person's real cards so far, and nothing else. Neither whom the town asks nor a refusal gives away a secret. When the town asks, and whom, are only tested.
+9. **Face-up cards.** Every possible hand has its holder's face-up cards, and an answer that they all match already changes no street odds. That no hand is listed twice, and that twelve face-up cards give exactly their own odds, are only tested.
+10. **Limits on questions.** No turn has two, the town has at most one a day, and asking changes no place or turn. Your refusals for any reason but a coin are only tested.
+11. **Alt.** This is only tested, for the arrows and every ASCII key but Escape, on each kind of screen.
+12. **Enter.** Neither Enter nor the clock gets past a replay. That Enter starts one, and that s skips it, are only tested.
 
 ## The code
-In src/, from the rules outward: `doors`, `clues`, `people`, `lines` and `questions` are the pieces. `odds`, `mind` and `street` are the reasoning. `day`, `week` and `replay` run the game, `app` handles keys, and `view` draws it through the other modules.
+The modules are in src/. `doors`, `clues`, `people`, `lines` and `questions` are the pieces, and `odds`, `mind` and `street` are the reasoning. `day`, `week` and `replay` run the game, `app` handles the keys, and `main` and `view` connect it to the terminal. The four `_screen` modules draw it, with pictures from `scene` and `card_art`, words from `captions`, and colors and places from `paint` and `panel`.
+
+A module's tests are beside it, and asking.tests follows questions across the screens. Four files only help the others: model.tests is the separate model, playing.tests plays days, sitting.tests types keys, and reading.tests reads screens. `stet prove --thorough` checks the proofs, and `stet test --thorough --scripts` runs all the tests.

@@ -7,7 +7,9 @@ import ./lines { Move }
 import ./model { ModelStep, Town }
 import ./people { Person }
 import ./playing
-import ./sitting { Sitting, enter, one_beat, one_of_each_screen }
+import ./sitting { Sitting, enter, expect_all, one_beat, one_of_each_screen }
+
+const readme: [u8] = embed "../README.md"
 
 // What's on the screen after these keys, and whether they ended the game.
 fn response(state: App, size: (Int, Int), keys: Str) -> (Text, Bool) {
@@ -60,6 +62,22 @@ fn expect_alike(secrets: day.Secrets, twin: day.Secrets, town: Town, keys: Str) 
   if one.state.week.today.is_your_turn() {
     expect one.type_in("t") == other.type_in("t") and one.frame().runs() == other.frame().runs()
   }
+}
+
+test "README.md's first day runs as shown" {
+  var sitting = Sitting.of(App.new(50))
+  _ = sitting.type_in(enter)
+  picture = sitting.on_turn("").lines().map(row => "{row.trim_end()}").join("\n")
+  expect readme.contains(picture)
+  expect sitting.play_day("bhhh").contains("nothing at all. With 4 in fees, that's -4 today.")
+  expect_all(sitting.skip_to_verdicts(), [
+    "A: CAKE",
+    "KNEW       Ezra",
+    "FOLLOWED   Flo",
+    "GUESSED    You",
+    "GUESSED    Dot",
+  ])
+  expect sitting.type_in(enter).contains("Tuesday")
 }
 
 test "townspeople move by themselves, and then wait for the player" {
